@@ -1,0 +1,13 @@
+# Notes
+
+## Open questions
+- **Do coordinates start at 0 or at 1?** The spec doesn't say. They start at 0, since only then is a mat worth the nim product of its coordinates. So a mat in row 0 or column 0 is worth nothing, and can't be a move's far corner.
+- **May the search try columns?** The spec has it try rows and solve for the column. For a mat such as row 4,000,000,000, column 1, that could take billions of tries, where trying columns takes one. The game is symmetric, so the search swaps the two when the mat's column is less than its row.
+
+## Rules that must always hold
+1. Products match the slow textbook definition on small numbers.
+2. Dividing undoes multiplying by anything nonzero.
+3. A position is worth the XOR of exactly the mats that I listed. A board that can't be read is refused, and never guessed at.
+4. Every move that I'm offered is legal: it turns the four corners of a rectangle, and the corner farthest from the origin starts face up.
+5. Every move that I'm offered leaves a position worth zero.
+6. I'm told that I've lost only if the position is worth zero. If the search reaches its limit, it says so.
