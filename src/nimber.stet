@@ -1,0 +1,60 @@
+// Arithmetic on 32-bit nimbers, which form a field. Addition is XOR.
+//
+// A word of 2n bits is `high * F + low`, where F is 2^n and the halves are n-bit nimbers. Nim
+// multiplication by F is an ordinary shift, and the nim square of F is `F + F/2`. So each operation
+// on a word comes down to a few on its halves: from 32 bits to 16, and from 16 to a table for 8.
+
+pub fn multiply(a: u32, b: u32) -> u32 { multiply_by_halves(a, b, 16, multiply_16) }
+
+inline fn multiply_16(a: u32, b: u32) -> u32 { multiply_by_halves(a, b, 8, multiply_8) }
+
+inline fn multiply_8(a: u32, b: u32) -> u32 { byte_products[a][b] }
+
+// The table comes from the same halving, carried on down to single bits, whose product is their
+// AND.
+const byte_products = double_table(double_table(double_table(bit_products(), 1), 2), 4)
+
+type Products = [[u8; 256]; 256]
+
+fn bit_products() -> Products {
+  var products = [[u8(0); 256]; 256]
+  products[1][1] = 1
+  products
+}
+
+// Takes a table that's filled in for words of `half_bits`, and fills one in for twice as many bits.
+fn double_table(halves: Products, half_bits: Int) -> Products {
+  var products = [[u8(0); 256]; 256]
+  size = u32(1) << (2 * half_bits)
+  for a in 0..size {
+    for b in 0..size {
+      products[a][b] = u8(multiply_by_halves(a, b, half_bits, (x, y) => u32(halves[x][y])))
+    }
+  }
+
+  products
+}
+
+// This is Karatsuba's method: one product of sums stands in for the two cross terms.
+inline fn multiply_by_halves(
+  a: u32,
+  b: u32,
+  half_bits: Int,
+  multiply_halves: fn(u32, u32) -> u32,
+) -> u32 {
+  (a_high, a_low) = split(a, half_bits)
+  (b_high, b_low) = split(b, half_bits)
+  lows = multiply_halves(a_low, b_low)
+  highs = multiply_halves(a_high, b_high)
+  sums = multiply_halves(a_high ^ a_low, b_high ^ b_low)
+  join(sums ^ lows, lows ^ multiply_halves(highs, top_bit(half_bits)), half_bits)
+}
+
+inline fn split(word: u32, half_bits: Int) -> (u32, u32) {
+  (word >> half_bits, word & ((u32(1) << half_bits) - 1))
+}
+
+inline fn join(high: u32, low: u32, half_bits: Int) -> u32 { (high << half_bits) | low }
+
+// This is the F/2 in the square of F.
+inline fn top_bit(half_bits: Int) -> u32 { u32(1) << (half_bits - 1) }
