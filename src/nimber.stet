@@ -50,6 +50,44 @@ inline fn multiply_by_halves(
   join(sums ^ lows, lows ^ multiply_halves(highs, top_bit(half_bits)), half_bits)
 }
 
+pub fn divide(dividend: u32, divisor: u32) -> u32 {
+  require divisor != 0
+  tested claim multiply(result, divisor) == dividend
+
+  multiply(dividend, invert_by_halves(divisor, 16, multiply_16, invert_16))
+}
+
+inline fn invert_16(a: u32) -> u32 { invert_by_halves(a, 8, multiply_8, invert_8) }
+
+inline fn invert_8(a: u32) -> u32 { byte_inverses[a] }
+
+const byte_inverses = find_byte_inverses()
+
+// Zero has no inverse, and its entry is never read.
+fn find_byte_inverses() -> [u8; 256] {
+  var inverses = [u8(0); 256]
+  for a in 1..256 {
+    inverses[a] = u8(byte_products[a].find(1) else panic("every nonzero byte has an inverse"))
+  }
+
+  inverses
+}
+
+// A word's conjugate is what it becomes with F + 1 in place of F. The product of the two is its
+// norm, which fits in half a word. So the inverse is the conjugate, divided by that smaller number.
+inline fn invert_by_halves(
+  a: u32,
+  half_bits: Int,
+  multiply_halves: fn(u32, u32) -> u32,
+  invert_half: fn(u32) -> u32,
+) -> u32 {
+  (high, low) = split(a, half_bits)
+  high_squared = multiply_halves(high, high)
+  norm = multiply_halves(low, high ^ low) ^ multiply_halves(high_squared, top_bit(half_bits))
+  scale = invert_half(norm)
+  join(multiply_halves(high, scale), multiply_halves(high ^ low, scale), half_bits)
+}
+
 inline fn split(word: u32, half_bits: Int) -> (u32, u32) {
   (word >> half_bits, word & ((u32(1) << half_bits) - 1))
 }

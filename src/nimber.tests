@@ -33,3 +33,16 @@ test "multiplication commutes, associates and distributes over XOR" (x: u32, y: 
   expect multiply(multiply(a, b), c) == multiply(a, multiply(b, c))
   expect multiply(a, b ^ c) == multiply(a, b) ^ multiply(a, c)
 }
+
+test "dividing undoes multiplying by anything nonzero" (a: u32, b: u32) {
+  if b == 0 { return }
+  expect divide(multiply(a, b), b) == a
+  expect divide(multiply(scatter(a), scatter(b)), scatter(b)) == scatter(a)
+}
+
+test "dividing undoes multiplying by each 16-bit number, in either half of a word or in both" {
+  for half in u32(1)..65_536 {
+    a = scatter(half)
+    for b in [half, half << 16, half << 16 | half] { expect divide(multiply(a, b), b) == a }
+  }
+}
