@@ -1,0 +1,38 @@
+// The position on the table, and the text that it's read from.
+import ./nimber
+
+// Rows and columns count from 0, at the origin.
+pub data Mat { row: u32, column: u32 }
+
+pub inline fn Mat.worth(self) -> u32 { nimber.multiply(@row, @column) }
+
+// Every other mat is face down.
+pub data Board { face_up: Set<Mat> = Set() }
+
+pub fn Board.worth(self) -> u32 {
+  var total: u32 = 0
+  for mat in @face_up { total ^= mat.worth() }
+  total
+}
+
+pub table Problem | message: LogLine {
+  not_a_mat       | "expected a row and a column, such as 3 5"
+  bad_coordinate  | "a row or a column has to be a whole number from 0 to 4294967295"
+  repeated        | "that mat is already listed"
+}
+
+// Reads one line of a board: a face-up mat's row and column, or nothing. A # begins a comment.
+pub fn Board.add_line(edit self, line: [u8]) {
+  var words = line[..line.find_or_end('#')].words()
+  row = words.next() else return
+  column = words.next() else fail Problem.not_a_mat
+  if words.next() is not none { fail Problem.not_a_mat }
+
+  mat = Mat { row: parse_coordinate(row), column: parse_coordinate(column) }
+  if not @face_up.add(mat) { fail Problem.repeated }
+}
+
+fn parse_coordinate(word: [u8]) -> u32 {
+  number = word.parse_digits(10) else fail Problem.bad_coordinate
+  u32.of(number) else fail Problem.bad_coordinate
+}
