@@ -1,7 +1,4 @@
-import ./plain
-
-// Generated numbers lean toward small ones, so this spreads them over all 32 bits.
-fn scatter(seed: u32) -> u32 { (seed *% 0x9e37_79b9).rotate_left(13) }
+import ./plain { scatter }
 
 test "every product of two bytes matches the textbook definition" {
   for a, products in plain.textbook_products(256) {

@@ -1,0 +1,74 @@
+// Finds a move that leaves a position worth zero.
+//
+// Multiplication distributes over XOR, so a rectangle's four corners are together worth
+// `(far.row ^ near.row) * (far.column ^ near.column)`. A move wins if that's the position's worth.
+import ./board { Board, Mat }
+import ./nimber
+
+// Two opposite corners of a rectangle. The far one is the farthest from the origin.
+pub data Move { far: Mat, near: Mat }
+
+pub fn Move.corners(self) -> [Mat; 4] {
+  [
+    @far,
+    Mat { row: @far.row, column: @near.column },
+    Mat { row: @near.row, column: @far.column },
+    @near,
+  ]
+}
+
+pub type Verdict =
+  | play(Move)
+  | lost
+  | limit_reached(far: Mat)  // There's a winning move from this mat, but it wasn't found.
+
+pub data Advice { worth: u32, verdict: Verdict }
+
+// The most rows that the search may try.
+pub type Limit = Int where it >= 1
+
+// This should always be enough. The search tries a mat's smaller coordinate, so it can only run out
+// if both are above 2^25. Then Weil's bound on Kloosterman sums says that the first 2^25 rows and
+// columns hold at least 2^50 / 2^32 - 2 * 2^16 near corners that win.
+pub const default_limit = 1 << 25
+
+pub fn advise(board: Board, limit: Limit) -> Advice {
+  worth = board.worth()
+  if worth == 0 { return Advice { worth, verdict: :lost } }
+
+  far = suitable_mat(board, worth)
+  near = find_near_corner(far, worth, limit)
+    else return Advice { worth, verdict: :limit_reached(far) }
+
+  Advice { worth, verdict: :play(Move { far, near }) }
+}
+
+// A move can trade a mat's worth for any smaller number, by the definition of the nim product. So
+// as in Nim, a mat will do if cancelling the position's worth would make its own smaller.
+fn suitable_mat(board: Board, worth: u32) -> Mat {
+  for mat in board.face_up {
+    if mat.worth() ^ worth < mat.worth() { return mat }
+  }
+
+  panic("the top bit of the position's worth has to come from some mat")
+}
+
+// A try succeeds about `far.column` times in 2^32. So if the column is the smaller coordinate,
+// solving the mirror image takes fewer tries, and has fewer to choose from.
+fn find_near_corner(far: Mat, worth: u32, limit: Limit) -> Mat? {
+  if far.row <= far.column { return try_rows(far, worth, limit) }
+  try_rows(mirrored(far), worth, limit).map(mirrored)
+}
+
+fn mirrored(mat: Mat) -> Mat { Mat { row: mat.column, column: mat.row } }
+
+// Returns none if it reaches the limit.
+fn try_rows(far: Mat, worth: u32, limit: Limit) -> Mat? {
+  for row in 0..far.row {
+    if row >= limit { return none }
+    column = far.column ^ nimber.divide(worth, far.row ^ row)
+    if column < far.column { return Mat { row, column } }
+  }
+
+  panic("a suitable mat always has a winning move")
+}
