@@ -1,16 +1,22 @@
-// hustler [FILE]
+// hustler [--limit TRIES] [FILE]
 //
-// Reads the face-up mats from a file or from standard input, and says what the position is worth.
+// Reads the face-up mats from a file or from standard input, and says which four to turn.
 import cli
 import io
 import ./board { Board, Problem }
+import ./patter
+import ./search
 
-// Values a position of beer mats. FILE lists the face-up mats, as one "ROW COLUMN" on each line,
-// counting from 0. With no FILE, they're read from standard input.
-data Options { file: cli.File? }
+// Finds a winning move in the game of turning beer mats. FILE lists the face-up mats, as one
+// "ROW COLUMN" on each line, counting from 0. With no FILE, they're read from standard input.
+data Options {
+  file: cli.File?,
+  limit: search.Limit = search.default_limit,  // stop searching after this many tries
+}
 
-Options is cli.Cli { file as "FILE" }
+Options is cli.Cli { file as "FILE", limit as "--limit TRIES" }
 
+const exit_limit_reached = 1
 const exit_bad_input = 2
 const exit_output_lost = 3
 
@@ -36,9 +42,10 @@ fn main() -> u8 {
     }
   }
 
-  io.write_stdout("The position is worth {board.worth()}.\n") catch e {
+  advice = search.advise(board, options.limit)
+  io.write_stdout(patter.describe(board, advice, options.limit)) catch e {
     return io.report(exit_output_lost, "hustler: the answer was lost: {e}")
   }
 
-  0
+  if advice.verdict is :limit_reached(_) { exit_limit_reached } else { 0 }
 }

@@ -2,17 +2,70 @@
 import server/scenarios { CommandResult, run_command, start_command }
 
 fn with_tool(scene: fn()) {
-  scenarios.run(main, autostart: false, files: [("board", "2 2\n3 5\n")], scene)
+  scenarios.run(main, autostart: false, files: [("board", "4 4\n1 2\n3 4\n4 0\n12 1\n")], scene)
 }
 
 fn refusal(message: Str) -> CommandResult {
   CommandResult { exit_code: 2, stderr: "hustler: {message}\n" }
 }
 
-test "a board comes from a file or from standard input, with any line endings" with scenarios {
+test "a winning move names four mats, and which way each one goes" with scenarios {
+  stdout = """
+    The position is worth 4.
+    Bet them the next round, look unsure, and turn these four:
+      row 4, column 4: turn it face down
+      row 4, column 3: turn it face up
+      row 3, column 4: turn it face down
+      row 3, column 3: turn it face up
+    That leaves them a position worth 0. Try not to smile.
+
+    """
+  with_tool(() => { expect run_command("board") == CommandResult { stdout } })
+}
+
+test "a board can come from standard input, with any line endings" with scenarios {
   with_tool(() => {
-    expect run_command("board") == CommandResult { stdout: "The position is worth 12.\n" }
-    expect run_command("", input: "2 2\r\n3 5") == run_command("board")
+    expect run_command("", input: "4 4\r\n1 2\n3 4\r\n4 0\n12 1") == run_command("board")
+  })
+}
+
+test "a position worth zero is lost, and no move is offered" with scenarios {
+  stdout = """
+    The position is worth 0.
+    It's lost against good play. Be generous, and offer to let them go first.
+
+    """
+  with_tool(() => {
+    expect run_command("", input: "2 2\n1 3\n") == CommandResult { stdout }
+  })
+}
+
+test "the game is over when only mats in row 0 or column 0 are face up" with scenarios {
+  input = each("", "0 0\n0 9\n9 0\n")
+  stdout = "The position is worth 0.\nIt's lost, with no move left to make. Your round.\n"
+  with_tool(() => {
+    expect run_command("", input: input) == CommandResult { stdout }
+  })
+}
+
+test "a search that reaches its limit says so, and doesn't call the position lost" with scenarios {
+  stdout = """
+    The position is worth 4.
+    The search reached its limit of 3 tries, so there's no move to offer.
+    You can still win, from the mat at row 4, column 4. Stall them, and raise --limit.
+
+    """
+  with_tool(() => {
+    expect run_command("board --limit 3") == CommandResult { exit_code: 1, stdout }
+    expect run_command("board --limit 4") == run_command("board")
+  })
+}
+
+test "a limit has to be a whole number, and at least 1" with scenarios {
+  limit = each("0", "-1", "many")
+  with_tool(() => {
+    outcome = run_command("board --limit={limit}")
+    expect outcome.exit_code == 2 and outcome.stdout == "" and outcome.stderr.contains("--limit")
   })
 }
 

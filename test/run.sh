@@ -18,9 +18,12 @@ expect_text() {
   grep -qF -- "$2" "$1" || { echo "expected '$2' in $1, but got: $(cat "$1")"; exit 1; }
 }
 
-printf '2 2\n3 5\n' > board
+printf '4 4\n1 2\n' > board
 expect_exit 0 board
-expect_text out 'worth 12.'
+expect_text out 'row 3, column 3: turn it face up'
+
+expect_exit 1 --limit 3 < board
+expect_text out 'reached its limit'
 
 expect_exit 2 missing
 expect_text err 'no such file or folder'
