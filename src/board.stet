@@ -10,9 +10,17 @@ pub inline fn Mat.worth(self) -> u32 { nimber.multiply(@row, @column) }
 pub data Board { face_up: Set<Mat> = Set() }
 
 pub fn Board.worth(self) -> u32 {
+  claim result == worth_of(@face_up.keys())
+
   var total: u32 = 0
   for mat in @face_up { total ^= mat.worth() }
   total
+}
+
+// A position is worth the XOR of the nim products of its face-up mats' coordinates.
+pub spec fn worth_of(mats: [Mat]) -> u32 {
+  last = mats.last() else return 0
+  worth_of(mats[..mats.size - 1]) ^ nimber.multiply(last.row, last.column)
 }
 
 pub table Problem | message: LogLine {

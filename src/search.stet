@@ -2,7 +2,7 @@
 //
 // Multiplication distributes over XOR, so a rectangle's four corners are together worth
 // `(far.row ^ near.row) * (far.column ^ near.column)`. A move wins if that's the position's worth.
-import ./board { Board, Mat }
+import ./board { Board, Mat, worth_of }
 import ./nimber
 
 // Two opposite corners of a rectangle. The far one is the farthest from the origin.
@@ -33,6 +33,16 @@ pub type Limit = Int where it >= 1
 pub const default_limit = 1 << 25
 
 pub fn advise(board: Board, limit: Limit) -> Advice {
+  claim terminates
+  claim result.worth == worth_of(board.face_up.keys())
+  claim (result.verdict is :lost) == (worth_of(board.face_up.keys()) == 0)
+  claim if result.verdict is :play(move) { is_legal(board, move) }
+
+  // It never gives up on a mat that it could have searched in full.
+  claim if result.verdict is :limit_reached(mat) {
+    board.face_up.has(mat) and mat.row > limit and mat.column > limit
+  }
+
   worth = board.worth()
   if worth == 0 { return Advice { worth, verdict: :lost } }
 
@@ -43,9 +53,17 @@ pub fn advise(board: Board, limit: Limit) -> Advice {
   Advice { worth, verdict: :play(Move { far, near }) }
 }
 
+spec fn is_legal(board: Board, move: Move) -> Bool {
+  board.face_up.has(move.far)
+    and move.near.row < move.far.row
+    and move.near.column < move.far.column
+}
+
 // A move can trade a mat's worth for any smaller number, by the definition of the nim product. So
 // as in Nim, a mat will do if cancelling the position's worth would make its own smaller.
 fn suitable_mat(board: Board, worth: u32) -> Mat {
+  claim board.face_up.has(result)
+
   for mat in board.face_up {
     if mat.worth() ^ worth < mat.worth() { return mat }
   }
@@ -64,6 +82,9 @@ fn mirrored(mat: Mat) -> Mat { Mat { row: mat.column, column: mat.row } }
 
 // Returns none if it reaches the limit.
 fn try_rows(far: Mat, worth: u32, limit: Limit) -> Mat? {
+  claim if result is some(near) { near.row < far.row and near.column < far.column }
+  claim if result is none { far.row > limit }
+
   for row in 0..far.row {
     if row >= limit { return none }
     column = far.column ^ nimber.divide(worth, far.row ^ row)
