@@ -2,6 +2,8 @@
 //
 // Multiplication distributes over XOR, so a rectangle's four corners are together worth
 // `(far.row ^ near.row) * (far.column ^ near.column)`. A move wins if that's the position's worth.
+part proofs/search
+
 import ./board { Board, Mat, worth_of }
 import ./nimber
 
@@ -15,6 +17,11 @@ pub fn Move.corners(self) -> [Mat; 4] {
     Mat { row: @near.row, column: @far.column },
     @near,
   ]
+}
+
+fn Move.worth(self) -> u32 {
+  [a, b, c, d] = @corners()
+  a.worth() ^ b.worth() ^ c.worth() ^ d.worth()
 }
 
 pub type Verdict =
@@ -37,6 +44,7 @@ pub fn advise(board: Board, limit: Limit) -> Advice {
   claim result.worth == worth_of(board.face_up.keys())
   claim (result.verdict is :lost) == (worth_of(board.face_up.keys()) == 0)
   claim if result.verdict is :play(move) { is_legal(board, move) }
+  claim if result.verdict is :play(move) { worth_of(after(board.face_up.keys(), move)) == 0 }
 
   // It never gives up on a mat that it could have searched in full.
   claim if result.verdict is :limit_reached(mat) {
@@ -50,13 +58,34 @@ pub fn advise(board: Board, limit: Limit) -> Advice {
   near = find_near_corner(far, worth, limit)
     else return Advice { worth, verdict: :limit_reached(far) }
 
-  Advice { worth, verdict: :play(Move { far, near }) }
+  // The field's laws are only tested, so add up the corners before anyone bets on them.
+  move = Move { far, near }
+  if move.worth() != worth { panic("the move that was found doesn't leave zero") }
+
+  proof move_changes_worth(board.face_up.keys(), move)
+  Advice { worth, verdict: :play(move) }
 }
 
 spec fn is_legal(board: Board, move: Move) -> Bool {
   board.face_up.has(move.far)
     and move.near.row < move.far.row
     and move.near.column < move.far.column
+}
+
+// The mats that are face up once the move is made.
+spec fn after(face_up: [Mat], move: Move) -> [Mat] {
+  far_row_turned =
+    turn(turn(face_up, move.far.row, move.far.column), move.far.row, move.near.column)
+  turn(turn(far_row_turned, move.near.row, move.far.column), move.near.row, move.near.column)
+}
+
+spec fn turn(face_up: [Mat], row: u32, column: u32) -> [Mat] {
+  mat = Mat { row, column }
+  if face_up.find_where(other => other == mat) is some(at) {
+    face_up.without(at)
+  } else {
+    face_up + [mat]
+  }
 }
 
 // A move can trade a mat's worth for any smaller number, by the definition of the nim product. So

@@ -1,0 +1,32 @@
+// Turning a mat over XORs its worth into the position's, whichever way up it was.
+part of search
+
+proof fn move_changes_worth(face_up: [Mat], move: Move) {
+  require face_up.size < 1 << 32  // No Set holds more.
+  claim worth_of(after(face_up, move)) == worth_of(face_up) ^ move.worth()
+
+  (far, near) = (move.far, move.near)
+  one = turn(face_up, far.row, far.column)
+  two = turn(one, far.row, near.column)
+  three = turn(two, near.row, far.column)
+  turn_changes_worth(face_up, far.row, far.column)
+  turn_changes_worth(one, far.row, near.column)
+  turn_changes_worth(two, near.row, far.column)
+  turn_changes_worth(three, near.row, near.column)
+}
+
+proof fn turn_changes_worth(face_up: [Mat], row: u32, column: u32) {
+  claim worth_of(turn(face_up, row, column)) == worth_of(face_up) ^ nimber.multiply(row, column)
+
+  mat = Mat { row, column }
+  if face_up.find_where(other => other == mat) is some(at) {
+    removal_changes_worth(face_up, at, mat)
+  }
+}
+
+proof fn removal_changes_worth(mats: [Mat], at: Int, mat: Mat) {
+  require 0 <= at < mats.size, mats[at] == mat
+  claim worth_of(mats.without(at)) == worth_of(mats) ^ nimber.multiply(mat.row, mat.column)
+
+  if at < mats.size - 1 { removal_changes_worth(mats[..mats.size - 1], at, mat) }
+}
