@@ -1,6 +1,8 @@
 // hustler [--limit TRIES] [FILE]
 //
 // Reads the face-up mats from a file or from standard input, and says which four to turn.
+must only panic explicitly
+
 import cli
 import io
 import ./board { Board, Problem }

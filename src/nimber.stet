@@ -24,11 +24,14 @@ fn bit_products() -> Products {
 
 // Takes a table that's filled in for words of `half_bits`, and fills one in for twice as many bits.
 fn double_table(halves: Products, half_bits: Int) -> Products {
+  require 1 <= half_bits <= 4
+
   var products = [[u8(0); 256]; 256]
   size = u32(1) << (2 * half_bits)
   for a in 0..size {
     for b in 0..size {
-      products[a][b] = u8(multiply_by_halves(a, b, half_bits, (x, y) => u32(halves[x][y])))
+      product = multiply_by_halves(a, b, half_bits, (x, y) => u32(halves[x][y]))
+      products[a][b] = u8.of(product) else panic("the product of two bytes is a byte")
     }
   }
 
