@@ -11,3 +11,9 @@
 4. Every move that I'm offered is legal: it turns the four corners of a rectangle, and the corner farthest from the origin starts face up.
 5. Every move that I'm offered leaves a position worth zero.
 6. I'm told that I've lost only if the position is worth zero. If the search reaches its limit, it says so.
+
+## Other rules
+- The move comes from the first listed mat whose own worth has the top bit of the position's worth, so the order of the lines can change which winning move is offered. No other mat is searched if that one reaches the limit.
+- One try is one row for the opposite corner, or one column if the two are swapped, counting up from 0.
+- A lost position gets no move, not even one to stall with.
+- A coordinate is decimal digits alone, and may have leading zeros. Reading stops at the first bad line, which the message names.
