@@ -6,6 +6,13 @@ pub data Mat { row: u32, column: u32 }
 
 pub inline fn Mat.worth(self) -> u32 { nimber.multiply(@row, @column) }
 
+pub fn Mat.can_be_far_corner(self) -> Bool { @row > 0 and @column > 0 }
+
+// A move can trade a mat's worth for any smaller number, by the definition of the nim product. So
+// as in Nim, a mat has a winning move if cancelling the position's worth would make its own
+// smaller.
+pub fn Mat.is_suitable(self, position_worth: u32) -> Bool { @worth() ^ position_worth < @worth() }
+
 // Every other mat is face down.
 pub data Board { face_up: Set<Mat> = Set() }
 
@@ -21,6 +28,38 @@ pub fn Board.worth(self) -> u32 {
 pub spec fn worth_of(mats: [Mat]) -> u32 {
   last = mats.last() else return 0
   worth_of(mats[..mats.size - 1]) ^ nimber.multiply(last.row, last.column)
+}
+
+// All that the advice on a position depends on, however many mats it has.
+pub data Summary {
+  worth: u32,
+  suitable: Mat?,  // The first that's listed. Only a position worth zero has none.
+  can_move: Bool,
+}
+
+pub spec fn Summary.describes(self, face_up: [Mat]) -> Bool {
+  @worth == worth_of(face_up) and if @suitable is some(mat) { face_up.has(mat) } else { true }
+}
+
+pub fn Board.summary(self) -> Summary {
+  tested claim result.describes(@face_up.keys())
+
+  worth = @worth()
+  Summary {
+    worth,
+    suitable: if worth == 0 { none } else { @first_suitable(worth) },
+    can_move: @face_up.any(mat => mat.can_be_far_corner()),
+  }
+}
+
+fn Board.first_suitable(self, worth: u32) -> Mat? {
+  tested claim if result is some(mat) { @face_up.has(mat) }
+
+  for mat in @face_up {
+    if mat.is_suitable(worth) { return mat }
+  }
+
+  none
 }
 
 pub table Problem | message: LogLine {

@@ -43,3 +43,10 @@ test "a board is worth the XOR of the products that it lists" (mats: Set<Mat>) {
   expect parse(text).face_up == mats
   expect parse(text).worth() == expected
 }
+
+test "a summary names the first mat whose worth has the top bit of the position's" {
+  expect parse("1 1\n1 5\n6 1\n1 4").summary()
+    == Summary { worth: 6, suitable: Mat { row: 1, column: 5 }, can_move: true }
+  expect parse("2 2\n1 3").summary() == Summary { worth: 0, suitable: none, can_move: true }
+  expect parse("0 2\n1 0").summary() == Summary { worth: 0, suitable: none, can_move: false }
+}

@@ -44,10 +44,12 @@ fn main() -> u8 {
     }
   }
 
-  advice = search.advise(board, options.limit)
-  io.write_stdout(patter.describe(board, advice, options.limit)) catch e {
+  summary = board.summary()
+  verdict = search.advise(summary, options.limit)
+  answer = patter.describe(summary, verdict, options.limit, mat => board.face_up.has(mat))
+  io.write_stdout(answer) catch e {
     return io.report(exit_output_lost, "hustler: the answer was lost: {e}")
   }
 
-  if advice.verdict is :limit_reached(_) { exit_limit_reached } else { 0 }
+  if verdict is :limit_reached(_) { exit_limit_reached } else { 0 }
 }

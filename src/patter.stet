@@ -1,29 +1,34 @@
 // Puts the search's advice into words.
-import ./board { Board, Mat }
-import ./search { Advice, Limit, Move }
+import ./board { Mat, Summary }
+import ./search { Limit, Move, Verdict }
 
-pub fn describe(board: Board, advice: Advice, limit: Limit) -> Text {
-  patter = match advice.verdict {
-    :play(move) => describe_move(board, move)
-    :lost => describe_loss(board)
+pub fn describe<E>(
+  summary: Summary,
+  verdict: Verdict,
+  limit: Limit,
+  is_face_up: fn(Mat) -> Bool fails E,
+) -> Text {
+  patter = match verdict {
+    :play(move) => describe_move(move, is_face_up)
+    :lost => describe_loss(summary)
     :limit_reached(far) => describe_limit(far, limit)
   }
 
-  "The position is worth {advice.worth}.\n{patter}"
+  "The position is worth {summary.worth}.\n{patter}"
 }
 
-fn describe_move(board: Board, move: Move) -> Text {
+fn describe_move<E>(move: Move, is_face_up: fn(Mat) -> Bool fails E) -> Text {
   var text = "Bet them the next round, look unsure, and turn these four:\n"
   for mat in move.corners() {
-    side = if board.face_up.has(mat) { "down" } else { "up" }
+    side = if is_face_up(mat) { "down" } else { "up" }
     text.add("  {place(mat)}: turn it face {side}\n")
   }
 
   text + "That leaves them a position worth 0. Try not to smile.\n"
 }
 
-fn describe_loss(board: Board) -> Str {
-  if board.face_up.any(mat => mat.row > 0 and mat.column > 0) {
+fn describe_loss(summary: Summary) -> Str {
+  if summary.can_move {
     "It's lost against good play. Be generous, and offer to let them go first.\n"
   } else {
     "It's lost, with no move left to make. Your round.\n"

@@ -4,7 +4,7 @@
 // `(far.row ^ near.row) * (far.column ^ near.column)`. A move wins if that's the position's worth.
 part proofs/search
 
-import ./board { Board, Mat, worth_of }
+import ./board { Mat, Summary, worth_of }
 import ./nimber
 
 // Two opposite corners of a rectangle. The far one is the farthest from the origin.
@@ -29,8 +29,6 @@ pub type Verdict =
   | lost
   | limit_reached(far: Mat)  // There's a winning move from this mat, but it wasn't found.
 
-pub data Advice { worth: u32, verdict: Verdict }
-
 // The most rows that the search may try.
 pub type Limit = Int where it >= 1
 
@@ -39,37 +37,48 @@ pub type Limit = Int where it >= 1
 // columns hold at least 2^50 / 2^32 - 2 * 2^16 near corners that win.
 pub const default_limit = 1 << 25
 
-pub fn advise(board: Board, limit: Limit) -> Advice {
+pub fn advise(summary: Summary, limit: Limit) -> Verdict {
   claim terminates
-  claim result.worth == worth_of(board.face_up.keys())
-  claim (result.verdict is :lost) == (worth_of(board.face_up.keys()) == 0)
-  claim if result.verdict is :play(move) { is_legal(board, move) }
-  claim if result.verdict is :play(move) { worth_of(after(board.face_up.keys(), move)) == 0 }
+  tested claim (result is :lost) == (summary.worth == 0)
+  tested claim if result is :play(move) { wins_from(move, summary) }
 
   // It never gives up on a mat that it could have searched in full.
-  claim if result.verdict is :limit_reached(mat) {
-    board.face_up.has(mat) and mat.row > limit and mat.column > limit
+  tested claim if result is :limit_reached(mat) {
+    summary.suitable == mat and mat.row > limit and mat.column > limit
   }
 
-  worth = board.worth()
-  if worth == 0 { return Advice { worth, verdict: :lost } }
+  worth = summary.worth
+  if worth == 0 { return :lost }
 
-  far = suitable_mat(board, worth)
-  near = find_near_corner(far, worth, limit)
-    else return Advice { worth, verdict: :limit_reached(far) }
+  far = summary.suitable else panic("the top bit of the position's worth has to come from some mat")
+  near = find_near_corner(far, worth, limit) else return :limit_reached(far)
 
   // The field's laws are only tested, so add up the corners before anyone bets on them.
   move = Move { far, near }
   if move.worth() != worth { panic("the move that was found doesn't leave zero") }
 
-  proof move_changes_worth(board.face_up.keys(), move)
-  Advice { worth, verdict: :play(move) }
+  :play(move)
 }
 
-spec fn is_legal(board: Board, move: Move) -> Bool {
-  board.face_up.has(move.far)
+spec fn wins_from(move: Move, summary: Summary) -> Bool {
+  summary.suitable == move.far
     and move.near.row < move.far.row
     and move.near.column < move.far.column
+    and move.worth() == summary.worth
+}
+
+// What `advise` claims about a summary holds for any position that the summary describes.
+pub proof fn advised_move_wins(face_up: [Mat], summary: Summary, limit: Limit) {
+  require face_up.size < 1 << 32, summary.describes(face_up)
+  claim if advise(summary, limit) is :play(move) {
+    is_legal(face_up, move) and worth_of(after(face_up, move)) == 0
+  }
+
+  if advise(summary, limit) is :play(move) { move_changes_worth(face_up, move) }
+}
+
+spec fn is_legal(face_up: [Mat], move: Move) -> Bool {
+  face_up.has(move.far) and move.near.row < move.far.row and move.near.column < move.far.column
 }
 
 // The mats that are face up once the move is made.
@@ -86,18 +95,6 @@ spec fn turn(face_up: [Mat], row: u32, column: u32) -> [Mat] {
   } else {
     face_up + [mat]
   }
-}
-
-// A move can trade a mat's worth for any smaller number, by the definition of the nim product. So
-// as in Nim, a mat will do if cancelling the position's worth would make its own smaller.
-fn suitable_mat(board: Board, worth: u32) -> Mat {
-  claim board.face_up.has(result)
-
-  for mat in board.face_up {
-    if mat.worth() ^ worth < mat.worth() { return mat }
-  }
-
-  panic("the top bit of the position's worth has to come from some mat")
 }
 
 // A try succeeds about `far.column` times in 2^32. So if the column is the smaller coordinate,

@@ -1,3 +1,4 @@
+import ./board { Board }
 import ./plain { scatter }
 
 fn board_of(mats: [(u32, u32)]) -> Board {
@@ -27,12 +28,13 @@ fn play_by_hand(board: Board, move: Move) -> Set<Mat> {
 }
 
 fn expect_sound_advice(board: Board) {
-  advice = advise(board, default_limit)
-  expect advice.worth == plain_worth(board.face_up)
-  if advice.worth == 0 {
-    expect advice.verdict == :lost
+  summary = board.summary()
+  verdict = advise(summary, default_limit)
+  expect summary.worth == plain_worth(board.face_up)
+  if summary.worth == 0 {
+    expect verdict == :lost
   } else {
-    :play(move) = advice.verdict else panic("no move was offered")
+    :play(move) = verdict else panic("no move was offered")
     expect plain_worth(play_by_hand(board, move)) == 0
   }
 }
@@ -73,7 +75,7 @@ test "the advice agrees with perfect play in every position on a 4 by 4 grid" {
       }
     }
 
-    match advise(board, default_limit).verdict {
+    match advise(board.summary(), default_limit) {
       :lost => expect not is_won[position]
       :play(move) => {
         var after = 0
@@ -106,24 +108,24 @@ test "a move is found from mats at the edges of each size of word" {
 
 test "a mat beside either edge takes one try, however far out it is" {
   mats = each([(u32(4_000_000_000), u32(1)), (1, 77)], [(1, 4_000_000_000), (77, 1)])
-  expect advise(board_of(mats), 1).verdict is :play(_)
+  expect advise(board_of(mats).summary(), 1) is :play(_)
 }
 
 test "the limit counts the rows that are tried" {
   // The only winning move from 4 4 has its near corner in the fourth row.
-  board = board_of([(4, 4), (1, 2)])
+  summary = board_of([(4, 4), (1, 2)]).summary()
   far = Mat { row: 4, column: 4 }
-  expect advise(board, 3) == Advice { worth: 4, verdict: :limit_reached(far) }
-  expect advise(board, 4).verdict == :play(Move { far, near: Mat { row: 3, column: 3 } })
+  expect summary.worth == 4 and advise(summary, 3) == :limit_reached(far)
+  expect advise(summary, 4) == :play(Move { far, near: Mat { row: 3, column: 3 } })
 }
 
 test "a low limit can hide a move, but changes nothing else" (mats: Set<Mat>, tries: u8) {
-  board = Board { face_up: mats }
-  full = advise(board, default_limit)
-  limited = advise(board, Int(tries) + 1)
-  if limited.verdict is :limit_reached(far) {
-    :play(move) = full.verdict else panic("the search gave up on a position with no move")
-    expect limited.worth == full.worth and far == move.far
+  summary = Board { face_up: mats }.summary()
+  full = advise(summary, default_limit)
+  limited = advise(summary, Int(tries) + 1)
+  if limited is :limit_reached(far) {
+    :play(move) = full else panic("the search gave up on a position with no move")
+    expect far == move.far
   } else {
     expect limited == full
   }
