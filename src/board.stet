@@ -6,11 +6,17 @@ pub data Mat { row: u32, column: u32 }
 
 pub inline fn Mat.worth(self) -> u32 { nimber.multiply(@row, @column) }
 
+// Vector code takes mats as a flat list of coordinates, with each row followed by its column.
+pub fn mats_of(coordinates: [u32]) -> List<Mat> {
+  List.filled_by(coordinates.size / 2, i => {
+    Mat { row: coordinates[2 * i], column: coordinates[2 * i + 1] }
+  })
+}
+
 pub fn Mat.can_be_far_corner(self) -> Bool { @row > 0 and @column > 0 }
 
 // A move can trade a mat's worth for any smaller number, by the definition of the nim product. So
-// as in Nim, a mat has a winning move if cancelling the position's worth would make its own
-// smaller.
+// as in Nim, a mat will do if cancelling the position's worth would make its own smaller.
 pub fn Mat.is_suitable(self, position_worth: u32) -> Bool { @worth() ^ position_worth < @worth() }
 
 // Every other mat is face down.
@@ -68,15 +74,19 @@ pub table Problem | message: LogLine {
   repeated        | "that mat is already listed"
 }
 
-// Reads one line of a board: a face-up mat's row and column, or nothing. A # begins a comment.
 pub fn Board.add_line(edit self, line: [u8]) {
+  mat = parse_line(line) else return
+  if not @face_up.add(mat) { fail Problem.repeated }
+}
+
+// Reads one line of a board: a face-up mat's row and column, or nothing. A # begins a comment.
+pub fn parse_line(line: [u8]) -> Mat? {
   var words = line[..line.find_or_end('#')].words()
-  row = words.next() else return
+  row = try words.next()
   column = words.next() else fail Problem.not_a_mat
   if words.next() is not none { fail Problem.not_a_mat }
 
-  mat = Mat { row: parse_coordinate(row), column: parse_coordinate(column) }
-  if not @face_up.add(mat) { fail Problem.repeated }
+  Mat { row: parse_coordinate(row), column: parse_coordinate(column) }
 }
 
 fn parse_coordinate(word: [u8]) -> u32 {
