@@ -1,6 +1,12 @@
 // Boards for the tests to read.
 import sim
+import ./board { Mat }
+import ./fingerprints { Key }
 import ./plain { scatter }
+
+pub const fair_key = Key { first: 0x9e37_79b9_7f4a_7c15, second: 0xd6e8_feb8_6659_fd93 }
+
+pub fn coordinates_of(mats: [Mat]) -> List<u32> { mats.flat_map(mat => [mat.row, mat.column]) }
 
 // Returns simple lines, for that many different mats.
 pub fn scattered_lines(count: Int) -> Text {
