@@ -1,0 +1,35 @@
+import ./board { Mat }
+import ./fingerprints { Collector, Key, bucket_count }
+import ./plain
+import ./samples { fair_key }
+
+fn expect_same_as_plain(key: Key, mats: [Mat]) {
+  var seen = Set<Hash>(), expected = List<Hash>()
+  for mat in mats {
+    if not seen.add(key.hash(mat)) { expected.push(key.hash(mat)) }
+  }
+
+  var collector = Collector.new(key), finder = Finder.new(), found = List<Hash>()
+  collector.add(0, samples.coordinates_of(mats))
+  segments = collector.finish()
+  for bucket in 0..bucket_count {
+    finder.each_repeat(segments, u8(bucket), hash => found.push(hash))
+  }
+
+  expect found.sorted() == expected.sorted()
+}
+
+// The picks are bytes, so that some are equal.
+test "it finds just the hashes that are repeated" (picks: List<u8>, key: Key) {
+  mats = picks.first_items(200).map(pick => Mat { row: plain.scatter(pick), column: pick % 3 })
+  expect_same_as_plain(key, mats)
+}
+
+test "it finds repeats that are side by side or in different segments" {
+  var mats = List.filled_by(200_000, i => Mat { row: u32(i / 500), column: u32(i % 500) })
+  expect_same_as_plain(fair_key, mats)
+
+  for i in 0..1000 { mats[mats.size - 1 - 97 * i] = mats[61 * i] }
+  for i in 0..1000 { mats[100 * i + 1] = mats[100 * i] }
+  expect_same_as_plain(fair_key, mats)
+}
