@@ -1,0 +1,90 @@
+import system { FakeDisk }
+import ./board { Board }
+import ./samples { fair_key }
+
+with Fs, Disk, FileInfo, FileControl = FakeDisk.new()
+
+// With this key, every mat has the same hash.
+const blind_key = Key { first: 0, second: 0 }
+
+fn open(text: [u8]) -> io.File {
+  Fs.files["board"] = copy text
+  io.open("board")
+}
+
+fn plain_board(file: io.File) -> Board? {
+  var board = Board {}
+  file.each_line(line => board.add_line(line)) catch Problem(_) { return none }
+  board
+}
+
+fn expect_same_as_plain(text: [u8], key: Key, block_size: BlockSize) {
+  file = open(text)
+  board = plain_board(file) else {
+    expect Survey.of(file, key, block_size) fails Declined(:bad_line | :repeated)
+    return
+  }
+
+  survey = Survey.of(file, key, block_size)
+  expect survey.summary() == board.summary()
+  mats = board.face_up.keys()
+  for mat in mats.first_items(3) + mats.last_items(3) {
+    for near in [
+      mat,
+      Mat { ..mat, column: mat.column ^ 1 },
+      Mat { row: mat.column, column: mat.row },
+    ] {
+      expect survey.has(near) == board.face_up.has(near)
+    }
+  }
+}
+
+test "a survey agrees with a board that's read line by line" (size: u8, block_size: u8) {
+  expect_same_as_plain(samples.any_board(size), fair_key, 8 * Int(block_size) + 30)
+}
+
+test "its answers don't depend on the key" (picks: List<(u8, u8)>, key: Key) {
+  text = picks.first_items(20).map(((row, column)) => "{row % 16} {column % 16}").join("\n")
+  for some_key in [key, blind_key] { expect_same_as_plain(text, some_key, 16) }
+}
+
+test "a repeat is found wherever the two lines are" {
+  key = each(fair_key, blind_key)
+  lines = samples.scattered_lines(12).lines().map(line => "{line}\n")
+  for from, line in lines {
+    for to in from + 1..=lines.size {
+      file = open("{lines[..to].join("")}0{line}{lines[to..].join("")}")
+      expect Survey.of(file, key, 50) fails Declined.repeated
+    }
+  }
+}
+
+test "the suitable mat, or the only one that can move, may be the last" {
+  edge = List.filled_by(100, i => "0 {i}\n").join("")
+  expect_same_as_plain("{edge}{each("", "5 5", "2 2\n1 3")}", fair_key, 32)
+}
+
+test "a board that fills several segments is surveyed" {
+  expect_same_as_plain(samples.scattered_lines(120_000), fair_key, default_block_size)
+}
+
+test "a board that's all one mat is declined without being indexed" {
+  expect Survey.of(open("1 1\n".repeat(1000)), fair_key) fails Declined.crowded
+}
+
+test "a file that's edited after the survey is declined" {
+  file = open("4 4\n1 2\n")
+  survey = Survey.of(file, fair_key)
+  io.open_to_write("board").write_at(0, each("4 4\n1 2\n7 7\n", "4 x\n1 2\n", "1 1\n1 2\n"))
+  expect survey.summary() fails Declined.changed
+}
+
+test "cores that take turns in any order, on a disk that may fail, never give a wrong answer" {
+  text = samples.scattered_lines(40)
+  file = open(text)
+  expected = (plain_board(file) else panic("the board is good")).summary()
+  simulate(() => {
+    summary = Survey.of(file, fair_key, 40).summary() catch io.Error(_) { return }
+    expect summary == expected
+  })
+}
