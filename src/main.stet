@@ -4,16 +4,19 @@
 must only panic explicitly
 
 import cli
+import cores
 import io
-import ./board { Board, Problem }
+import ./board { Board, Mat, Problem, Summary }
+import ./fingerprints { Key }
 import ./patter
-import ./search
+import ./search { Limit, Verdict }
+import ./survey { Declined, Survey }
 
 // Finds a winning move in the game of turning beer mats. FILE lists the face-up mats, as one
 // "ROW COLUMN" on each line, counting from 0. With no FILE, they're read from standard input.
 data Options {
   file: cli.File?,
-  limit: search.Limit = search.default_limit,  // stop searching after this many tries
+  limit: Limit = search.default_limit,  // stop searching after this many tries
 }
 
 Options is cli.Cli { file as "FILE", limit as "--limit TRIES" }
@@ -24,19 +27,51 @@ const exit_output_lost = 3
 
 type BadLine { line_number: Int, problem: Problem }
 
-fn read_board(file: cli.File?) -> Board {
+type Answer { verdict: Verdict, text: Text }
+
+// A smaller file is read before the cores could be started.
+const min_survey_bytes = 512 << 10
+
+fn answer_for(path: Path?, limit: Limit) -> Answer {
+  opened = if path is some(named) { io.open(named) } else { io.open_stdin() }
+  file = take opened else return answer_by_lines(io.stdin(), limit)
+
+  stat = file.stat()
+  if stat.kind is :file and stat.size >= min_survey_bytes {
+    if answer_by_survey(file, limit) is some(answer) { return answer }
+  }
+
+  answer_by_lines(file.into_reader(), limit)
+}
+
+fn answer_by_survey(file: io.File, limit: Limit) -> Answer? {
+  cores.use_huge_pages()
+  {
+    survey = Survey.of(file, Key.random())
+    answer_from(survey.summary(), limit, mat => survey.has(mat))
+  } catch Declined(_) {
+    none
+  }
+}
+
+fn answer_by_lines(take input: io.Reader, limit: Limit) -> Answer {
   var board = Board {}, line_number = 0
-  io.reader_or_stdin(file?.path()).each_line(line => {
+  input.each_line(line => {
     line_number += 1
     board.add_line(line) catch problem { fail BadLine { line_number, problem } }
   })
 
-  board
+  answer_from(board.summary(), limit, mat => board.face_up.has(mat))
+}
+
+fn answer_from<E>(summary: Summary, limit: Limit, is_face_up: fn(Mat) -> Bool fails E) -> Answer {
+  verdict = search.advise(summary, limit)
+  Answer { verdict, text: patter.describe(summary, verdict, limit, is_face_up) }
 }
 
 fn main() -> u8 {
   options = cli.read<Options>("hustler") catch e { return cli.report(e) }
-  board = read_board(options.file) catch e {
+  answer = answer_for(options.file?.path(), options.limit) catch e {
     return match e {
       BadLine(bad) =>
         io.report(exit_bad_input, "hustler: line {bad.line_number}: {bad.problem.message}")
@@ -44,12 +79,9 @@ fn main() -> u8 {
     }
   }
 
-  summary = board.summary()
-  verdict = search.advise(summary, options.limit)
-  answer = patter.describe(summary, verdict, options.limit, mat => board.face_up.has(mat))
-  io.write_stdout(answer) catch e {
+  io.write_stdout(answer.text) catch e {
     return io.report(exit_output_lost, "hustler: the answer was lost: {e}")
   }
 
-  if verdict is :limit_reached(_) { exit_limit_reached } else { 0 }
+  if answer.verdict is :limit_reached(_) { exit_limit_reached } else { 0 }
 }

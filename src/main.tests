@@ -1,5 +1,6 @@
 // These tests run the real main on a simulated machine.
-import server/scenarios { CommandResult, run_command, start_command }
+import server/scenarios { CommandResult, run_command, start_command, write_file }
+import ./samples
 
 fn with_tool(scene: fn()) {
   scenarios.run(main, autostart: false, files: [("board", "4 4\n1 2\n3 4\n4 0\n12 1\n")], scene)
@@ -85,5 +86,32 @@ test "an answer that can't be written is reported" with scenarios {
     process = start_command("board")
     process.close_output()
     expect process.wait_for_exit(1m) == 3
+  })
+}
+
+// A file this large is surveyed, whereas a pipe is always read line by line.
+fn large_board(last_lines: Str) -> Text {
+  text = "4 4\n# {"x".repeat(min_survey_bytes)}\n{samples.scattered_lines(1000)}{last_lines}"
+  write_file("large", text)
+  text
+}
+
+test "a large file gets the same answer as a pipe" with scenarios {
+  options = each("", "--limit 1")
+  with_tool(() => {
+    text = large_board("3 4\r\n\n4 3")
+    expect run_command("large {options}") == run_command(options, input: text)
+    expect run_command("large").exit_code == 0
+  })
+}
+
+test "a large file's first mistake is the one that's named" with scenarios {
+  with_tool(() => {
+    _ = large_board("4 4\n5\n")
+    expect run_command("large") == refusal("line 1003: that mat is already listed")
+    _ = large_board("5\n4 4\n")
+    expect run_command("large") == refusal("line 1003: expected a row and a column, such as 3 5")
+    _ = large_board("5 5\n4 4")
+    expect run_command("large") == refusal("line 1004: that mat is already listed")
   })
 }

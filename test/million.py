@@ -3,6 +3,7 @@
 import collections
 import functools
 import os
+import pathlib
 import random
 import re
 import subprocess
@@ -36,14 +37,25 @@ def worth(mats):
     return total
 
 
-def ask(mats):
-    board = "".join(f"{row} {column}\n" for row, column in mats)
+def run_program(*arguments, **streams):
     start = time.monotonic()
-    run = subprocess.run([os.environ["PROGRAM"]], input=board, capture_output=True, text=True)
+    command = [os.environ["PROGRAM"], *arguments]
+    run = subprocess.run(command, capture_output=True, text=True, **streams)
     seconds = time.monotonic() - start
     assert run.returncode == 0, run
     assert seconds < MAX_SECONDS, f"took {seconds:.1f} s"
     return run.stdout
+
+
+# A pipe is read line by line and a file is surveyed, so the two check each other.
+def ask(mats):
+    board = "".join(f"{row} {column}\n" for row, column in mats)
+    answer = run_program(input=board)
+    pathlib.Path("board").write_text(board)
+    assert run_program("board") == answer
+    with open("board") as file:
+        assert run_program(stdin=file) == answer
+    return answer
 
 
 rng = random.Random(1)

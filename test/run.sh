@@ -25,6 +25,11 @@ expect_text out 'row 3, column 3: turn it face up'
 expect_exit 1 --limit 3 < board
 expect_text out 'reached its limit'
 
+mkfifo pipe
+cat board > pipe &
+expect_exit 0 pipe
+expect_text out 'row 3, column 3: turn it face up'
+
 expect_exit 2 missing
 expect_text err 'no such file or folder'
 
