@@ -4,6 +4,7 @@
 // that is kept there. Different mats can share a hash, so a match has to be settled by reading its
 // block.
 import hint
+import masks
 import ./board { Mat }
 
 pub const bucket_count = 256
@@ -29,35 +30,55 @@ pub inline fn Key.hash(self, mat: Mat) -> Hash {
 
 // A bucket's count has to fit in a byte. This size is also an odd number of cache lines, which
 // spreads the buckets over the cache.
-const bucket_room = 240
+pub const bucket_room = 240
 
 type Count = u8 where it <= bucket_room
 type Counts = [Count; bucket_count]
+type Buckets = [[u32; bucket_room]; bucket_count]
 
 // How full each bucket was at the end of a block, or of the part of it that's in a segment.
 data Mark { block: Int, counts: Counts }
 
-// The prints from a few blocks, packed in order of bucket.
-pub type Segment { prints: List<u32>, starts: [u16; bucket_count + 1], marks: List<Mark> }
+// The prints from a few blocks, packed in order of bucket. `starts` are counted from `offset`.
+type Segment { offset: Size, starts: [u16; bucket_count], counts: Counts, marks: List<Mark> }
 
-pub inline fn Segment.bucket(self, bucket: u8) -> [u32] {
-  @prints.slice(@starts[bucket], @starts[Int(bucket) + 1]) else panic("the starts are in order")
+// The prints that one core has collected. They're in one list, which is large enough for huge
+// pages.
+pub type Shard { prints: List<u32>, segments: List<Segment> }
+
+// A *run* is one segment's part of a bucket.
+pub data Run { prints: [u32] } where prints.size <= bucket_room
+
+inline fn Shard.run(self, segment: Segment, bucket: u8) -> Run {
+  start = segment.offset + segment.starts[bucket]
+  prints =
+    @prints.slice(start, start + segment.counts[bucket]) else panic("a segment is inside its shard")
+  Run { prints }
+}
+
+pub fn runs_of(shards: [Shard], bucket: u8) -> List<Run> {
+  var runs = List<Run>()
+  for shard in shards {
+    for segment in shard.segments { runs.push(shard.run(segment, bucket)) }
+  }
+
+  runs
 }
 
 // Returns each block that has a mat with this hash, once.
-pub fn blocks_with(segments: [Segment], hash: Hash) -> List<Int> {
+pub fn blocks_with(shards: [Shard], hash: Hash) -> List<Int> {
   (bucket, print) = (bucket_of(hash), print_of(hash))
-  for segment in segments { prefetch_all(segment.bucket(bucket)) }
-
   var blocks = List<Int>()
-  for segment in segments {
-    prints = segment.bucket(bucket)
-    if not has_print(prints, print) { continue }
-    for at, other in prints {
-      if other != print { continue }
-      mark = segment.marks.first_where(mark => at < mark.counts[bucket])
-        else panic("the last mark covers the whole segment")
-      blocks.push_unique(mark.block)
+  for shard in shards {
+    for segment in shard.segments {
+      run = shard.run(segment, bucket).prints
+      if not has_print(run, print) { continue }
+      for at, other in run {
+        if other != print { continue }
+        mark = segment.marks.first_where(mark => at < mark.counts[bucket])
+          else panic("the last mark covers the whole segment")
+        blocks.push_unique(mark.block)
+      }
     }
   }
 
@@ -69,9 +90,19 @@ pub inline fn prefetch_all(prints: [u32]) {
 }
 
 pub simd fn has_print(prints: [u32], print: u32) -> Bool {
-  var matches: u32 = 0
-  for other in prints { matches |= u32(other == print) }
-  matches != 0
+  tested claim result == prints.has(print)
+
+  if prints.size < 16 { return prints.has(print) }
+
+  // The last 16 go first, so that no prints are left over.
+  var least = [u32(0); 16], at: Size = 0
+  for k in 0..16 { least[k] = prints[prints.size - 16 + k] ^ print }
+  while at + 16 <= prints.size {
+    for k in 0..16 { least[k] = min(least[k], prints[at + k] ^ print) }
+    at += 16
+  }
+
+  masks.bitmask_x16(k => least[k] == 0) != 0
 }
 
 // One bucket filled up long before the rest, which almost always means that a mat is repeated.
@@ -81,14 +112,17 @@ pub type Crowded {}
 // all moved into a segment.
 pub type Collector {
   key: Key,
-  buckets: Box<[[u32; bucket_room]; bucket_count]>,
+  buckets: Box<Buckets>,
   counts: Counts = [0; bucket_count],
   marks: List<Mark> = [],
-  segments: List<Segment> = [],
+  shard: Shard,
 }
 
-pub fn Collector.new(key: Key) -> Collector {
-  Collector { key, buckets: Box.of([[u32(0); bucket_room]; bucket_count]) }
+// Room is reserved for `likely_most` prints, since growing is slow and unused room costs nothing.
+pub fn Collector.new(key: Key, likely_most: Size = 0) -> Collector {
+  var shard = Shard { prints: [], segments: [] }
+  shard.prints.reserve_exact(likely_most)
+  Collector { key, buckets: Box.of([[u32(0); bucket_room]; bucket_count]), shard }
 }
 
 const batch_size = 256
@@ -111,9 +145,9 @@ pub fn Collector.add(edit self, block: Int, coordinates: [u32]) {
   @mark(block)
 }
 
-pub fn Collector.finish(edit self) -> List<Segment> {
+pub fn Collector.finish(edit self) -> Shard {
   @seal()
-  @segments.take()
+  Shard { prints: @shard.prints.take(), segments: @shard.segments.take() }
 }
 
 fn Collector.print_count(self) -> Int { @counts.sum(count => Int(count)) }
@@ -121,15 +155,16 @@ fn Collector.print_count(self) -> Int { @counts.sum(count => Int(count)) }
 fn Collector.mark(edit self, block: Int) { @marks.push(Mark { block, counts: @counts }) }
 
 fn Collector.seal(edit self) {
-  var prints = List<u32>(), starts = [u16(0); bucket_count + 1]
-  prints.reserve_exact(@print_count())
+  offset = @shard.prints.size
+  var starts = [u16(0); bucket_count]
   for bucket in 0..bucket_count {
-    prints.extend(@buckets.value[bucket][..@counts[bucket]])
-    starts[bucket + 1] = u16.of(prints.size) else panic("the buckets hold under 65,536 prints")
+    starts[bucket] =
+      u16.of(@shard.prints.size - offset) else panic("the buckets hold under 65,536 prints")
+    @shard.prints.extend(@buckets.value[bucket][..@counts[bucket]])
   }
 
   // The copy has no spare room.
-  @segments.push(Segment { prints, starts, marks: copy @marks[..] })
+  @shard.segments.push(Segment { offset, starts, counts: @counts, marks: copy @marks[..] })
   @marks.clear()
   @counts.fill(0)
 }
@@ -153,19 +188,32 @@ inline fn mat_at(coordinates: [u32], i: Size) -> Mat {
 }
 
 // Returns how many hashes it placed before it came to one whose bucket is full.
-fn scatter(
-  hashes: [Hash],
-  edit counts: Counts,
-  edit buckets: [[u32; bucket_room]; bucket_count],
-) -> Size {
+fn scatter(hashes: [Hash], edit counts: Counts, edit buckets: Buckets) -> Size {
   hint.no_inline()
-  for i, hash in hashes {
-    bucket = bucket_of(hash)
-    count = counts[bucket]
-    if count == bucket_room { return i }
-    buckets[bucket][count] = print_of(hash)
-    counts[bucket] = count + 1
+  var at: Size = 0
+  while at + 8 <= hashes.size {
+    for k in 0..8 {
+      if not place(hashes[at + k], edit counts, edit buckets) { return at + k }
+    }
+
+    at += 8
+  }
+
+  for i in at..hashes.size {
+    if not place(hashes[i], edit counts, edit buckets) { return i }
   }
 
   hashes.size
+}
+
+inline fn place(hash: Hash, edit counts: Counts, edit buckets: Buckets) -> Bool {
+  bucket = bucket_of(hash)
+  count = counts[bucket]
+  if count == bucket_room { return false }
+
+  // Otherwise the stores would wait for the cache one after another.
+  buckets[bucket].prefetch(Int(count) + 4)
+  buckets[bucket][count] = print_of(hash)
+  counts[bucket] = count + 1
+  true
 }

@@ -3,7 +3,7 @@ import ./samples { fair_key }
 
 fn mat_number(n: Int) -> Mat { Mat { row: plain.scatter(u32(n)), column: u32(n % 7) } }
 
-fn collect(key: Key, blocks: [List<Mat>]) -> List<Segment> {
+fn collect(key: Key, blocks: [List<Mat>]) -> Shard {
   var collector = Collector.new(key)
   for block, mats in blocks { collector.add(block, samples.coordinates_of(mats)) }
   collector.finish()
@@ -14,7 +14,7 @@ test "a hash leads to just the blocks that have it" (
   other: Mat,
   key: Key,
 ) {
-  segments = collect(key, blocks) catch Crowded(_) {
+  shard = collect(key, blocks) catch Crowded(_) {
     // Only a poor key or a repeated mat can fill a bucket so soon.
     expect blocks.flatten()
       .group_by(mat => bucket_of(key.hash(mat)))
@@ -28,7 +28,7 @@ test "a hash leads to just the blocks that have it" (
       if mats.any(listed => key.hash(listed) == key.hash(mat)) { expected.push(block) }
     }
 
-    expect blocks_with(segments, key.hash(mat)) == expected
+    expect blocks_with([shard], key.hash(mat)) == expected
   }
 }
 
@@ -38,15 +38,15 @@ test "every mat is found in its own block, when blocks are cut between segments"
     List.filled_by(block_size, i => mat_number(block * block_size + i))
   })
 
-  segments = collect(fair_key, blocks)
-  expect segments.size >= 3
-  expect segments.sum(segment => segment.prints.size) == blocks.size * block_size
+  shard = collect(fair_key, blocks)
+  expect shard.segments.size >= 3
+  expect shard.prints.size == blocks.size * block_size
   for block, mats in blocks {
-    for mat in mats { expect blocks_with(segments, fair_key.hash(mat)) == [block] }
+    for mat in mats { expect blocks_with([shard], fair_key.hash(mat)) == [block] }
   }
 }
 
 test "one mat that's listed over and over is given up on" {
-  expect collect(fair_key, [List.filled(bucket_room, mat_number(1))]).size == 1
+  expect collect(fair_key, [List.filled(bucket_room, mat_number(1))]).segments.size == 1
   expect collect(fair_key, [List.filled(bucket_room + 1, mat_number(1))]) fails Crowded {}
 }

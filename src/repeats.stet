@@ -2,44 +2,39 @@
 //
 // A bucket's prints go through a Bloom filter that fits in the cache. The few that it may have seen
 // before are then compared with all the earlier ones.
-import ./fingerprints { Hash, Segment, has_print, prefetch_all }
+import ./fingerprints { Hash, Shard, bucket_room, has_print, prefetch_all }
 
-// Holds the buffers, so that they can be used again.
-pub type Finder { prints: List<u32> = [], filter: List<u64> = [] }
+// Holds the filter, so that its memory can be used again.
+pub type Finder { filter: List<u64> = [] }
 
 pub fn Finder.new() -> Finder { Finder {} }
 
-const batch_size = 256
-
 // Calls `found` for each of the bucket's hashes that's equal to an earlier one.
-pub fn Finder.each_repeat<E>(edit self, segments: [Segment], bucket: u8, found: fn(Hash) fails E) {
-  @gather(segments, bucket)
+pub fn Finder.each_repeat<E>(edit self, shards: [Shard], bucket: u8, found: fn(Hash) fails E) {
+  runs = fingerprints.runs_of(shards, bucket)
 
   // There's about one word for each print.
-  word_bits = (u64(@prints.size) * 2 / 3).bit_width().clamp(1, 26)
+  word_bits = u64(runs.sum(run => run.prints.size) * 2 / 3).bit_width().clamp(1, 26)
   @filter.clear()
   @filter.grow_to(1 << word_bits, 0)
 
-  var buffer = [u64(0); batch_size], at: Size = 0
-  while at < @prints.size {
-    batch = @prints[at..].first_items(batch_size)
-    edit masks = buffer[..batch.size]
-    make_masks(batch, edit masks)
-    new_count = add_while_new(batch, masks, word_bits, edit @filter)
-    at += new_count
-    if new_count < batch.size {
-      print = @prints[at]
-      if has_print(@prints[..at], print) { found(u64(bucket) << 32 | print) }
-      at += 1
-    }
-  }
-}
+  var buffer = [u64(0); bucket_room]
+  for i in 0..runs.size {
+    run = runs[i].prints
+    if runs.get(i + 2) is some(later) { prefetch_all(later.prints) }
+    edit masks = buffer[..run.size]
+    make_masks(run, edit masks)
 
-fn Finder.gather(edit self, segments: [Segment], bucket: u8) {
-  @prints.clear()
-  for i, segment in segments {
-    if segments.get(i + 3) is some(later) { prefetch_all(later.bucket(bucket)) }
-    @prints.extend(segment.bucket(bucket))
+    var at = add_while_new(run, masks, word_bits, edit @filter)
+    while at < run.size {
+      print = run[at]
+      if has_print(run[..at], print) or runs[..i].any(earlier => has_print(earlier.prints, print)) {
+        found(u64(bucket) << 32 | print)
+      }
+
+      at += 1
+      at += add_while_new(run[at..], masks[at..], word_bits, edit @filter)
+    }
   }
 }
 

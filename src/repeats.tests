@@ -9,11 +9,15 @@ fn expect_same_as_plain(key: Key, mats: [Mat]) {
     if not seen.add(key.hash(mat)) { expected.push(key.hash(mat)) }
   }
 
-  var collector = Collector.new(key), finder = Finder.new(), found = List<Hash>()
-  collector.add(0, samples.coordinates_of(mats))
-  segments = collector.finish()
+  shards = [mats[..mats.size / 2], mats[mats.size / 2..]].map(half => {
+    var collector = Collector.new(key)
+    collector.add(0, samples.coordinates_of(half))
+    collector.finish()
+  })
+
+  var finder = Finder.new(), found = List<Hash>()
   for bucket in 0..bucket_count {
-    finder.each_repeat(segments, u8(bucket), hash => found.push(hash))
+    finder.each_repeat(shards, u8(bucket), hash => found.push(hash))
   }
 
   expect found.sorted() == expected.sorted()

@@ -6,7 +6,7 @@ import cores
 import io
 import ./blocks { BlockReader, BlockSize, Layout }
 import ./board { Mat, Problem, Summary }
-import ./fingerprints { Collector, Crowded, Hash, Key, Segment, bucket_count }
+import ./fingerprints { Collector, Crowded, Hash, Key, Shard }
 import ./repeats { Finder }
 import ./tally { Tally }
 
@@ -19,23 +19,26 @@ pub const default_block_size = 64 << 10
 
 type Source { file: read io.File, stat: io.Stat, layout: Layout, key: Key }
 
-pub type Survey { source: Source, worth: u32, segments: List<Segment> }
+pub type Survey { source: Source, worth: u32, shards: List<Shard> }
 
 pub fn Survey.of(file: io.File, key: Key, block_size: BlockSize = default_block_size) -> Survey {
   stat = file.stat()
   source = Source { file, stat, layout: Layout { file_size: file.size(), block_size }, key }
 
-  var worth: u32 = 0, segments = List<Segment>()
+  // A core can collect more mats than this, but it has to make room for them.
+  likely_most = min(source.layout.file_size / 8 / cores.count(), 1 << 24)
+
+  var worth: u32 = 0, shards = List<Shard>()
   with Turns = TurnCounter {} {
-    for (part_worth, part_segments) in take cores.map(workers(), _ => source.read_share()) {
-      worth ^= part_worth
-      segments.append(part_segments)
+    for (shard_worth, shard) in take cores.map(workers(), _ => source.read_share(likely_most)) {
+      worth ^= shard_worth
+      shards.push(shard)
     }
   }
 
-  with Turns = TurnCounter {} { _ = cores.map(workers(), _ => source.check_share(segments)) }
+  with Turns = TurnCounter {} { _ = cores.map(workers(), _ => source.check_share(shards)) }
 
-  Survey { source, worth, segments }
+  Survey { source, worth, shards }
 }
 
 pub fn Survey.summary(self) -> Summary {
@@ -52,7 +55,7 @@ pub fn Survey.summary(self) -> Summary {
 
 pub fn Survey.has(self, mat: Mat) -> Bool {
   var reader = BlockReader.new()
-  for block in fingerprints.blocks_with(@segments, @source.key.hash(mat)) {
+  for block in fingerprints.blocks_with(@shards, @source.key.hash(mat)) {
     if @source.read_again(edit reader, block).has(mat) { return true }
   }
 
@@ -75,8 +78,8 @@ fn workers() -> List<Int> { List.filled_by(cores.count(), i => i) }
 const blocks_per_turn = 4
 
 // Returns the worth and the fingerprints of the blocks that this core took.
-fn Source.read_share(self) -> (u32, List<Segment>) {
-  var reader = BlockReader.new(), tally = Tally.new(), collector = Collector.new(@key)
+fn Source.read_share(self, likely_most: Size) -> (u32, Shard) {
+  var reader = BlockReader.new(), tally = Tally.new(), collector = Collector.new(@key, likely_most)
   block_count = @layout.block_count()
   loop {
     first = Turns.next() * blocks_per_turn
@@ -90,16 +93,16 @@ fn Source.read_share(self) -> (u32, List<Segment>) {
 }
 
 // Fails if a mat is repeated in one of the buckets that this core took.
-fn Source.check_share(self, segments: [Segment]) {
+fn Source.check_share(self, shards: [Shard]) {
   var finder = Finder.new(), reader = BlockReader.new()
   while u8.of(Turns.next()) is some(bucket) {
-    finder.each_repeat(segments, bucket, hash => @check_hash(edit reader, segments, hash))
+    finder.each_repeat(shards, bucket, hash => @check_hash(edit reader, shards, hash))
   }
 }
 
-fn Source.check_hash(self, edit reader: BlockReader, segments: [Segment], hash: Hash) {
+fn Source.check_hash(self, edit reader: BlockReader, shards: [Shard], hash: Hash) {
   var seen = Set<Mat>()
-  for block in fingerprints.blocks_with(segments, hash) {
+  for block in fingerprints.blocks_with(shards, hash) {
     for mat in @read_again(edit reader, block) {
       if @key.hash(mat) == hash and not seen.add(mat) { fail Declined.repeated }
     }
