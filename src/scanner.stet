@@ -38,7 +38,7 @@ pub fn Scanner.scan(edit self, text: [u8]) {
   while at < text.size {
     if simple_span_size(text, at) is some(size) {
       if not @add_simple_lines(text[at - margin_before..at + size + margin_after]) {
-        for line in text[at..at + size - 1].split('\n') { @add_line(line) }
+        @add_lines(text[at..at + size])
       }
 
       at += size
@@ -55,6 +55,15 @@ inline fn simple_span_size(text: [u8], at: Size) -> Size? {
   end = min(at + max_span, text.size - margin_after)
   if at < margin_before or end <= at { return none }
   1 + try text[at..end].find_last('\n')
+}
+
+fn Scanner.add_lines(edit self, text: [u8]) {
+  var at = text.skip(0, "\n")
+  while at < text.size {
+    end = at + text[at..].find_or_end('\n')
+    @add_line(text[at..end])
+    at = text.skip(end, "\n")
+  }
 }
 
 fn Scanner.add_line(edit self, line: [u8]) {
