@@ -12,6 +12,11 @@ pub data Layout { file_size: Size, block_size: BlockSize }
 
 pub fn Layout.block_count(self) -> Size { @file_size.ceil_div(@block_size) }
 
+inline fn Layout.start_of(self, block: Int) -> Size {
+  if block.checked_mul(@block_size) is some(start) and 0 <= start < @file_size { return start }
+  panic("only the file's own blocks are asked for")
+}
+
 // This is enough for the rest of any ordinary line.
 const overhang = 64
 
@@ -27,28 +32,22 @@ pub fn BlockReader.coordinates(self) -> [u32] { @scanner.coordinates() }
 
 // Fails with a `board.Problem` if one of the block's lines is bad.
 pub fn BlockReader.read(edit self, file: io.File, layout: Layout, block: Int) {
-  require 0 <= block < layout.block_count()
-
   (from, to) = load_lines(file, layout, block, edit @buffer)
-  @scanner.scan(@buffer[from..to])
+  lines = @buffer[from..to]
+  @scanner.scan(if block == 0 { lines.strip_prefix(byte_order_mark) else lines } else { lines })
 }
 
 // Returns the part of the buffer that has the block's lines.
 fn load_lines(file: io.File, layout: Layout, block: Int, edit buffer: List<u8>) -> (Size, Size) {
-  start = block * layout.block_size
+  claim if succeeds { result.0 <= result.1 <= buffer.size }
+
+  start = layout.start_of(block)
   rest = layout.file_size - start
   own = min(layout.block_size, rest)
   var size = min(own + overhang, rest)
   load(file, start, 0, size, edit buffer)
 
-  from = if block > 0 {
-    1 + (buffer[..own].find('\n') else return (0, 0))
-  } else if buffer[..size].starts_with(byte_order_mark) {
-    byte_order_mark.size
-  } else {
-    0
-  }
-
+  from = if block == 0 { 0 } else { 1 + (buffer[..own].find('\n') else return (0, 0)) }
   loop {
     if buffer[own..size].find('\n') is some(at) { return (from, own + at + 1) }
     if size == rest { return (from, size) }

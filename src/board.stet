@@ -48,7 +48,7 @@ pub spec fn Summary.describes(self, face_up: [Mat]) -> Bool {
 }
 
 pub fn Board.summary(self) -> Summary {
-  tested claim result.describes(@face_up.keys())
+  claim result.describes(@face_up.keys())
 
   worth = @worth()
   Summary {
@@ -59,7 +59,7 @@ pub fn Board.summary(self) -> Summary {
 }
 
 fn Board.first_suitable(self, worth: u32) -> Mat? {
-  tested claim if result is some(mat) { @face_up.has(mat) }
+  claim if result is some(mat) { @face_up.has(mat) }
 
   for mat in @face_up {
     if mat.is_suitable(worth) { return mat }

@@ -102,7 +102,7 @@ const filler = "              0               0\n".repeat(7).into_bytes()
 // Returns the number of fields.
 simd fn copy_fields(text: [u8], edit fields: [u8]) -> Size {
   require 0 < text.size - margin_before - margin_after <= max_span, fields.size == fields_size
-  tested claim result <= max_span
+  claim result <= max_span
 
   last_byte = text.size - margin_before - margin_after - 1
   last = last_byte / 64

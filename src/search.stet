@@ -39,11 +39,11 @@ pub const default_limit = 1 << 25
 
 pub fn advise(summary: Summary, limit: Limit) -> Verdict {
   claim terminates
-  tested claim (result is :lost) == (summary.worth == 0)
-  tested claim if result is :play(move) { wins_from(move, summary) }
+  claim (result is :lost) == (summary.worth == 0)
+  claim if result is :play(move) { wins_from(move, summary) }
 
   // It never gives up on a mat that it could have searched in full.
-  tested claim if result is :limit_reached(mat) {
+  claim if result is :limit_reached(mat) {
     summary.suitable == mat and mat.row > limit and mat.column > limit
   }
 
@@ -67,14 +67,13 @@ spec fn wins_from(move: Move, summary: Summary) -> Bool {
     and move.worth() == summary.worth
 }
 
-// What `advise` claims about a summary holds for any position that the summary describes.
-pub proof fn advised_move_wins(face_up: [Mat], summary: Summary, limit: Limit) {
-  require face_up.size < 1 << 32, summary.describes(face_up)
-  claim if advise(summary, limit) is :play(move) {
-    is_legal(face_up, move) and worth_of(after(face_up, move)) == 0
-  }
+// A move that `advise` offers is legal and leaves zero, in any position that its summary describes.
+pub proof fn advised_move_wins(face_up: [Mat], summary: Summary, move: Move) {
+  require face_up.size < 1 << 32, summary.describes(face_up), wins_from(move, summary)
+  claim is_legal(face_up, move)
+  claim worth_of(after(face_up, move)) == 0
 
-  if advise(summary, limit) is :play(move) { move_changes_worth(face_up, move) }
+  move_changes_worth(face_up, move)
 }
 
 spec fn is_legal(face_up: [Mat], move: Move) -> Bool {

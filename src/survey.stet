@@ -120,10 +120,6 @@ fn Source.first_mat(self, edit reader: BlockReader, is_wanted: fn(Mat) -> Bool) 
 }
 
 fn Source.read_again(self, edit reader: BlockReader, block: Int) -> List<Mat> {
-  if not (0 <= block < @layout.block_count()) {
-    panic("a fingerprint comes from a block of the file")
-  }
-
   reader.read(@file, @layout, block) catch Problem(_) { fail Declined.changed }
   if @file.stat() != @stat { fail Declined.changed }
   board.mats_of(reader.coordinates())
