@@ -3,7 +3,6 @@
 // A mat has a 40-bit hash. Its top byte picks a *bucket*, and the other 32 bits are the *print*
 // that is kept there. Different mats can share a hash, so a match has to be settled by reading its
 // block.
-import hint
 import masks
 import ./board { Mat }
 
@@ -189,7 +188,6 @@ inline fn mat_at(coordinates: [u32], i: Size) -> Mat {
 
 // Returns how many hashes it placed before it came to one whose bucket is full.
 fn scatter(hashes: [Hash], edit counts: Counts, edit buckets: Buckets) -> Size {
-  hint.no_inline()
   var at: Size = 0
   while at + 8 <= hashes.size {
     for k in 0..8 {

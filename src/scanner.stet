@@ -5,7 +5,6 @@
 //
 // A span is parsed in two passes. The first copies the 16 bytes that end at each byte that isn't a
 // digit. That lines up the numbers as *fields*, and the second pass converts 16 fields at a time.
-import arrays
 import masks
 import ./board
 
@@ -158,7 +157,16 @@ const digit_bits: u32 = 0x1010_1010
 
 // A field has to end with a digit, and then a space for a row or an LF for a column.
 const ending_bits: u32 = 0xff10_0000
-const endings: Lanes = arrays.filled_by(k => if k % 2 == 0 { 0x2010_0000 } else { 0x0a10_0000 })
+const endings = alternate(0x2010_0000, 0x0a10_0000)
+
+fn alternate(row: u32, column: u32) -> Lanes {
+  var lanes = [u32(0); 16]
+  for k in 0..16 {
+    lanes[k] = if k % 2 == 0 { row } else { column }
+  }
+
+  lanes
+}
 
 // Returns whether the fields all come from simple lines, and their numbers fit in 32 bits.
 //
@@ -237,8 +245,14 @@ inline fn junk(non_digit_bits: u32) -> u32 {
   (all_junk >> 1) >> (non_digit_bits | 1).leading_zeros()
 }
 
-const four_digits: [i8; 64] = arrays.filled_by(k => [i8(10), 1, 10, 1][k % 4])
-const three_digits: [i8; 64] = arrays.filled_by(k => [i8(10), 1, 1, 0][k % 4])
+const four_digits = in_every_word([10, 1, 10, 1])
+const three_digits = in_every_word([10, 1, 1, 0])
+
+fn in_every_word(weights: [i8; 4]) -> [i8; 64] {
+  var bytes = [i8(0); 64]
+  for k in 0..64 { bytes[k] = weights[k % 4] }
+  bytes
+}
 
 // Joins the digits into pairs by their weights, and then the pairs into a number. Each step is one
 // instruction. The clamp never changes a sum, but that instruction has one.
