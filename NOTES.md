@@ -16,4 +16,5 @@
 - The move comes from the first listed mat whose own worth has the top bit of the position's worth, so the order of the lines can change which winning move is offered. No other mat is searched if that one reaches the limit.
 - One try is one row for the opposite corner, or one column if the two are swapped, counting up from 0.
 - A lost position gets no move, not even one to stall with.
-- A coordinate is decimal digits alone, and may have leading zeros. Reading stops at the first bad line, which the message names.
+- A coordinate is decimal digits alone, and may have leading zeros. The message names the first bad line. A pipe isn't read any further, but a large file may be.
+- A large file is read more than once. If its size or its time of modification changes meanwhile, it's read again from the start, line by line.
