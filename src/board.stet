@@ -33,7 +33,7 @@ pub fn Board.worth(self) -> u32 {
 // A position is worth the XOR of the nim products of its face-up mats' coordinates.
 pub spec fn worth_of(mats: [Mat]) -> u32 {
   last = mats.last() else return 0
-  worth_of(mats[..mats.size - 1]) ^ nimber.multiply(last.row, last.column)
+  worth_of(mats[..mats.size - 1]) ^ nimber.product(last.row, last.column)
 }
 
 // All that the advice on a position depends on, however many mats it has.

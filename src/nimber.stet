@@ -3,39 +3,95 @@
 // A word of 2n bits is `high * F + low`, where F is 2^n and the halves are n-bit nimbers. Nim
 // multiplication by F is an ordinary shift, and the nim square of F is `F + F/2`. So each operation
 // on a word comes down to a few on its halves: from 32 bits to 16, and from 16 to a table for 8.
+part proofs/ring
 
-pub fn multiply(a: u32, b: u32) -> u32 { multiply_by_halves(a, b, 16, multiply_16) }
+// The nim product, for claims. The lemmas below say what it is.
+pub spec fn product(a: u32, b: u32) -> u32 {
+  opaque
+  times(a, b, 32)
+}
 
-inline fn multiply_16(a: u32, b: u32) -> u32 { multiply_by_halves(a, b, 8, multiply_8) }
+pub proof fn product_commutes(a: u32, b: u32) {
+  claim product(a, b) == product(b, a)
 
-inline fn multiply_8(a: u32, b: u32) -> u32 { byte_products[a][b] }
+  times_commutes(a, b, 32)
+}
+
+pub proof fn product_distributes(a: u32, b: u32, c: u32) {
+  claim product(a ^ b, c) == product(a, c) ^ product(b, c)
+  claim product(c, a ^ b) == product(c, a) ^ product(c, b)
+
+  left_distributes(a, b, c, 32)
+  right_distributes(c, a, b, 32)
+}
+
+pub fn multiply(a: u32, b: u32) -> u32 {
+  claim result == product(a, b)
+
+  proof karatsuba(a, b, 16)
+  multiply_by_halves(a, b, 16, multiply_16)
+}
+
+inline fn multiply_16(a: u32, b: u32) -> u32 {
+  claim if a < 1 << 16 and b < 1 << 16 { result == times(a, b, 16) }
+
+  proof karatsuba(a, b, 8)
+  multiply_by_halves(a, b, 8, multiply_8)
+}
+
+inline fn multiply_8(a: u32, b: u32) -> u32 {
+  claim result == times(a, b, 8)
+
+  byte_table.products[a][b]
+}
+
+// The products of words of this many bits.
+type Table<bits> { products: [[u8; 256]; 256] }
+  claim is_table(@products, bits)
 
 // The table comes from the same halving, carried on down to single bits, whose product is their
 // AND.
-const byte_products = double_table(double_table(double_table(bit_products(), 1), 2), 4)
+const byte_table: Table<8> = double_table<4, 8>(double_table<2, 4>(double_table<1, 2>(bit_table())))
 
-type Products = [[u8; 256]; 256]
-
-fn bit_products() -> Products {
+fn bit_table() -> Table<1> {
   var products = [[u8(0); 256]; 256]
   products[1][1] = 1
-  products
+  Table { products }
 }
 
-// Takes a table that's filled in for words of `half_bits`, and fills one in for twice as many bits.
-fn double_table(halves: Products, half_bits: Int) -> Products {
-  require 1 <= half_bits <= 4
+fn Table.multiply<bits>(self, a: u32, b: u32) -> u32 {
+  require a < 1 << bits, b < 1 << bits
+  claim result == times(a, b, bits)
 
+  @products[a][b]
+}
+
+// Multiplies words that are twice as wide as the table's.
+fn Table.multiply_pairs<bits>(self, a: u32, b: u32) -> u32 {
+  require a < 1 << (2 * bits), b < 1 << (2 * bits)
+  claim result == times(a, b, 2 * bits)
+
+  proof karatsuba(a, b, bits)
+  multiply_by_halves(a, b, bits, (x, y) => @multiply(x, y))
+}
+
+fn double_table<half_bits, bits>(halves: Table<half_bits>) -> Table<bits> {
   var products = [[u8(0); 256]; 256]
-  size = u32(1) << (2 * half_bits)
+  size = u32(1) << bits
   for a in 0..size {
+    invariant every i in 0..a { is_row(products[i], u32(i), size, bits) }
+
+    var row = [u8(0); 256]
     for b in 0..size {
-      product = multiply_by_halves(a, b, half_bits, (x, y) => u32(halves[x][y]))
-      products[a][b] = u8.of(product) else panic("the product of two bytes is a byte")
+      invariant is_row(row, a, b, bits)
+
+      row[b] = u8.of(halves.multiply_pairs(a, b)) else panic("the product of two bytes is a byte")
     }
+
+    products[a] = row
   }
 
-  products
+  Table { products }
 }
 
 // This is Karatsuba's method: one product of sums stands in for the two cross terms.
@@ -70,7 +126,7 @@ const byte_inverses = find_byte_inverses()
 fn find_byte_inverses() -> [u8; 256] {
   var inverses = [u8(0); 256]
   for a in 1..256 {
-    inverses[a] = u8(byte_products[a].find(1) else panic("every nonzero byte has an inverse"))
+    inverses[a] = u8(byte_table.products[a].find(1) else panic("every nonzero byte has an inverse"))
   }
 
   inverses

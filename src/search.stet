@@ -20,8 +20,18 @@ pub fn Move.corners(self) -> [Mat; 4] {
 }
 
 fn Move.worth(self) -> u32 {
+  claim result == corners_worth(self)
+
   [a, b, c, d] = @corners()
   a.worth() ^ b.worth() ^ c.worth() ^ d.worth()
+}
+
+spec fn corners_worth(move: Move) -> u32 {
+  (far, near) = (move.far, move.near)
+  nimber.product(far.row, far.column)
+    ^ nimber.product(far.row, near.column)
+    ^ nimber.product(near.row, far.column)
+    ^ nimber.product(near.row, near.column)
 }
 
 pub type Verdict =
@@ -64,7 +74,7 @@ spec fn wins_from(move: Move, summary: Summary) -> Bool {
   summary.suitable == move.far
     and move.near.row < move.far.row
     and move.near.column < move.far.column
-    and move.worth() == summary.worth
+    and corners_worth(move) == summary.worth
 }
 
 // A move that `advise` offers is legal and leaves zero, in any position that its summary describes.
