@@ -3,7 +3,7 @@
 // A word of 2n bits is `high * F + low`, where F is 2^n and the halves are n-bit nimbers. Nim
 // multiplication by F is an ordinary shift, and the nim square of F is `F + F/2`. So each operation
 // on a word comes down to a few on its halves: from 32 bits to 16, and from 16 to a table for 8.
-part proofs/ring
+part proofs/ring, proofs/field
 
 // The nim product, for claims. The lemmas below say what it is.
 pub spec fn product(a: u32, b: u32) -> u32 {
@@ -111,25 +111,69 @@ inline fn multiply_by_halves(
 
 pub fn divide(dividend: u32, divisor: u32) -> u32 {
   require divisor != 0
-  tested claim multiply(result, divisor) == dividend
+  claim product(result, divisor) == dividend
 
-  multiply(dividend, invert_by_halves(divisor, 16, multiply_16, invert_16))
+  // Dividing undoes multiplying.
+  claim every factor: u32 {
+    if dividend == product(factor, divisor) { result == factor }
+  }
+
+  proof {
+    quotient_is_right(dividend, divisor, 32)
+    prove every factor: u32 { quotient(product(factor, divisor), divisor, 32) == factor } by {
+      quotient_is_right(factor, divisor, 32)
+    }
+  }
+
+  multiply(dividend, invert(divisor))
 }
 
-inline fn invert_16(a: u32) -> u32 { invert_by_halves(a, 8, multiply_8, invert_8) }
+inline fn invert(a: u32) -> u32 {
+  claim if a != 0 { result == inverse(a, 32) }
 
-inline fn invert_8(a: u32) -> u32 { byte_inverses[a] }
+  proof unfold inverse(a, 32)
+  prove every word: u32 { fits(word, 16) == (word < 1 << 16) }
+  prove high_of(a, 16) == a >> 16, low_of(a, 16) == a & 0xffff, top_of(16) == 0x8000
+  prove every high: u32 {
+    every low: u32 {
+      if high < 1 << 16 and low < 1 << 16 { joined(high, low, 16) == high << 16 | low }
+    }
+  }
+
+  proof if a != 0 { norm_is_not_zero(a, 16) }
+  invert_by_halves(a, 16, multiply_16, invert_16)
+}
+
+inline fn invert_16(a: u32) -> u32 {
+  claim if 0 < a < 1 << 16 { result == inverse(a, 16) }
+
+  proof unfold inverse(a, 16)
+  proof if 0 < a < 1 << 16 { norm_is_not_zero(a, 8) }
+  invert_by_halves(a, 8, multiply_8, invert_8)
+}
+
+inline fn invert_8(a: u32) -> u32 {
+  claim if a != 0 { result == inverse(a, 8) }
+
+  byte_inverses.of[a]
+}
+
+type Inverses { of: [u8; 256] }
+  claim every a in 1..256 { @of[a] == inverse(u32(a), 8) }
 
 const byte_inverses = find_byte_inverses()
 
 // Zero has no inverse, and its entry is never read.
-fn find_byte_inverses() -> [u8; 256] {
+fn find_byte_inverses() -> Inverses {
   var inverses = [u8(0); 256]
-  for a in 1..256 {
+  for a in u32(1)..256 {
+    invariant every i in 1..a { inverses[i] == inverse(u32(i), 8) }
+
     inverses[a] = u8(byte_table.products[a].find(1) else panic("every nonzero byte has an inverse"))
+    proof inverse_is_unique(a, inverses[a], 8)
   }
 
-  inverses
+  Inverses { of: inverses }
 }
 
 // A word's conjugate is what it becomes with F + 1 in place of F. The product of the two is its

@@ -180,3 +180,136 @@ spec fn is_row(row: [u8; 256], a: u32, size: Int, bits: Int) -> Bool {
 
   every b in 0..size { row[b] == times(a, u32(b), bits) }
 }
+
+proof fn halves_rejoin(a: u32, half: Int) {
+  require is_half(half), fits(a, 2 * half)
+  claim joined(high_of(a, half), low_of(a, half), half) == a
+}
+
+proof fn small_words(half: Int) {
+  require is_half(half)
+  claim fits(0, half), fits(1, half), joined(0, 0, half) == 0, joined(0, 1, half) == 1
+}
+
+proof fn times_zero(a: u32, bits: Int) {
+  require is_width(bits)
+  claim times(0, a, bits) == 0, times(a, 0, bits) == 0
+
+  left_distributes(0, 0, a, bits)
+  right_distributes(a, 0, 0, bits)
+}
+
+proof fn times_one(a: u32, bits: Int) {
+  require is_width(bits), fits(a, bits)
+  decreases bits
+  claim times(a, 1, bits) == a, times(1, a, bits) == a
+
+  times_commutes(a, 1, bits)
+  if bits > 1 {
+    n = bits / 2
+    small_words(n)
+    times_half(a, 1, n)
+    times_one(high_of(a, n), n)
+    times_one(low_of(a, n), n)
+    halves_rejoin(a, n)
+  }
+}
+
+// A factor that fits in a half multiplies each half of the other.
+proof fn times_half(a: u32, factor: u32, n: Int) {
+  require is_half(n), fits(factor, n)
+  claim times(a, factor, 2 * n)
+    == joined(times(high_of(a, n), factor, n), times(low_of(a, n), factor, n), n)
+
+  prove high_of(factor, n) == 0, low_of(factor, n) == factor
+
+  halves_of_product(a, factor, n)
+  times_zero(high_of(a, n), n)
+  times_zero(low_of(a, n), n)
+  times_zero(top_of(n), n)
+}
+
+spec fn times3(a: u32, b: u32, c: u32, bits: Int) -> u32 {
+  require is_width(bits)
+
+  times(times(a, b, bits), c, bits)
+}
+
+proof fn halves_of_times3(a: u32, b: u32, c: u32, n: Int) {
+  require is_half(n)
+
+  spec (a1, a0, b1, b0) = (high_of(a, n), low_of(a, n), high_of(b, n), low_of(b, n))
+  spec (c1, c0, top) = (high_of(c, n), low_of(c, n), top_of(n))
+  spec (t111, t101, t011) = (times3(a1, b1, c1, n), times3(a1, b0, c1, n), times3(a0, b1, c1, n))
+  claim high_of(times3(a, b, c, 2 * n), n)
+    == (t111 ^ t101 ^ t011)
+      ^ (times3(a1, b1, c0, n) ^ times3(a1, b0, c0, n) ^ times3(a0, b1, c0, n))
+      ^ (times3(a0, b0, c1, n) ^ times3(times(a1, b1, n), top, c1, n))
+  claim low_of(times3(a, b, c, 2 * n), n)
+    == (times3(a0, b0, c0, n) ^ times3(times(a1, b1, n), top, c0, n))
+      ^ (times(t111, top, n) ^ times(t101, top, n) ^ times(t011, top, n))
+
+  (p11, p10, p01, p00) = (times(a1, b1, n), times(a1, b0, n), times(a0, b1, n), times(a0, b0, n))
+  halves_of_product(a, b, n)
+  halves_of_product(times(a, b, 2 * n), c, n)
+  three_distribute(p11, p10, p01, c1, n)
+  three_distribute(p11, p10, p01, c0, n)
+  three_distribute(t111, t101, t011, top, n)
+  left_distributes(p00, times(p11, top, n), c1, n)
+  left_distributes(p00, times(p11, top, n), c0, n)
+}
+
+proof fn three_distribute(a: u32, b: u32, c: u32, factor: u32, bits: Int) {
+  require is_width(bits)
+  claim times(a ^ b ^ c, factor, bits)
+    == times(a, factor, bits) ^ times(b, factor, bits) ^ times(c, factor, bits)
+
+  left_distributes(a ^ b, c, factor, bits)
+  left_distributes(a, b, factor, bits)
+}
+
+proof fn factors_swap(a: u32, b: u32, c: u32, bits: Int) {
+  require is_width(bits)
+  decreases bits
+  claim times3(a, b, c, bits) == times3(a, c, b, bits)
+
+  if bits > 1 {
+    n = bits / 2
+    (a1, a0, b1, b0) = (high_of(a, n), low_of(a, n), high_of(b, n), low_of(b, n))
+    (c1, c0, top) = (high_of(c, n), low_of(c, n), top_of(n))
+    halves_of_times3(a, b, c, n)
+    halves_of_times3(a, c, b, n)
+    factors_swap(a1, b1, c1, n)
+    factors_swap(a1, b1, c0, n)
+    factors_swap(a1, b0, c1, n)
+    factors_swap(a1, b0, c0, n)
+    factors_swap(a0, b1, c1, n)
+    factors_swap(a0, b1, c0, n)
+    factors_swap(a0, b0, c1, n)
+    factors_swap(a0, b0, c0, n)
+    factors_swap(times(a1, b1, n), top, c1, n)
+    factors_swap(times(a1, b1, n), top, c0, n)
+    factors_swap(times(a1, c1, n), top, b1, n)
+    factors_swap(times(a1, c1, n), top, b0, n)
+    (x, y) = (times3(a, b, c, bits), times3(a, c, b, bits))
+    (t111, t110, t101) = (times3(a1, b1, c1, n), times3(a1, b1, c0, n), times3(a1, b0, c1, n))
+    (t100, t011, t010) = (times3(a1, b0, c0, n), times3(a0, b1, c1, n), times3(a0, b1, c0, n))
+    (t001, t000) = (times3(a0, b0, c1, n), times3(a0, b0, c0, n))
+    (h111, h110) = (times(t111, top, n), times(t110, top, n))
+    (h101, h011) = (times(t101, top, n), times(t011, top, n))
+    prove (t111 ^ t101 ^ t011) ^ (t110 ^ t100 ^ t010) ^ (t001 ^ h111)
+      == (t111 ^ t110 ^ t011) ^ (t101 ^ t100 ^ t001) ^ (t010 ^ h111) by bits
+    prove (t000 ^ h110) ^ (h111 ^ h101 ^ h011) == (t000 ^ h101) ^ (h111 ^ h110 ^ h011) by bits
+    halves_rejoin(x, n)
+    halves_rejoin(y, n)
+  }
+}
+
+proof fn times_associates(a: u32, b: u32, c: u32, bits: Int) {
+  require is_width(bits)
+  claim times3(a, b, c, bits) == times(a, times(b, c, bits), bits)
+
+  times_commutes(a, b, bits)
+  factors_swap(b, a, c, bits)
+  times_commutes(a, times(b, c, bits), bits)
+}
