@@ -3,12 +3,64 @@
 // A word of 2n bits is `high * F + low`, where F is 2^n and the halves are n-bit nimbers. Nim
 // multiplication by F is an ordinary shift, and the nim square of F is `F + F/2`. So each operation
 // on a word comes down to a few on its halves: from 32 bits to 16, and from 16 to a table for 8.
-part proofs/ring, proofs/field
+part proofs/ring, proofs/field, proofs/textbook
+
+import ./proofs/xor
 
 // The nim product, for claims. The lemmas below say what it is.
 pub spec fn product(a: u32, b: u32) -> u32 {
   opaque
   times(a, b, 32)
+}
+
+pub spec fn option(a: u32, b: u32, i: u32, j: u32) -> u32 {
+  product(i, b) ^ product(a, j) ^ product(i, j)
+}
+
+// The textbook defines the product of a and b as the least number that isn't an option, for any i
+// below a and j below b. These two lemmas say that of every pair of 32-bit words.
+pub proof fn product_is_no_option(a: u32, b: u32, i: u32, j: u32) {
+  require i < a, j < b
+  claim option(a, b, i, j) != product(a, b)
+
+  option_changes_product(a, b, i, j)
+  times_is_not_zero(a ^ i, b ^ j, 32)
+  prove product(a ^ i, b ^ j) != 0 by { unfold product(a ^ i, b ^ j) }
+}
+
+pub proof fn smaller_number_is_option(a: u32, b: u32, smaller: u32) {
+  require smaller < product(a, b)
+
+  spec (i, j) = (option_for(a, b, smaller).0, option_for(a, b, smaller).1)
+  claim i < a, j < b, option(a, b, i, j) == smaller
+
+  change = product(a, b) ^ smaller
+  (d, e) = factors(a, b, change, 32)
+  unfold product(a, b)
+  unfold product(d, e)
+  unfold option_for(a, b, smaller)
+  factors_are_right(a, b, change, 32)
+  xor.cancels(a, d)
+  xor.cancels(b, e)
+  xor.cancels(product(a, b), smaller)
+  xor.cancels(product(a, b), option(a, b, i, j))
+  option_changes_product(a, b, i, j)
+}
+
+pub spec fn option_for(a: u32, b: u32, smaller: u32) -> (u32, u32) {
+  opaque
+  (d, e) = factors(a, b, product(a, b) ^ smaller, 32)
+  (a ^ d, b ^ e)
+}
+
+pub proof fn option_changes_product(a: u32, b: u32, i: u32, j: u32) {
+  claim product(a, b) ^ option(a, b, i, j) == product(a ^ i, b ^ j)
+
+  product_distributes(a, i, b ^ j)
+  product_distributes(b, j, a)
+  product_distributes(b, j, i)
+  (ab, aj, ib, ij) = (product(a, b), product(a, j), product(i, b), product(i, j))
+  prove ab ^ (ib ^ aj ^ ij) == (ab ^ aj) ^ (ib ^ ij) by bits
 }
 
 pub proof fn product_commutes(a: u32, b: u32) {
