@@ -1,5 +1,8 @@
 // The position on the table, and the text that it's read from.
+part proofs/board
+
 import ./nimber
+import ./proofs/xor
 
 // Rows and columns count from 0, at the origin.
 pub data Mat { row: u32, column: u32 }
@@ -17,7 +20,16 @@ pub fn Mat.can_be_far_corner(self) -> Bool { @row > 0 and @column > 0 }
 
 // A move can trade a mat's worth for any smaller number, by the definition of the nim product. So
 // as in Nim, a mat will do if cancelling the position's worth would make its own smaller.
-pub fn Mat.is_suitable(self, position_worth: u32) -> Bool { @worth() ^ position_worth < @worth() }
+pub fn Mat.is_suitable(self, position_worth: u32) -> Bool {
+  claim result == suits(self, position_worth)
+
+  @worth() ^ position_worth < @worth()
+}
+
+pub spec fn suits(mat: Mat, position_worth: u32) -> Bool {
+  worth = nimber.product(mat.row, mat.column)
+  worth ^ position_worth < worth
+}
 
 // Every other mat is face down.
 pub data Board { face_up: Set<Mat> = Set() }
@@ -37,35 +49,50 @@ pub spec fn worth_of(mats: [Mat]) -> u32 {
 }
 
 // All that the advice on a position depends on, however many mats it has.
-pub data Summary {
-  worth: u32,
-  suitable: Mat?,  // The first that's listed. Only a position worth zero has none.
-  can_move: Bool,
+pub type Summary {
+  pub readonly worth: u32,
+  pub readonly suitable: Mat?,
+  pub readonly can_move: Bool,
+}
+  // Only a position worth zero has no suitable mat.
+  claim if @suitable is some(mat) { suits(mat, @worth) } else { @worth == 0 }
+
+pub fn Summary.new(worth: u32, suitable: Mat?, can_move: Bool) -> Summary {
+  proved require if suitable is some(mat) { suits(mat, worth) } else { worth == 0 }
+  claim result.worth == worth, result.suitable == suitable, result.can_move == can_move
+
+  Summary { worth, suitable, can_move }
 }
 
 pub spec fn Summary.describes(self, face_up: [Mat]) -> Bool {
-  @worth == worth_of(face_up) and if @suitable is some(mat) { face_up.has(mat) } else { true }
+  @worth == worth_of(face_up)
+    and (if @suitable is some(mat) { is_first_suitable(face_up, mat, @worth) } else { true })
+    and @can_move == any mat in face_up { mat.row > 0 and mat.column > 0 }
+}
+
+pub spec fn is_first_suitable(face_up: [Mat], mat: Mat, worth: u32) -> Bool {
+  face_up.find_where(other => suits(other, worth)) is some(at) and face_up[at] == mat
 }
 
 pub fn Board.summary(self) -> Summary {
+  claim never panics
   claim result.describes(@face_up.keys())
 
   worth = @worth()
-  Summary {
-    worth,
-    suitable: if worth == 0 { none } else { @first_suitable(worth) },
-    can_move: @face_up.any(mat => mat.can_be_far_corner()),
-  }
+  suitable = if worth == 0 { none } else { some(@first_suitable(worth)) }
+  Summary(worth, suitable, @face_up.any(mat => mat.can_be_far_corner()))
 }
 
-fn Board.first_suitable(self, worth: u32) -> Mat? {
-  claim if result is some(mat) { @face_up.has(mat) }
+fn Board.first_suitable(self, worth: u32) -> Mat {
+  proved require worth == worth_of(@face_up.keys()), worth != 0
+  claim is_first_suitable(@face_up.keys(), result, worth)
 
   for mat in @face_up {
     if mat.is_suitable(worth) { return mat }
   }
 
-  none
+  proof some_mat_suits(@face_up.keys(), worth)
+  panic("the top bit of the position's worth has to come from some mat")
 }
 
 pub table Problem | message: LogLine {

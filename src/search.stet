@@ -4,8 +4,9 @@
 // `(far.row ^ near.row) * (far.column ^ near.column)`. A move wins if that's the position's worth.
 part proofs/search
 
-import ./board { Mat, Summary, worth_of }
+import ./board { Mat, Summary, suits, worth_of }
 import ./nimber
+import ./proofs/xor
 
 // Two opposite corners of a rectangle. The far one is the farthest from the origin.
 pub data Move { far: Mat, near: Mat }
@@ -17,21 +18,6 @@ pub fn Move.corners(self) -> [Mat; 4] {
     Mat { row: @near.row, column: @far.column },
     @near,
   ]
-}
-
-fn Move.worth(self) -> u32 {
-  claim result == corners_worth(self)
-
-  [a, b, c, d] = @corners()
-  a.worth() ^ b.worth() ^ c.worth() ^ d.worth()
-}
-
-spec fn corners_worth(move: Move) -> u32 {
-  (far, near) = (move.far, move.near)
-  nimber.product(far.row, far.column)
-    ^ nimber.product(far.row, near.column)
-    ^ nimber.product(near.row, far.column)
-    ^ nimber.product(near.row, near.column)
 }
 
 pub type Verdict =
@@ -48,42 +34,32 @@ pub type Limit = Int where it >= 1
 pub const default_limit = 1 << 25
 
 pub fn advise(summary: Summary, limit: Limit) -> Verdict {
+  claim never panics
   claim terminates
-  claim (result is :lost) == (summary.worth == 0)
-  claim if result is :play(move) { wins_from(move, summary) }
+  claim result.follows_from(summary, limit)
 
-  // It never gives up on a mat that it could have searched in full.
-  claim if result is :limit_reached(mat) {
-    summary.suitable == mat and mat.row > limit and mat.column > limit
+  far = summary.suitable else return :lost
+  near = find_near_corner(far, summary.worth, limit) else return :limit_reached(far)
+  :play(Move { far, near })
+}
+
+// What a verdict has to say of a position.
+pub spec fn Verdict.is_right(self, face_up: [Mat], limit: Limit) -> Bool {
+  match self {
+    :play(move) => wins(face_up, move)
+    :lost => worth_of(face_up) == 0 and every move: Move { not wins(face_up, move) }
+
+    // It never gives up on a mat that it could have searched in full.
+    :limit_reached(far) => worth_of(face_up) != 0
+      and far.row > limit
+      and far.column > limit
+      and any near: Mat { wins(face_up, Move { far, near }) }
   }
-
-  worth = summary.worth
-  if worth == 0 { return :lost }
-
-  far = summary.suitable else panic("the top bit of the position's worth has to come from some mat")
-  near = find_near_corner(far, worth, limit) else return :limit_reached(far)
-
-  // The field's laws are only tested, so add up the corners before anyone bets on them.
-  move = Move { far, near }
-  if move.worth() != worth { panic("the move that was found doesn't leave zero") }
-
-  :play(move)
 }
 
-spec fn wins_from(move: Move, summary: Summary) -> Bool {
-  summary.suitable == move.far
-    and move.near.row < move.far.row
-    and move.near.column < move.far.column
-    and corners_worth(move) == summary.worth
-}
-
-// A move that `advise` offers is legal and leaves zero, in any position that its summary describes.
-pub proof fn advised_move_wins(face_up: [Mat], summary: Summary, move: Move) {
-  require face_up.size < 1 << 32, summary.describes(face_up), wins_from(move, summary)
-  claim is_legal(face_up, move)
-  claim worth_of(after(face_up, move)) == 0
-
-  move_changes_worth(face_up, move)
+pub spec fn wins(face_up: [Mat], move: Move) -> Bool {
+  opaque
+  is_legal(face_up, move) and worth_of(after(face_up, move)) == 0
 }
 
 spec fn is_legal(face_up: [Mat], move: Move) -> Bool {
@@ -109,20 +85,41 @@ spec fn turn(face_up: [Mat], row: u32, column: u32) -> [Mat] {
 // A try succeeds about `far.column` times in 2^32. So if the column is the smaller coordinate,
 // solving the mirror image takes fewer tries, and has fewer to choose from.
 fn find_near_corner(far: Mat, worth: u32, limit: Limit) -> Mat? {
+  proved require suits(far, worth)
+  claim if result is some(near) {
+    cancels(far, near, worth)
+  } else {
+    min(far.row, far.column) > limit
+  }
+
   if far.row <= far.column { return try_rows(far, worth, limit) }
-  try_rows(mirrored(far), worth, limit).map(mirrored)
+  proof nimber.product_commutes(far.row, far.column)
+  near = try try_rows(mirrored(far), worth, limit)
+  proof nimber.product_commutes(far.row ^ near.column, far.column ^ near.row)
+  mirrored(near)
 }
 
 fn mirrored(mat: Mat) -> Mat { Mat { row: mat.column, column: mat.row } }
 
 // Returns none if it reaches the limit.
 fn try_rows(far: Mat, worth: u32, limit: Limit) -> Mat? {
-  claim if result is some(near) { near.row < far.row and near.column < far.column }
-  claim if result is none { far.row > limit }
+  proved require suits(far, worth)
+  claim if result is some(near) { cancels(far, near, worth) } else { far.row > limit }
 
+  // If no earlier row works, this one does.
+  spec winner = winning_corner(far, worth)
   for row in 0..far.row {
+    invariant row <= winner.row
+
     if row >= limit { return none }
-    column = far.column ^ nimber.divide(worth, far.row ^ row)
+    change = nimber.divide(worth, far.row ^ row)
+    column = far.column ^ change
+    proof {
+      xor.cancels(far.column, change)
+      nimber.product_commutes(far.row ^ row, change)
+      nimber.product_commutes(far.row ^ row, far.column ^ winner.column)
+    }
+
     if column < far.column { return Mat { row, column } }
   }
 

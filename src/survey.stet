@@ -50,7 +50,7 @@ pub fn Survey.summary(self) -> Summary {
 
   can_move =
     suitable is not none or @source.first_mat(edit reader, Mat.can_be_far_corner) is not none
-  Summary { worth: @worth, suitable, can_move }
+  Summary(@worth, suitable, can_move)
 }
 
 pub fn Survey.has(self, mat: Mat) -> Bool {

@@ -1,9 +1,83 @@
-// Turning a mat over XORs its worth into the position's, whichever way up it was.
+// Joins what the search knows, which is only a summary, to the whole position.
 part of search
 
+pub spec fn Verdict.follows_from(self, summary: Summary, limit: Limit) -> Bool {
+  match self {
+    :play(move) => summary.suitable == move.far and cancels(move.far, move.near, summary.worth)
+    :lost => summary.worth == 0
+    :limit_reached(far) => summary.suitable == far and far.row > limit and far.column > limit
+  }
+}
+
+pub proof fn verdict_is_right(verdict: Verdict, summary: Summary, face_up: [Mat], limit: Limit) {
+  require summary.describes(face_up), verdict.follows_from(summary, limit)
+  claim verdict.is_right(face_up, limit)
+
+  if verdict is :play(move) { wins_if_it_cancels(face_up, move) }
+  if verdict is :limit_reached(far) {
+    wins_if_it_cancels(face_up, Move { far, near: winning_corner(far, summary.worth) })
+  }
+
+  if verdict is :lost {
+    prove every move: Move { not wins(face_up, move) } by {
+      wins_if_it_cancels(face_up, move)
+      zero_is_never_cancelled(move.far, move.near)
+    }
+  }
+}
+
+// Whether these are a rectangle's far and near corners, and its four mats have this worth together.
+spec fn cancels(far: Mat, near: Mat, worth: u32) -> Bool {
+  near.row < far.row
+    and near.column < far.column
+    and nimber.product(far.row ^ near.row, far.column ^ near.column) == worth
+}
+
+spec fn winning_corner(far: Mat, worth: u32) -> Mat {
+  opaque
+
+  require suits(far, worth)
+  claim cancels(far, result, worth)
+
+  own = nimber.product(far.row, far.column)
+  (row, column) = nimber.option_for(far.row, far.column, own ^ worth)
+  proof {
+    nimber.smaller_number_is_option(far.row, far.column, own ^ worth)
+    nimber.option_changes_product(far.row, far.column, row, column)
+    xor.cancels(own, worth)
+  }
+
+  Mat { row, column }
+}
+
+proof fn zero_is_never_cancelled(far: Mat, near: Mat) {
+  claim not cancels(far, near, 0)
+
+  if near.row < far.row and near.column < far.column {
+    nimber.product_is_no_option(far.row, far.column, near.row, near.column)
+    nimber.option_changes_product(far.row, far.column, near.row, near.column)
+    xor.cancels(
+      nimber.product(far.row, far.column),
+      nimber.option(far.row, far.column, near.row, near.column),
+    )
+  }
+}
+
+proof fn wins_if_it_cancels(face_up: [Mat], move: Move) {
+  claim wins(face_up, move)
+    == (face_up.has(move.far) and cancels(move.far, move.near, worth_of(face_up)))
+
+  unfold wins(face_up, move)
+  move_changes_worth(face_up, move)
+  xor.cancels(
+    worth_of(face_up),
+    nimber.product(move.far.row ^ move.near.row, move.far.column ^ move.near.column),
+  )
+}
+
 proof fn move_changes_worth(face_up: [Mat], move: Move) {
-  require face_up.size < 1 << 32  // No Set holds more.
-  claim worth_of(after(face_up, move)) == worth_of(face_up) ^ corners_worth(move)
+  spec change = nimber.product(move.far.row ^ move.near.row, move.far.column ^ move.near.column)
+  claim worth_of(after(face_up, move)) == worth_of(face_up) ^ change
 
   (far, near) = (move.far, move.near)
   one = turn(face_up, far.row, far.column)
@@ -13,8 +87,14 @@ proof fn move_changes_worth(face_up: [Mat], move: Move) {
   turn_changes_worth(one, far.row, near.column)
   turn_changes_worth(two, near.row, far.column)
   turn_changes_worth(three, near.row, near.column)
+
+  nimber.option_changes_product(far.row, far.column, near.row, near.column)
+  (a, b) = (nimber.product(far.row, far.column), nimber.product(far.row, near.column))
+  (c, d) = (nimber.product(near.row, far.column), nimber.product(near.row, near.column))
+  prove worth_of(face_up) ^ a ^ b ^ c ^ d == worth_of(face_up) ^ (a ^ (c ^ b ^ d)) by bits
 }
 
+// Turning a mat over XORs its worth into the position's, whichever way up it was.
 proof fn turn_changes_worth(face_up: [Mat], row: u32, column: u32) {
   claim worth_of(turn(face_up, row, column)) == worth_of(face_up) ^ nimber.product(row, column)
 

@@ -8,3 +8,7 @@ pub proof fn cancels(a: u32, b: u32) {
 pub proof fn regroups(a: u32, b: u32, c: u32) {
   claim a ^ b ^ c == a ^ (b ^ c), a ^ b ^ c == a ^ c ^ b
 }
+
+pub proof fn lowers_a_term(change: u32, a: u32, b: u32) {
+  claim if a ^ b ^ change < a ^ b { a ^ change < a or b ^ change < b }
+}

@@ -1,0 +1,13 @@
+part of board
+
+// A bit that's set in the total is set in some mat's worth.
+pub proof fn some_mat_suits(mats: [Mat], change: u32) {
+  require worth_of(mats) ^ change < worth_of(mats)
+  claim any mat in mats { suits(mat, change) }
+
+  if mats.last() is some(last) and not suits(last, change) {
+    (rest, own) = (worth_of(mats[..mats.size - 1]), nimber.product(last.row, last.column))
+    xor.lowers_a_term(change, rest, own)
+    some_mat_suits(mats[..mats.size - 1], change)
+  }
+}
