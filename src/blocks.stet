@@ -3,6 +3,7 @@
 // A line belongs to the block that has the LF before it, and the first line to block 0. So a
 // block's last line usually ends in the next block.
 import io
+import ./listing { byte_order_mark }
 import ./scanner { Scanner }
 
 pub type BlockSize = Int where 1 <= it <= 1 << 30
@@ -19,8 +20,6 @@ inline fn Layout.start_of(self, block: Int) -> Size {
 
 // This is enough for the rest of any ordinary line.
 const overhang = 64
-
-const byte_order_mark: [u8; 3] = [0xef, 0xbb, 0xbf]
 
 // Holds the buffers, so that they can be used again.
 pub type BlockReader { buffer: List<u8> = [], scanner: Scanner = Scanner.new() }

@@ -1,6 +1,7 @@
 // The position on the table, and the text that it's read from.
 part proofs/board
 
+import ./listing { coordinate, is_good_line, mats_on, words_on }
 import ./nimber
 import ./proofs/xor
 
@@ -102,12 +103,23 @@ pub table Problem | message: LogLine {
 }
 
 pub fn Board.add_line(edit self, line: [u8]) {
+  spec before = old @face_up.keys()
+  claim succeeds == (is_good_line(line) and every mat in mats_on(line) { not before.has(mat) })
+  claim if succeeds { @face_up.keys() == before + mats_on(line) }
+
   mat = parse_line(line) else return
   if not @face_up.add(mat) { fail Problem.repeated }
 }
 
 // Reads one line of a board: a face-up mat's row and column, or nothing. A # begins a comment.
 pub fn parse_line(line: [u8]) -> Mat? {
+  claim succeeds == is_good_line(line)
+  claim if succeeds {
+    mats_on(line) == if result is some(mat) { [mat] } else { [] }
+  }
+
+  proof unfold is_good_line(line)
+  proof unfold mats_on(line)
   var words = line[..line.find_or_end('#')].words()
   row = try words.next()
   column = words.next() else fail Problem.not_a_mat
@@ -117,6 +129,8 @@ pub fn parse_line(line: [u8]) -> Mat? {
 }
 
 fn parse_coordinate(word: [u8]) -> u32 {
+  claim if coordinate(word) is some(number) { succeeds and result == number } else { fails }
+
   number = word.parse_digits(10) else fail Problem.bad_coordinate
   u32.of(number) else fail Problem.bad_coordinate
 }

@@ -6,8 +6,10 @@ must only panic explicitly
 import cli
 import cores
 import io
-import ./board { Board, Mat, Problem, Summary }
+import system
+import ./board { Mat, Summary }
 import ./fingerprints { Key }
+import ./lines { BadLine }
 import ./patter
 import ./search { Limit, Verdict }
 import ./survey { Declined, Survey }
@@ -24,8 +26,6 @@ Options is cli.Cli { file as "FILE", limit as "--limit TRIES" }
 const exit_limit_reached = 1
 const exit_bad_input = 2
 const exit_output_lost = 3
-
-type BadLine { line_number: Int, problem: Problem }
 
 type Answer { verdict: Verdict, text: Text }
 
@@ -55,12 +55,9 @@ fn answer_by_survey(file: io.File, limit: Limit) -> Answer? {
 }
 
 fn answer_by_lines(take input: io.Reader, limit: Limit) -> Answer {
-  var board = Board {}, line_number = 0
-  input.each_line(line => {
-    line_number += 1
-    board.add_line(line) catch problem { fail BadLine { line_number, problem } }
-  })
+  proved require input.position() == 0, input.end == system.no_limit
 
+  board = lines.read_board(input)
   answer_from(board.summary(), limit, mat => board.face_up.has(mat))
 }
 

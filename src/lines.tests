@@ -1,0 +1,43 @@
+import system { FakeDisk }
+import ./samples
+
+with Fs, Disk, FileInfo, FileControl = FakeDisk.new()
+with Stdin = system.FakeStdin.new("")
+
+type Outcome = read(List<board.Mat>) | refused(BadLine)
+
+fn by_std_lines() -> Outcome {
+  var board = Board {}, line_number = 0
+  io.reader("board").each_line(line => {
+    line_number += 1
+    board.add_line(line)
+  }) catch Problem(problem) {
+    return :refused(BadLine { line_number, problem })
+  }
+
+  :read(board.face_up.keys())
+}
+
+fn expect_same_as_std(text: [u8]) {
+  Fs.files["board"] = copy text
+  board = read_board(io.reader("board")) catch BadLine(bad) {
+    expect by_std_lines() == :refused(bad)
+    return
+  }
+
+  expect by_std_lines() == :read(board.face_up.keys())
+}
+
+test "lines end and are numbered as they are by std" {
+  mark = each("", "\u{feff}", "\u{feff}\u{feff}", "\n\u{feff}")
+  text = each("", "\n", "1 2", "1 2\r", "1 2\r\n\n3\n", "1\r2\n\r\n1 2", "1 2\r3 4\n")
+  expect_same_as_std("{mark}{text}")
+}
+
+test "a line may be longer than the reader's buffer" {
+  expect_same_as_std("1 2\n{"0".repeat(200_000)}3 4\n{each("5 6", "3 4")}")
+}
+
+test "generated boards are read as they are by std" (size: u8) {
+  expect_same_as_std(samples.any_board(4 * Int(size)))
+}
