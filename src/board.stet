@@ -11,7 +11,21 @@ pub data Mat { row: u32, column: u32 }
 pub inline fn Mat.worth(self) -> u32 { nimber.multiply(@row, @column) }
 
 // Vector code takes mats as a flat list of coordinates, with each row followed by its column.
+pub spec fn paired(coordinates: [u32]) -> [Mat] {
+  opaque
+
+  claim result.size == coordinates.size / 2
+  claim every i, mat in result {
+    mat.row == coordinates[2 * i] and mat.column == coordinates[2 * i + 1]
+  }
+
+  range_list(0, coordinates.size / 2)
+    .map(i => Mat { row: coordinates[2 * i], column: coordinates[2 * i + 1] })
+}
+
 pub fn mats_of(coordinates: [u32]) -> List<Mat> {
+  claim result == paired(coordinates)
+
   List.filled_by(coordinates.size / 2, i => {
     Mat { row: coordinates[2 * i], column: coordinates[2 * i + 1] }
   })

@@ -11,3 +11,14 @@ pub proof fn some_mat_suits(mats: [Mat], change: u32) {
     some_mat_suits(mats[..mats.size - 1], change)
   }
 }
+
+pub proof fn worth_of_both(first: [Mat], second: [Mat]) {
+  claim worth_of(first + second) == worth_of(first) ^ worth_of(second)
+
+  if second.last() is some(last) {
+    rest = second[..second.size - 1]
+    worth_of_both(first, rest)
+    prove (first + second)[..first.size + rest.size] == first + rest
+    xor.regroups(worth_of(first), worth_of(rest), nimber.product(last.row, last.column))
+  }
+}

@@ -12,3 +12,7 @@ pub proof fn regroups(a: u32, b: u32, c: u32) {
 pub proof fn lowers_a_term(change: u32, a: u32, b: u32) {
   claim if a ^ b ^ change < a ^ b { a ^ change < a or b ^ change < b }
 }
+
+pub proof fn interchanges(a: u32, b: u32, c: u32, d: u32) {
+  claim (a ^ b) ^ (c ^ d) == (a ^ c) ^ (b ^ d)
+}
