@@ -5,6 +5,8 @@
 //
 // A span is parsed in two passes. The first copies the 16 bytes that end at each byte that isn't a
 // digit. That lines up the numbers as *fields*, and the second pass converts 16 fields at a time.
+part proofs/fields
+
 import masks
 import ./board
 
@@ -101,50 +103,106 @@ const filler = "              0               0\n".repeat(7).into_bytes()
 // Returns the number of fields.
 simd fn copy_fields(text: [u8], edit fields: [u8]) -> Size {
   require 0 < text.size - margin_before - margin_after <= max_span, fields.size == fields_size
+  spec end = text.size - margin_after
   claim result <= max_span
+  claim result == separators(text, end).size, has_fields(fields, text, separators(text, end))
 
   last_byte = text.size - margin_before - margin_after - 1
   last = last_byte / 64
   var ends = [u64(0); max_span / 64]
-  for i in 0..=last { ends[i] = non_digits(text, margin_before + 64 * i) }
-  ends[last] &= u64.max_value() >> (63 - last_byte % 64)
+  for i in 0..=last {
+    invariant every j in 0..i {
+      marks_separators(ends[j], text, window(j), window(j), window(j + 1))
+    }
+
+    ends[i] = non_digits(text, window(i))
+  }
+
+  ends[last] = up_to(ends[last], last_byte % 64)
+  prove every i in 0..last + 1 {
+    marks_separators(ends[i], text, window(i), window(i), min(window(i + 1), end))
+  }
 
   var count: Size = 0
-  for i in 0..=last {
-    copy_window(text, margin_before + 64 * i, ends[i], edit fields, count)
+  for i in 0..last + 1 {
+    spec done = separators(text, min(window(i), end))
+
+    invariant count == done.size, has_fields(fields, text, done)
+
+    copy_window(text, window(i), proof_only(min(window(i + 1), end)), ends[i], edit fields, count)
     count += ends[i].count_ones()
   }
 
   count
 }
 
+// Where a span's windows of 64 bytes start.
+inline fn window(i: Int) -> Int { margin_before + 64 * i }
+
 inline fn non_digits(text: [u8], at: Size) -> u64 {
   require at + 64 <= text.size
+  claim marks_separators(result, text, at, at, at + 64)
 
   var digits = [u8(0); 64]
   for k in 0..64 { digits[k] = text[at + k] -% '0' }
   masks.bitmask_x64(k => digits[k] > 9)
 }
 
+inline fn up_to(mask: u64, last_bit: masks.Lane64) -> u64 {
+  claim every k in 0..64 { has_bit(result, k) == (has_bit(mask, k) and k <= last_bit) }
+
+  mask & (u64.max_value() >> (63 - last_bit))
+}
+
 // Copies the fields that end in 64 bytes of text. Six are copied whether they're there or not,
 // since that's usually all, and a spare copy costs less than a mispredicted branch.
-inline fn copy_window(text: [u8], at: Size, ends: u64, edit fields: [u8], first: Size) {
+inline fn copy_window(
+  text: [u8],
+  at: Size,
+  end: ProofOnly<Int>,
+  ends: u64,
+  edit fields: [u8],
+  first: Size,
+) {
+  proved require margin_before <= at <= end <= at + 64, marks_separators(ends, text, at, at, end)
+  proved require first == separators(text, at).size, has_fields(fields, text, separators(text, at))
+  spec total = first + ends.count_ones()
+  claim total == separators(text, end).size, has_fields(fields, text, separators(text, end))
+
+  proof window_starts(fields, text, at, end, ends)
   var left = ends
   for k in 0..6 {
+    invariant is_partway(fields, text, at, end, left, total)
+    invariant if left == 0 { total <= first + k } else { first + k + left.count_ones() == total }
+
+    spec before = fields
     copy_field(text, at + masks.first_set_bit(left), edit fields, first + k)
+    proof window_advances(before, fields, text, at, end, left, total, first + k)
+    proof clearing_counts(left)
     left = masks.clear_first_set_bit(left)
   }
 
   var index = first + 6
   while left != 0 {
+    invariant is_partway(fields, text, at, end, left, total)
+    invariant left == 0 or index + left.count_ones() == total
+
     if index >= max_span { panic("a span has no more fields than bytes") }
+    spec before = fields
     copy_field(text, at + masks.first_set_bit(left), edit fields, index)
+    proof window_advances(before, fields, text, at, end, left, total, index)
+    proof clearing_counts(left)
     left = masks.clear_first_set_bit(left)
     index += 1
   }
+
+  proof unfold is_partway(fields, text, at, end, left, total)
 }
 
 inline fn copy_field(text: [u8], last: Size, edit fields: [u8], index: Size) {
+  claim has_field(fields, index, text, last)
+  claim every at in 0..index * field_size { fields[at] == (old fields)[at] }
+
   to = index * field_size
   fields[to..to + field_size].copy_from(text[last + 1 - field_size..last + 1])
 }
