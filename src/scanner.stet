@@ -5,10 +5,11 @@
 //
 // A span is parsed in two passes. The first copies the 16 bytes that end at each byte that isn't a
 // digit. That lines up the numbers as *fields*, and the second pass converts 16 fields at a time.
-part proofs/fields
+part proofs/fields, proofs/digits, proofs/spans
 
 import masks
-import ./board
+import ./board { Mat, paired }
+import ./listing { is_good_line, is_good_text, mats_in, mats_on }
 
 const max_span = 4096
 const field_size = 16
@@ -24,13 +25,20 @@ const fields_size = (max_span + 64) * field_size
 // Holds the buffers, so that they can be used again.
 pub type Scanner { fields: List<u8>, numbers: List<u32>, count: Size }
   where fields.size == fields_size and count <= numbers.size
+  claim @count % 2 == 0
+
+pub spec fn Scanner.mats(self) -> [Mat] { paired(@numbers[..@count]) }
 
 pub fn Scanner.new() -> Scanner {
   Scanner { fields: List.filled(fields_size, u8(0)), numbers: [], count: 0 }
 }
 
 // The row and the column of each mat in the text that was last scanned.
-pub fn Scanner.coordinates(self) -> [u32] { @numbers[..@count] }
+pub fn Scanner.coordinates(self) -> [u32] {
+  claim paired(result) == @mats()
+
+  @numbers[..@count]
+}
 
 // Fails with the first bad line's `board.Problem`. It doesn't look for repeated mats.
 pub fn Scanner.scan(edit self, text: [u8]) {
@@ -82,15 +90,31 @@ inline fn Scanner.make_room(edit self, more: Size) {
 // Takes a span with its margins. Adds nothing and returns false, unless every line is simple.
 fn Scanner.add_simple_lines(edit self, text: [u8]) -> Bool {
   require 0 < text.size - margin_before - margin_after <= max_span
+  proved require is_span(text)
+  spec span = text[margin_before..text.size - margin_after]
+  claim if result {
+    is_good_text(span) and @mats() == (old self).mats() + mats_in(span)
+  }
+
+  claim result or @mats() == (old self).mats()
 
   count = copy_fields(text, edit @fields)
   if count % 2 != 0 { return false }
 
   padded = count.round_up(16)
+  spec (copied, lasts) = (@fields, separators(text, text.size - margin_after))
   @fields[count * field_size..][..filler.size].copy_from(filler)
   @make_room(padded)
-  if not convert(@fields[..padded * field_size], edit @numbers[@count..@count + padded]) {
-    return false
+  is_simple = convert(@fields[..padded * field_size], edit @numbers[@count..@count + padded])
+  prove @numbers[..@count] == (old @numbers)[..@count]
+  if not is_simple { return false }
+
+  proof {
+    (all, added) = (@numbers[..@count + count], @numbers[@count..@count + count])
+    fields_are_kept(copied, @fields[..padded * field_size], text, lasts)
+    span_is_simple(@fields[..padded * field_size], text, added)
+    board.pairs_join(all, @count)
+    prove all[..@count] == @numbers[..@count], all[@count..] == added
   }
 
   @count += count
@@ -232,11 +256,21 @@ fn alternate(row: u32, column: u32) -> Lanes {
 // others have four digits each. Whatever comes before the number's first digit is *junk*.
 simd fn convert(fields: [u8], edit numbers: [u32]) -> Bool {
   require fields.size == numbers.size * field_size
+  claim if result {
+    every i in 0..numbers.size / 16 * 16 { is_converted(fields, i, numbers[i]) }
+  }
 
   var wrong_ending = [u32(0); 16], has_start = [u32(1); 16]
   var most_high = [u32(0); 16], carries = [u32(0); 16]
   var at: Size = 0
   while at + 16 <= numbers.size {
+    invariant at % 16 == 0, at <= numbers.size, every k in 0..16 { has_start[k] <= 1 }
+    invariant if all_pass(wrong_ending, has_start, most_high, carries) {
+      every i in 0..at { is_converted(fields, i, numbers[i]) }
+    }
+
+    spec (old_ending, old_start, old_high, old_carries) =
+      (wrong_ending, has_start, most_high, carries)
     (high, middle, low) = load_words(fields, at * field_size)
     var high_junk = [u32(0); 16], middle_junk = [u32(0); 16], low_junk = [u32(0); 16]
     for k in 0..16 {
@@ -260,6 +294,36 @@ simd fn convert(fields: [u8], edit numbers: [u32]) -> Bool {
       carries[k] |= scaled & ~sums[k]
     }
 
+    prove every k in 0..16 {
+      if passes(wrong_ending[k], has_start[k], most_high[k], carries[k]) {
+        passes(old_ending[k], old_start[k], old_high[k], old_carries[k])
+          and is_converted(fields, at + k, sums[k])
+      }
+    } by {
+      field = nth_field(fields, at + k)
+      prove field.junk_bits()
+          == Field { high: high_junk[k], middle: middle_junk[k], low: low_junk[k] } by {
+        unfold field.junk_bits()
+      }
+
+      prove field.value() == highs[k] * 10_000_000 + middles[k] * 1000 + lows[k] by {
+        unfold field.value()
+      }
+
+      prove endings[k] == if (at + k) % 2 == 0 { 0x2010_0000 } else { 0x0a10_0000 }
+      failures_stay(
+        old_ending[k],
+        low[k] ^ endings[k],
+        old_start[k],
+        high_junk[k],
+        old_carries[k],
+        (highs[k] *% 10_000_000) & ~sums[k],
+      )
+      sum_is_exact(highs[k], middles[k], lows[k])
+      ending_is_right(low[k], endings[k])
+      unfold field.is_read_as(sums[k], (at + k) % 2 == 0)
+    }
+
     for k in 0..16 { numbers[at + k] = sums[k] }
     at += 16
   }
@@ -276,6 +340,12 @@ simd fn convert(fields: [u8], edit numbers: [u32]) -> Bool {
 
 // Returns the last three words of 16 fields.
 inline fn load_words(fields: [u8], at: Size) -> (Lanes, Lanes, Lanes) {
+  claim every k in 0..16 {
+    at + 16 * field_size <= fields.size
+      and field_at(fields, at + k * field_size + 15)
+        == Field { high: result.0[k], middle: result.1[k], low: result.2[k] }
+  }
+
   var rows = [[u32(0); 16]; 4]
   for j in 0..4 {
     for k in 0..16 { rows[j][k] = fields.load_le32(at + 64 * j + 4 * k) }
@@ -287,6 +357,11 @@ inline fn load_words(fields: [u8], at: Size) -> (Lanes, Lanes, Lanes) {
 }
 
 inline fn every_other(first: Lanes, second: Lanes, from: Int) -> Lanes {
+  proved require from is 0 | 1
+  claim every k in 0..16 {
+    result[k] == if k < 8 { first[2 * k + from] } else { second[2 * k - 16 + from] }
+  }
+
   var lanes = [u32(0); 16]
   for k in 0..16 {
     lanes[k] = if k < 8 { first[2 * k + from] } else { second[2 * k - 16 + from] }
@@ -320,6 +395,14 @@ inline fn word_values(
   weights: [i8; 64],
   pair_weight: i32,
 ) -> Lanes {
+  spec has_four = pair_weight == 100
+  proved require weights == if has_four { four_digits } else { three_digits }
+  proved require has_four or pair_weight == 10
+  claim every k in 0..16 {
+    kept_word = kept_digits(words[k], junk_bits[k])
+    result[k] == if has_four { four_digit_value(kept_word) } else { three_digit_value(kept_word) }
+  }
+
   var kept = [u32(0); 16], digits = [u8(0); 64], pairs = [i16(0); 32], values = [u32(0); 16]
   for k in 0..16 { kept[k] = words[k] & 0x0f0f_0f0f & ~junk_bits[k] }
   for k in 0..64 { digits[k] = u8.wrap(kept[k / 4] >> (8 * (k % 4))) }
@@ -331,6 +414,21 @@ inline fn word_values(
 
   for k in 0..16 {
     values[k] = u32.wrap(i32(pairs[2 * k]) * pair_weight + i32(pairs[2 * k + 1]))
+  }
+
+  prove every k in 0..16 {
+    values[k] == if has_four { four_digit_value(kept[k]) } else { three_digit_value(kept[k]) }
+  } by {
+    prove digits[4 * k] == byte_in(kept[k], 0), digits[4 * k + 1] == byte_in(kept[k], 1)
+    prove digits[4 * k + 2] == byte_in(kept[k], 2), digits[4 * k + 3] == byte_in(kept[k], 3)
+    prove weights[4 * k] == 10, weights[4 * k + 1] == 1
+    prove weights[4 * k + 2] == (if has_four { 10 } else { 1 }),
+      weights[4 * k + 3] == (if has_four { 1 } else { 0 })
+    prove pairs[2 * k] == digits[4 * k] * 10 + digits[4 * k + 1]
+    prove pairs[2 * k + 1]
+      == if has_four { digits[4 * k + 2] * 10 + digits[4 * k + 3] } else { Int(digits[4 * k + 2]) }
+    unfold four_digit_value(kept[k])
+    unfold three_digit_value(kept[k])
   }
 
   values

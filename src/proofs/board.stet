@@ -22,3 +22,8 @@ pub proof fn worth_of_both(first: [Mat], second: [Mat]) {
     xor.regroups(worth_of(first), worth_of(rest), nimber.product(last.row, last.column))
   }
 }
+
+pub proof fn pairs_join(all: [u32], at: Int) {
+  require 0 <= at <= all.size, at % 2 == 0
+  claim paired(all) == paired(all[..at]) + paired(all[at..])
+}

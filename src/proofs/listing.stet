@@ -100,3 +100,13 @@ pub proof fn whole_piece(contents: [u8]) {
 
   empty_text(piece(contents, 0, 0))
 }
+
+pub proof fn slices_join(text: [u8], from: Int, middle: Int, to: Int) {
+  require 0 <= from <= middle <= to <= text.size,
+    middle == from or middle == to or text[middle - 1] == '\n'
+  claim reads_as_both(text[from..to], text[from..middle], text[middle..to])
+
+  splits_at(text[from..to], middle - from)
+  prove text[from..to][..middle - from] == text[from..middle],
+    text[from..to][middle - from..] == text[middle..to]
+}
