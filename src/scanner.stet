@@ -9,7 +9,7 @@ part proofs/fields, proofs/digits, proofs/spans
 
 import masks
 import ./board { Mat, paired }
-import ./listing { is_good_line, is_good_text, mats_in, mats_on }
+import ./listing { is_cut, is_good_line, is_good_text, mats_in, mats_on }
 
 const max_span = 4096
 const field_size = 16
@@ -42,19 +42,24 @@ pub fn Scanner.coordinates(self) -> [u32] {
 
 // Fails with the first bad line's `board.Problem`. It doesn't look for repeated mats.
 pub fn Scanner.scan(edit self, text: [u8]) {
+  claim succeeds == is_good_text(text)
+  claim if succeeds { @mats() == mats_in(text) }
+
+  proof listing.empty_text(text[..0])
   @count = 0
   var at: Size = 0
   while at < text.size {
-    if simple_span_size(text, at) is some(size) {
-      if not @add_simple_lines(text[at - margin_before..at + size + margin_after]) {
-        @add_lines(text[at..at + size])
-      }
+    invariant is_cut(text, at), is_good_text(text[..at]), @mats() == mats_in(text[..at])
 
+    if simple_span_size(text, at) is some(size) {
+      spec span = text[at..at + size]
+      proof listing.next_piece(text, at, at + size)
+      with_margins = text[at - margin_before..at + size + margin_after]
+      prove with_margins[margin_before..margin_before + size] == span
+      if not @add_simple_lines(with_margins) { @add_lines(text[at..at + size]) }
       at += size
     } else {
-      size = text[at..].find_or_end('\n')
-      @add_line(text[at..at + size])
-      at += size + 1
+      at = @add_line_at(text, at)
     }
   }
 }
@@ -67,15 +72,52 @@ inline fn simple_span_size(text: [u8], at: Size) -> Size? {
 }
 
 fn Scanner.add_lines(edit self, text: [u8]) {
-  var at = text.skip(0, "\n")
-  while at < text.size {
-    end = at + text[at..].find_or_end('\n')
-    @add_line(text[at..end])
-    at = text.skip(end, "\n")
+  spec before = (old self).mats()
+  claim succeeds == is_good_text(text)
+  claim if succeeds { @mats() == before + mats_in(text) }
+
+  proof listing.empty_text(text[..0])
+  var at: Size = 0
+  loop {
+    invariant is_cut(text, at), is_good_text(text[..at]), @mats() == before + mats_in(text[..at])
+
+    start = text.skip(at, "\n")
+    proof listing.blank_lines(text[at..start])
+    proof listing.next_piece(text, at, start)
+    if start == text.size { return }
+    at = @add_line_at(text, start)
   }
 }
 
+// Returns where the next line starts.
+inline fn Scanner.add_line_at(edit self, text: [u8], at: Size) -> Size {
+  require at < text.size
+  proved require is_cut(text, at), is_good_text(text[..at])
+  claim if fails { not is_good_text(text) }
+  claim if succeeds {
+    at < result
+      and is_cut(text, result)
+      and is_good_text(text[..result])
+      and @mats() == (old self).mats() + mats_in(text[at..result])
+      and mats_in(text[..result]) == mats_in(text[..at]) + mats_in(text[at..result])
+  }
+
+  end = at + text[at..].find_or_end('\n')
+  next = min(end + 1, text.size)
+  proof {
+    prove text[at..next][..end - at] == text[at..end]
+    listing.line_with_ending(text[at..next], end - at)
+    listing.next_piece(text, at, next)
+  }
+
+  @add_line(text[at..end])
+  next
+}
+
 fn Scanner.add_line(edit self, line: [u8]) {
+  claim succeeds == is_good_line(line)
+  claim if succeeds { @mats() == (old self).mats() + mats_on(line) }
+
   mat = board.parse_line(line) else return
   @make_room(2)
   @numbers[@count] = mat.row

@@ -110,3 +110,25 @@ pub proof fn slices_join(text: [u8], from: Int, middle: Int, to: Int) {
   prove text[from..to][..middle - from] == text[from..middle],
     text[from..to][middle - from..] == text[middle..to]
 }
+
+// What a reader needs to know of the piece that it has come to.
+pub proof fn next_piece(text: [u8], from: Int, to: Int) {
+  require is_cut(text, from), is_cut(text, to), from <= to
+  claim reads_as_both(text[..to], text[..from], text[from..to])
+  claim if is_good_text(text) { is_good_text(text[..to]) }
+
+  slices_join(text, 0, from, to)
+  splits_at(text, to)
+}
+
+pub proof fn blank_lines(text: [u8]) {
+  require every byte in text { byte == '\n' }
+  decreases text.size
+  claim is_good_text(text), mats_in(text).size == 0
+
+  empty_text(text[..0])
+  if text.size > 0 {
+    splits_around(text, 0)
+    blank_lines(text[1..])
+  }
+}
