@@ -2,8 +2,11 @@
 //
 // A line belongs to the block that has the LF before it, and the first line to block 0. So a
 // block's last line usually ends in the next block.
+part proofs/blocks
+
 import io
-import ./listing { byte_order_mark }
+import ./board { Mat, paired }
+import ./listing { byte_order_mark, is_cut, is_good_text, piece }
 import ./scanner { Scanner }
 
 pub type BlockSize = Int where 1 <= it <= 1 << 30
@@ -12,6 +15,11 @@ pub type BlockSize = Int where 1 <= it <= 1 << 30
 pub data Layout { file_size: Size, block_size: BlockSize }
 
 pub fn Layout.block_count(self) -> Size { @file_size.ceil_div(@block_size) }
+
+// Whether the file had these contents when it was opened, and every read since has agreed.
+pub spec fn Layout.fits(self, file: io.File, contents: [u8]) -> Bool {
+  contents.size == @file_size and io.holds(file.name, contents)
+}
 
 inline fn Layout.start_of(self, block: Int) -> Size {
   if block.checked_mul(@block_size) is some(start) and 0 <= start < @file_size { return start }
@@ -26,19 +34,48 @@ pub type BlockReader { buffer: List<u8> = [], scanner: Scanner = Scanner.new() }
 
 pub fn BlockReader.new() -> BlockReader { BlockReader {} }
 
+pub spec fn BlockReader.mats(self) -> [Mat] { @scanner.mats() }
+
 // The row and the column of each mat in the block that was last read.
-pub fn BlockReader.coordinates(self) -> [u32] { @scanner.coordinates() }
+pub fn BlockReader.coordinates(self) -> [u32] {
+  claim paired(result) == @mats()
+
+  @scanner.coordinates()
+}
 
 // Fails with a `board.Problem` if one of the block's lines is bad.
 pub fn BlockReader.read(edit self, file: io.File, layout: Layout, block: Int) {
+  claim every contents: List<u8> {
+    text = layout.text_of(contents, block)
+    if succeeds and layout.fits(file, contents) {
+      is_good_text(text) and @mats() == listing.mats_in(text)
+    }
+  }
+
   (from, to) = load_lines(file, layout, block, edit @buffer)
   lines = @buffer[from..to]
-  @scanner.scan(if block == 0 { lines.strip_prefix(byte_order_mark) else lines } else { lines })
+  text = if block == 0 { lines.strip_prefix(byte_order_mark) else lines } else { lines }
+  prove every contents: List<u8> {
+    if layout.fits(file, contents) { text == layout.text_of(contents, block) }
+  } by {
+    unfold layout.text_of(contents, block)
+    unfold layout.bytes_of(contents, block)
+    cuts_are_in_order(layout, contents, block)
+    unfold piece(contents, layout.cut(contents, block), layout.cut(contents, block + 1))
+  }
+
+  @scanner.scan(text)
 }
 
 // Returns the part of the buffer that has the block's lines.
 fn load_lines(file: io.File, layout: Layout, block: Int, edit buffer: List<u8>) -> (Size, Size) {
   claim if succeeds { result.0 <= result.1 <= buffer.size }
+  claim if succeeds { 0 <= block * layout.block_size < layout.file_size }
+  claim every contents: List<u8> {
+    if succeeds and layout.fits(file, contents) {
+      buffer[result.0..result.1] == layout.bytes_of(contents, block)
+    }
+  }
 
   start = layout.start_of(block)
   rest = layout.file_size - start
@@ -46,10 +83,44 @@ fn load_lines(file: io.File, layout: Layout, block: Int, edit buffer: List<u8>) 
   var size = min(own + overhang, rest)
   load(file, start, 0, size, edit buffer)
 
-  from = if block == 0 { 0 } else { 1 + (buffer[..own].find('\n') else return (0, 0)) }
+  first_end = buffer[..own].find('\n')
+  if block > 0 and first_end is none {
+    prove every contents: List<u8> {
+      if layout.fits(file, contents) { layout.bytes_of(contents, block).size == 0 }
+    } by {
+      block_is_inside_line(layout, contents, block, buffer)
+    }
+
+    return (0, 0)
+  }
+
+  from = if block > 0 and first_end is some(at) { at + 1 } else { 0 }
+  prove every contents: List<u8> {
+    if layout.fits(file, contents) { layout.cut(contents, block) == start + from }
+  } by {
+    if block > 0 { cut_is_found(contents, start, buffer, own, 0, from) }
+  }
+
   loop {
-    if buffer[own..size].find('\n') is some(at) { return (from, own + at + 1) }
-    if size == rest { return (from, size) }
+    invariant own <= size <= rest, size <= buffer.size
+    invariant every contents: List<u8> {
+      if layout.fits(file, contents) { is_loaded(buffer, size, contents, start) }
+    }
+
+    last_end = buffer[own..size].find('\n')
+    if last_end is not none or size == rest {
+      to = if last_end is some(at) { own + at + 1 } else { size }
+      prove every contents: List<u8> {
+        if layout.fits(file, contents) { buffer[from..to] == layout.bytes_of(contents, block) }
+      } by {
+        if own < rest { cut_is_found(contents, start, buffer, size, own, to) }
+        prove layout.cut(contents, block + 1) == start + to
+        unfold layout.bytes_of(contents, block)
+      }
+
+      return (from, to)
+    }
+
     larger = min(2 * size, rest)
     load(file, start, size, larger, edit buffer)
     size = larger
@@ -58,6 +129,12 @@ fn load_lines(file: io.File, layout: Layout, block: Int, edit buffer: List<u8>) 
 
 // Fills one part of a buffer, whose first byte is the file's at `start`.
 inline fn load(file: io.File, start: Size, from: Size, to: Size, edit buffer: List<u8>) {
+  claim every contents: List<u8> {
+    if succeeds and io.holds(file.name, contents) and is_loaded(old buffer, from, contents, start) {
+      is_loaded(buffer, to, contents, start)
+    }
+  }
+
   if buffer.size < to { buffer.grow_to(to, 0) }
 
   // An `io.Reader` fails in the same way if its file gets shorter.
