@@ -3,8 +3,10 @@
 // A mat has a 40-bit hash. Its top byte picks a *bucket*, and the other 32 bits are the *print*
 // that is kept there. Different mats can share a hash, so a match has to be settled by reading its
 // block.
+part proofs/fingerprints
+
 import masks
-import ./board { Mat }
+import ./board { Mat, paired }
 
 pub const bucket_count = 256
 
@@ -27,6 +29,21 @@ pub inline fn Key.hash(self, mat: Mat) -> Hash {
   ((mixed ^ (mixed >> 32)) *% @second) >> 24
 }
 
+pub spec fn hash_of(key: Key, mat: Mat) -> Hash {
+  opaque
+
+  claim result < 1 << 40
+
+  key.hash(mat)
+}
+
+// What's remembered of one mat.
+pub spec data Entry { block: Int, hash: Hash }
+
+pub spec fn entries_for(key: Key, block: Int, mats: [Mat]) -> List<Entry> {
+  mats.map(mat => Entry { block, hash: hash_of(key, mat) })
+}
+
 // A bucket's count has to fit in a byte. This size is also an odd number of cache lines, which
 // spreads the buckets over the cache.
 pub const bucket_room = 240
@@ -39,11 +56,20 @@ type Buckets = [[u32; bucket_room]; bucket_count]
 data Mark { block: Int, counts: Counts }
 
 // The prints from a few blocks, packed in order of bucket. `starts` are counted from `offset`.
-type Segment { offset: Size, starts: [u16; bucket_count], counts: Counts, marks: List<Mark> }
+type Segment {
+  offset: Size,
+  starts: [u16; bucket_count],
+  counts: Counts,
+  marks: List<Mark>,
+  entries: ProofOnly<List<Entry>>,
+}
 
 // The prints that one core has collected. They're in one list, which is large enough for huge
 // pages.
 pub type Shard { prints: List<u32>, segments: List<Segment> }
+  claim every segment in @segments { segment.is_packed_in(@prints) }
+
+pub spec fn Shard.entries(self) -> List<Entry> { @segments.flat_map(segment => segment.entries) }
 
 // A *run* is one segment's part of a bucket.
 pub data Run { prints: [u32] } where prints.size <= bucket_room
@@ -115,10 +141,22 @@ pub type Collector {
   counts: Counts = [0; bucket_count],
   marks: List<Mark> = [],
   shard: Shard,
+
+  // What's in the buckets, up to the last mark and after it.
+  marked: ProofOnly<List<Entry>> = proof_only([]),
+  unmarked: ProofOnly<List<Entry>> = proof_only([]),
 }
+  claim are_stored(@marked + @unmarked, @counts, @buckets.value), are_marked(@marked, @marks)
+
+pub spec fn Collector.entries(self) -> List<Entry> { @shard.entries() + @marked + @unmarked }
+
+// Whether it has taken whole blocks with this key, as it has unless `add` failed.
+pub spec fn Collector.is_ready(self, key: Key) -> Bool { @key == key and @unmarked.is_empty() }
 
 // Room is reserved for `likely_most` prints, since growing is slow and unused room costs nothing.
 pub fn Collector.new(key: Key, likely_most: Size = 0) -> Collector {
+  claim result.is_ready(key), result.entries().is_empty()
+
   var shard = Shard { prints: [], segments: [] }
   shard.prints.reserve_exact(likely_most)
   Collector { key, buckets: Box.of([[u32(0); bucket_room]; bucket_count]), shard }
@@ -128,51 +166,174 @@ const batch_size = 256
 
 // Takes each mat's row and then its column.
 pub fn Collector.add(edit self, block: Int, coordinates: [u32]) {
-  var buffer = [u64(0); batch_size]
-  for batch in coordinates.chunks(2 * batch_size) {
-    edit hashes = buffer[..batch.size / 2]
-    hash_all(@key, batch, edit hashes)
-    var done = scatter(hashes, edit @counts, edit @buckets.value)
-    while done < hashes.size {
-      if @print_count() < bucket_count * bucket_room / 4 { fail Crowded {} }
-      @mark(block)
-      @seal()
-      done += scatter(hashes[done..], edit @counts, edit @buckets.value)
+  spec before = (old self).entries()
+  proved require @is_ready(@key)
+  claim every key: Key {
+    if succeeds and (old self).is_ready(key) {
+      @is_ready(key) and @entries() == before + entries_for(key, block, paired(coordinates))
     }
+  }
+
+  spec added = entries_for(@key, block, paired(coordinates))
+  var buffer = [u64(0); batch_size], at: Size = 0
+  while at < coordinates.size / 2 {
+    invariant at <= coordinates.size / 2,
+      @key == old @key,
+      @is_in(block),
+      @entries() == before + added[..at]
+
+    size = min(coordinates.size / 2 - at, batch_size)
+    edit hashes = buffer[..size]
+    hash_all(@key, coordinates[2 * at..2 * (at + size)], edit hashes)
+    prove stamped(block, hashes) == added[at..at + size]
+    @add_hashes(block, hashes)
+    at += size
   }
 
   @mark(block)
 }
 
+spec fn Collector.is_in(self, block: Int) -> Bool {
+  every entry in @unmarked { entry.block == block }
+}
+
+inline fn Collector.add_hashes(edit self, block: Int, hashes: [Hash]) {
+  spec before = (old self).entries()
+  proved require @is_in(block)
+  claim @key == old @key
+  claim if succeeds {
+    @is_in(block) and @entries() == before + stamped(block, hashes)
+  }
+
+  var done: Size = 0
+  loop {
+    invariant done <= hashes.size,
+      @key == old @key,
+      @is_in(block),
+      @entries() == before + stamped(block, hashes[..done])
+
+    rest = hashes[done..]
+    placed = scatter(
+      rest,
+      edit @counts,
+      edit @buckets.value,
+      proof_only(@marked + @unmarked),
+      proof_only(block),
+    )
+    prove @marked + @unmarked + stamped(block, rest[..placed])
+      == @marked + (@unmarked + stamped(block, rest[..placed]))
+    prove stamped(block, hashes[..done + placed])
+      == stamped(block, hashes[..done]) + stamped(block, rest[..placed])
+    @unmarked = proof_only(@unmarked + stamped(block, rest[..placed]))
+    done += placed
+    if done == hashes.size { return }
+
+    if @print_count() < bucket_count * bucket_room / 4 { fail Crowded {} }
+    @mark(block)
+    @seal()
+  }
+}
+
 pub fn Collector.finish(edit self) -> Shard {
+  proved require @is_ready(@key)
+  claim result.entries() == (old self).entries()
+
   @seal()
-  Shard { prints: @shard.prints.take(), segments: @shard.segments.take() }
+  replace(edit @shard, Shard { prints: [], segments: [] })
 }
 
 fn Collector.print_count(self) -> Int { @counts.sum(count => Int(count)) }
 
-fn Collector.mark(edit self, block: Int) { @marks.push(Mark { block, counts: @counts }) }
+fn Collector.mark(edit self, block: Int) {
+  proved require @is_in(block)
+  claim @is_ready(old @key), @entries() == (old self).entries()
+
+  proof new_mark_covers_rest(
+    @marks,
+    Mark { block, counts: @counts },
+    @marked,
+    @unmarked,
+    @buckets.value,
+  )
+  @marks.push(Mark { block, counts: @counts })
+  (@marked, @unmarked) = (proof_only(@marked + @unmarked), proof_only([]))
+}
 
 fn Collector.seal(edit self) {
-  offset = @shard.prints.size
-  var starts = [u16(0); bucket_count]
-  for bucket in 0..bucket_count {
-    starts[bucket] =
-      u16.of(@shard.prints.size - offset) else panic("the buckets hold under 65,536 prints")
-    @shard.prints.extend(@buckets.value[bucket][..@counts[bucket]])
-  }
+  proved require @is_ready(@key)
+  claim @is_ready(old @key), @marked.is_empty(), @shard.entries() == (old self).entries()
 
-  // The copy has no spare room.
-  @shard.segments.push(Segment { offset, starts, counts: @counts, marks: copy @marks[..] })
+  prove @marked + @unmarked == @marked
+  @shard.pack(@counts, @buckets.value, @marks, @marked)
   @marks.clear()
   @counts.fill(0)
+  @marked = proof_only([])
+}
+
+fn Shard.pack(
+  edit self,
+  counts: Counts,
+  buckets: Buckets,
+  marks: [Mark],
+  entries: ProofOnly<List<Entry>>,
+) {
+  proved require are_stored(entries, counts, buckets), are_marked(entries, marks)
+  claim @entries() == (old self).entries() + entries
+
+  offset = @prints.size
+  starts = append_runs(counts, buckets, edit @prints)
+
+  // The copy has no spare room.
+  segment = Segment { offset, starts, counts, marks: copy marks, entries }
+  prove segment.is_packed_in(@prints) by { unfold are_stored(entries, counts, buckets) }
+  prove every earlier in @segments { earlier.is_packed_in(@prints) } by {
+    segment_is_kept(earlier, old @prints, @prints)
+  }
+
+  @segments.push(segment)
+}
+
+// Returns where each bucket's run starts, counting from the list's old end.
+inline fn append_runs(
+  counts: Counts,
+  buckets: Buckets,
+  edit prints: List<u32>,
+) -> [u16; bucket_count] {
+  claim (old prints).is_prefix_of(prints)
+  claim every bucket in 0..bucket_count {
+    has_run(prints, old prints.size + result[bucket], buckets[bucket][..counts[bucket]])
+  }
+
+  offset = prints.size
+  var starts = [u16(0); bucket_count]
+  for bucket in 0..bucket_count {
+    invariant (old prints).is_prefix_of(prints)
+    invariant every done in 0..bucket {
+      has_run(prints, offset + starts[done], buckets[done][..counts[done]])
+    }
+
+    spec shorter = prints
+    starts[bucket] = u16.of(prints.size - offset) else panic("the buckets hold under 65,536 prints")
+    prints.extend(buckets[bucket][..counts[bucket]])
+    prove every done in 0..bucket {
+      has_run(prints, offset + starts[done], buckets[done][..counts[done]])
+    } by {
+      run_is_kept(shorter, prints, offset + starts[done], buckets[done][..counts[done]])
+    }
+  }
+
+  starts
 }
 
 simd fn hash_all(key: Key, coordinates: [u32], edit hashes: [Hash]) {
   require hashes.size == coordinates.size / 2
+  claim every i, mat in paired(coordinates) { hashes[i] == hash_of(key, mat) }
 
   var at: Size = 0
   while at + 8 <= hashes.size {
+    invariant at <= hashes.size,
+      every i in 0..at { hashes[i] == hash_of(key, paired(coordinates)[i]) }
+
     var row = [u64(0); 8]
     for k in 0..8 { row[k] = key.hash(mat_at(coordinates, at + k)) }
     for k in 0..8 { hashes[at + k] = row[k] }
@@ -183,28 +344,59 @@ simd fn hash_all(key: Key, coordinates: [u32], edit hashes: [Hash]) {
 }
 
 inline fn mat_at(coordinates: [u32], i: Size) -> Mat {
+  claim i < coordinates.size / 2 and result == paired(coordinates)[i]
+
   Mat { row: coordinates[2 * i], column: coordinates[2 * i + 1] }
 }
 
 // Returns how many hashes it placed before it came to one whose bucket is full.
-fn scatter(hashes: [Hash], edit counts: Counts, edit buckets: Buckets) -> Size {
+fn scatter(
+  hashes: [Hash],
+  edit counts: Counts,
+  edit buckets: Buckets,
+  earlier: ProofOnly<List<Entry>>,
+  block: ProofOnly<Int>,
+) -> Size {
+  proved require are_stored(earlier, counts, buckets)
+  claim result <= hashes.size
+    and are_stored(earlier + stamped(block, hashes[..result]), counts, buckets)
+
   var at: Size = 0
   while at + 8 <= hashes.size {
+    invariant at <= hashes.size
+      and are_stored(earlier + stamped(block, hashes[..at]), counts, buckets)
+
     for k in 0..8 {
-      if not place(hashes[at + k], edit counts, edit buckets) { return at + k }
+      invariant are_stored(earlier + stamped(block, hashes[..at + k]), counts, buckets)
+
+      if not place(hashes, at + k, edit counts, edit buckets, earlier, block) { return at + k }
     }
 
     at += 8
   }
 
   for i in at..hashes.size {
-    if not place(hashes[i], edit counts, edit buckets) { return i }
+    invariant are_stored(earlier + stamped(block, hashes[..i]), counts, buckets)
+
+    if not place(hashes, i, edit counts, edit buckets, earlier, block) { return i }
   }
 
   hashes.size
 }
 
-inline fn place(hash: Hash, edit counts: Counts, edit buckets: Buckets) -> Bool {
+inline fn place(
+  hashes: [Hash],
+  at: Size,
+  edit counts: Counts,
+  edit buckets: Buckets,
+  earlier: ProofOnly<List<Entry>>,
+  block: ProofOnly<Int>,
+) -> Bool {
+  proved require at < hashes.size
+    and are_stored(earlier + stamped(block, hashes[..at]), counts, buckets)
+  claim are_stored(earlier + stamped(block, hashes[..at + Int(result)]), counts, buckets)
+
+  hash = hashes[at]
   bucket = bucket_of(hash)
   count = counts[bucket]
   if count == bucket_room { return false }
@@ -213,5 +405,11 @@ inline fn place(hash: Hash, edit counts: Counts, edit buckets: Buckets) -> Bool 
   buckets[bucket].prefetch(Int(count) + 4)
   buckets[bucket][count] = print_of(hash)
   counts[bucket] = count + 1
+  proof {
+    (done, entry) = (earlier + stamped(block, hashes[..at]), Entry { block, hash })
+    one_more_is_stored(done, entry, old counts, old buckets, counts, buckets)
+    prove done + [entry] == earlier + stamped(block, hashes[..at + 1])
+  }
+
   true
 }
