@@ -71,10 +71,18 @@ pub type Shard { prints: List<u32>, segments: List<Segment> }
 
 pub spec fn Shard.entries(self) -> List<Entry> { @segments.flat_map(segment => segment.entries) }
 
+pub spec fn entries_of(shards: [Shard]) -> List<Entry> { shards.flat_map(shard => shard.entries()) }
+
 // A *run* is one segment's part of a bucket.
 pub data Run { prints: [u32] } where prints.size <= bucket_room
 
+pub spec fn prints_of(runs: [Run]) -> List<u32> { runs.flat_map(run => run.prints) }
+
 inline fn Shard.run(self, segment: Segment, bucket: u8) -> Run {
+  proved require segment.is_packed_in(@prints)
+  claim result.prints == prints_in(segment.entries, bucket)
+
+  proof unfold segment.is_packed_in(@prints)
   start = segment.offset + segment.starts[bucket]
   prints =
     @prints.slice(start, start + segment.counts[bucket]) else panic("a segment is inside its shard")
@@ -82,9 +90,22 @@ inline fn Shard.run(self, segment: Segment, bucket: u8) -> Run {
 }
 
 pub fn runs_of(shards: [Shard], bucket: u8) -> List<Run> {
+  claim prints_of(result) == prints_in(entries_of(shards), bucket)
+
   var runs = List<Run>()
-  for shard in shards {
-    for segment in shard.segments { runs.push(shard.run(segment, bucket)) }
+  for i, shard in shards {
+    spec earlier = entries_of(shards[..i])
+
+    invariant prints_of(runs) == prints_in(earlier, bucket)
+
+    for j, segment in shard.segments {
+      spec done = earlier + shard.segments[..j].flat_map(each => each.entries)
+
+      invariant prints_of(runs) == prints_in(done, bucket)
+
+      proof prints_join(done, segment.entries, bucket)
+      runs.push(shard.run(segment, bucket))
+    }
   }
 
   runs
@@ -92,22 +113,56 @@ pub fn runs_of(shards: [Shard], bucket: u8) -> List<Run> {
 
 // Returns each block that has a mat with this hash, once.
 pub fn blocks_with(shards: [Shard], hash: Hash) -> List<Int> {
-  (bucket, print) = (bucket_of(hash), print_of(hash))
+  claim lists_owners(result, entries_of(shards), hash)
+
   var blocks = List<Int>()
-  for shard in shards {
-    for segment in shard.segments {
-      run = shard.run(segment, bucket).prints
-      if not has_print(run, print) { continue }
-      for at, other in run {
-        if other != print { continue }
-        mark = segment.marks.first_where(mark => at < mark.counts[bucket])
-          else panic("the last mark covers the whole segment")
-        blocks.push_unique(mark.block)
-      }
+  for i, shard in shards {
+    spec earlier = entries_of(shards[..i])
+
+    invariant lists_owners(blocks, earlier, hash)
+
+    for j, segment in shard.segments {
+      invariant lists_owners(
+        blocks,
+        earlier + shard.segments[..j].flat_map(each => each.entries),
+        hash,
+      )
+
+      shard.add_owners(segment, hash, edit blocks)
     }
   }
 
   blocks
+}
+
+// Whether these blocks include that of each entry with this hash.
+pub spec fn lists_owners(blocks: [Int], entries: [Entry], hash: Hash) -> Bool {
+  every entry in entries {
+    if entry.hash == hash { blocks.has(entry.block) }
+  }
+}
+
+inline fn Shard.add_owners(self, segment: Segment, hash: Hash, edit blocks: List<Int>) {
+  proved require segment.is_packed_in(@prints)
+  claim (old blocks).is_prefix_of(blocks), lists_owners(blocks, segment.entries, hash)
+
+  (bucket, print) = (bucket_of(hash), print_of(hash))
+  run = @run(segment, bucket).prints
+  spec own = in_bucket(segment.entries, bucket)
+  prove marks_bucket(segment.marks, bucket, own) by {
+    unfold segment.is_packed_in(@prints)
+    unfold are_marked(segment.entries, segment.marks)
+  }
+
+  if not has_print(run, print) { return }
+  for at, other in run {
+    invariant (old blocks).is_prefix_of(blocks), lists_owners(blocks, own[..at], hash)
+
+    if other != print { continue }
+    mark = segment.marks.first_where(mark => at < mark.counts[bucket])
+      else panic("the last mark covers the whole segment")
+    blocks.push_unique(mark.block)
+  }
 }
 
 pub inline fn prefetch_all(prints: [u32]) {
@@ -115,7 +170,7 @@ pub inline fn prefetch_all(prints: [u32]) {
 }
 
 pub simd fn has_print(prints: [u32], print: u32) -> Bool {
-  tested claim result == prints.has(print)
+  claim result == prints.has(print)
 
   if prints.size < 16 { return prints.has(print) }
 
@@ -123,6 +178,20 @@ pub simd fn has_print(prints: [u32], print: u32) -> Bool {
   var least = [u32(0); 16], at: Size = 0
   for k in 0..16 { least[k] = prints[prints.size - 16 + k] ^ print }
   while at + 16 <= prints.size {
+    invariant at <= prints.size
+    invariant every k in 0..16 {
+      if least[k] == 0 { prints.has(print) }
+    }
+
+    invariant every k in 0..16 {
+      if prints[prints.size - 16 + k] == print { least[k] == 0 }
+    }
+
+    invariant every i in 0..at {
+      if prints[i] == print { least[i % 16] == 0 }
+    },
+      at % 16 == 0
+
     for k in 0..16 { least[k] = min(least[k], prints[at + k] ^ print) }
     at += 16
   }

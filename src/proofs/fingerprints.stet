@@ -152,3 +152,7 @@ proof fn segment_is_kept(segment: Segment, prints: [u32], longer: [u32]) {
     )
   }
 }
+
+pub proof fn prints_join(first: [Entry], second: [Entry], bucket: u8) {
+  claim prints_in(first + second, bucket) == prints_in(first, bucket) + prints_in(second, bucket)
+}
