@@ -2,40 +2,77 @@
 //
 // A bucket's prints go through a Bloom filter that fits in the cache. The few that it may have seen
 // before are then compared with all the earlier ones.
-import ./fingerprints { Hash, Shard, bucket_room, has_print, prefetch_all }
+part proofs/repeats
+
+import ./fingerprints { Run, bucket_room, has_print, prefetch_all, prints_of }
 
 // Holds the filter, so that its memory can be used again.
-pub type Finder { filter: List<u64> = [] }
+pub type Finder {
+  filter: List<u64> = [0, 0],
+  word_bits: Int = 1,
+  masks: [u64; bucket_room] = [0; bucket_room],
+  pub readonly seen: ProofOnly<List<u32>> = proof_only([]),
+} where 1 <= word_bits <= 26 and filter.size == 1 << word_bits
+  claim remembers(@filter, @word_bits, @seen)
+
+// Whether a list has each print that's repeated in `after`, but wasn't yet in `before`.
+pub spec fn has_new_repeats(repeats: [u32], before: [u32], after: [u32]) -> Bool {
+  every print: u32 {
+    after.count_of(print) < 2 or before.count_of(print) >= 2 or repeats.has(print)
+  }
+}
 
 pub fn Finder.new() -> Finder { Finder {} }
 
-// Calls `found` for each of the bucket's hashes that's equal to an earlier one.
-pub fn Finder.each_repeat<E>(edit self, shards: [Shard], bucket: u8, found: fn(Hash) fails E) {
-  runs = fingerprints.runs_of(shards, bucket)
+// Starts on a bucket, whose runs then have to be added in order.
+pub fn Finder.start(edit self, runs: [Run]) {
+  claim @seen.is_empty()
 
   // There's about one word for each print.
   word_bits = u64(runs.sum(run => run.prints.size) * 2 / 3).bit_width().clamp(1, 26)
-  @filter.clear()
-  @filter.grow_to(1 << word_bits, 0)
+  var filter = replace(edit self, Finder {}).filter
+  filter.clear()
+  filter.grow_to(1 << word_bits, 0)
+  self = Finder { filter, word_bits }
+}
 
-  var buffer = [u64(0); bucket_room]
-  for i in 0..runs.size {
-    run = runs[i].prints
-    if runs.get(i + 2) is some(later) { prefetch_all(later.prints) }
-    edit masks = buffer[..run.size]
-    make_masks(run, edit masks)
+// Returns each of this run's prints that's equal to an earlier one in the bucket.
+pub fn Finder.add(edit self, runs: [Run], index: Size) -> List<u32> {
+  require index < runs.size
+  proved require @seen == prints_of(runs[..index])
+  claim @seen == prints_of(runs[..index + 1])
+  claim has_new_repeats(result, old @seen, @seen)
 
-    var at = add_while_new(run, masks, word_bits, edit @filter)
-    while at < run.size {
-      print = run[at]
-      if has_print(run[..at], print) or runs[..i].any(earlier => has_print(earlier.prints, print)) {
-        found(u64(bucket) << 32 | print)
-      }
+  run = runs[index].prints
+  if runs.get(index + 2) is some(later) { prefetch_all(later.prints) }
+  edit masks = @masks[..run.size]
+  make_masks(run, edit masks)
 
-      at += 1
-      at += add_while_new(run[at..], masks[at..], word_bits, edit @filter)
-    }
+  var repeats = List<u32>(), at: Size = 0
+  loop {
+    invariant at <= run.size, remembers(@filter, @word_bits, @seen + run[..at])
+    invariant has_new_repeats(repeats, @seen, @seen + run[..at])
+
+    added =
+      add_while_new(run[at..], masks[at..], @word_bits, edit @filter, proof_only(@seen + run[..at]))
+    prove @seen + run[..at] + run[at..][..added] == @seen + run[..at + added]
+    at += added
+    if at == run.size { break }
+
+    print = run[at]
+    prove @seen + run[..at + 1] == @seen + run[..at] + [print]
+    if has_print(run[..at], print) or is_in_runs(runs[..index], print) { repeats.push(print) }
+    at += 1
   }
+
+  @seen = proof_only(@seen + run)
+  repeats
+}
+
+inline fn is_in_runs(runs: [Run], print: u32) -> Bool {
+  claim result == prints_of(runs).has(print)
+
+  runs.any(run => has_print(run.prints, print))
 }
 
 // A print's top bits choose a word of the filter, and its low bits place three pairs of bits there.
@@ -47,9 +84,12 @@ inline fn mask_of(print: u64) -> u64 {
 
 simd fn make_masks(prints: [u32], edit masks: [u64]) {
   require masks.size == prints.size
+  claim every i, print in prints { masks[i] == bits_for(print) }
 
   var at: Size = 0
   while at + 8 <= prints.size {
+    invariant at <= prints.size, every i in 0..at { masks[i] == bits_for(prints[i]) }
+
     var row = [u64(0); 8]
     for k in 0..8 { row[k] = mask_of(prints[at + k]) }
     for k in 0..8 { masks[at + k] = row[k] }
@@ -60,13 +100,30 @@ simd fn make_masks(prints: [u32], edit masks: [u64]) {
 }
 
 // Returns how many prints it added before it came to one whose bits were all set already.
-simd fn add_while_new(prints: [u32], masks: [u64], word_bits: Int, edit filter: [u64]) -> Size {
+simd fn add_while_new(
+  prints: [u32],
+  masks: [u64],
+  word_bits: Int,
+  edit filter: [u64],
+  seen: ProofOnly<List<u32>>,
+) -> Size {
   require masks.size == prints.size, 1 <= word_bits <= 26, filter.size == 1 << word_bits
+  proved require remembers(filter, word_bits, seen),
+    every i, print in prints { masks[i] == bits_for(print) }
+  claim result <= prints.size and remembers(filter, word_bits, seen + prints[..result])
+  claim result == prints.size or may_have(filter, word_bits, prints[result])
+  claim has_new_repeats([], seen, seen + prints[..result])
 
   for i, print in prints {
+    invariant remembers(filter, word_bits, seen + prints[..i]),
+      has_new_repeats([], seen, seen + prints[..i])
+
+    spec before = filter
     edit word = filter[print >> (32 - word_bits)]
     if word | masks[i] == word { return i }
     word |= masks[i]
+    proof new_print_is_added(before, filter, word_bits, seen + prints[..i], print)
+    prove seen + prints[..i + 1] == seen + prints[..i] + [print]
   }
 
   prints.size

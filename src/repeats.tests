@@ -1,5 +1,5 @@
 import ./board { Mat }
-import ./fingerprints { Collector, Key, bucket_count }
+import ./fingerprints { Collector, Hash, Key, bucket_count }
 import ./plain
 import ./samples { fair_key }
 
@@ -17,7 +17,11 @@ fn expect_same_as_plain(key: Key, mats: [Mat]) {
 
   var finder = Finder.new(), found = List<Hash>()
   for bucket in 0..bucket_count {
-    finder.each_repeat(shards, u8(bucket), hash => found.push(hash))
+    runs = fingerprints.runs_of(shards, u8(bucket))
+    finder.start(runs)
+    for index in 0..runs.size {
+      for print in finder.add(runs, index) { found.push(fingerprints.hash_with(u8(bucket), print)) }
+    }
   }
 
   expect found.sorted() == expected.sorted()

@@ -96,7 +96,15 @@ fn Source.read_share(self, likely_most: Size) -> (u32, Shard) {
 fn Source.check_share(self, shards: [Shard]) {
   var finder = Finder.new(), reader = BlockReader.new()
   while u8.of(Turns.next()) is some(bucket) {
-    finder.each_repeat(shards, bucket, hash => @check_hash(edit reader, shards, hash))
+    runs = fingerprints.runs_of(shards, bucket)
+    finder.start(runs)
+    for index in 0..runs.size {
+      invariant finder.seen == fingerprints.prints_of(runs[..index])
+
+      for print in finder.add(runs, index) {
+        @check_hash(edit reader, shards, fingerprints.hash_with(bucket, print))
+      }
+    }
   }
 }
 
