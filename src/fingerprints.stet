@@ -14,7 +14,7 @@ pub type Hash = u64
 
 pub inline fn bucket_of(hash: Hash) -> u8 { u8.wrap(hash >> 32) }
 
-inline fn print_of(hash: Hash) -> u32 { u32.wrap(hash) }
+pub inline fn print_of(hash: Hash) -> u32 { u32.wrap(hash) }
 
 pub inline fn hash_with(bucket: u8, print: u32) -> Hash { u64(bucket) << 32 | print }
 

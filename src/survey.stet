@@ -2,11 +2,17 @@
 //
 // One pass adds up the worth and takes each mat's fingerprint. Any question about a single mat is
 // settled by reading its block again, so the answers are exact.
+part proofs/survey
+
 import cores
 import io
-import ./blocks { BlockReader, BlockSize, Layout }
-import ./board { Mat, Problem, Summary }
-import ./fingerprints { Collector, Crowded, Hash, Key, Shard }
+import ./blocks { BlockReader, BlockSize, Layout, blocks_make_up_file }
+import ./board { Mat, Problem, Summary, worth_of }
+import ./fingerprints {
+  Collector, Crowded, Entry, Hash, Key, Shard, bucket_of, entries_for, entries_of, hash_of,
+  print_of, prints_in,
+}
+import ./listing { face_up_in }
 import ./repeats { Finder }
 import ./tally { Tally }
 
@@ -21,20 +27,24 @@ type Source { file: read io.File, stat: io.Stat, layout: Layout, key: Key }
 
 pub type Survey { source: Source, worth: u32, shards: List<Shard> }
 
+// Whether this is a survey of a file with these contents.
+pub spec fn Survey.is_of(self, file: io.File, contents: [u8]) -> Bool {
+  @source.file.name == file.name
+    and @source.layout.file_size == contents.size
+    and @worth == worth_of(face_up_in(contents))
+    and is_indexed(@source.key, @source.layout, contents, entries_of(@shards))
+}
+
 pub fn Survey.of(file: io.File, key: Key, block_size: BlockSize = default_block_size) -> Survey {
-  stat = file.stat()
-  source = Source { file, stat, layout: Layout { file_size: file.size(), block_size }, key }
-
-  // A core can collect more mats than this, but it has to make room for them.
-  likely_most = min(source.layout.file_size / 8 / cores.count(), 1 << 24)
-
-  var worth: u32 = 0, shards = List<Shard>()
-  with Turns = TurnCounter {} {
-    for (shard_worth, shard) in take cores.map(workers(), _ => source.read_share(likely_most)) {
-      worth ^= shard_worth
-      shards.push(shard)
+  claim every contents: List<u8> {
+    if succeeds and io.holds(file.name, contents) {
+      listing.is_good_text(listing.without_mark(contents)) and result.is_of(file, contents)
     }
   }
+
+  stat = file.stat()
+  source = Source { file, stat, layout: Layout { file_size: file.size(), block_size }, key }
+  (worth, shards) = source.read_all()
 
   with Turns = TurnCounter {} { _ = cores.map(workers(), _ => source.check_share(shards)) }
 
@@ -77,17 +87,160 @@ fn workers() -> List<Int> { List.filled_by(cores.count(), i => i) }
 
 const blocks_per_turn = 4
 
-// Returns the worth and the fingerprints of the blocks that this core took.
-fn Source.read_share(self, likely_most: Size) -> (u32, Shard) {
+// A proof doesn't know what the counter gives each core, so this is checked on every run.
+fn check_turns(take taken: List<Int>, count: Size) {
+  claim is_permutation(taken, range_list(0, count))
+
+  var sorted = taken
+  sorted.sort()
+  if sorted != List.filled_by(count, i => i) { panic("each turn is taken exactly once") }
+  prove sorted == range_list(0, count)
+}
+
+// Returns the worth and the fingerprints of the whole file.
+fn Source.read_all(self) -> (u32, List<Shard>) {
+  claim every contents: List<u8> {
+    if succeeds and @fits(contents) {
+      listing.is_good_text(listing.without_mark(contents))
+        and result.0 == worth_of(face_up_in(contents))
+        and is_indexed(@key, @layout, contents, entries_of(result.1))
+    }
+  }
+
+  var blocks = List<Int>(), worth: u32 = 0, shards = List<Shard>()
+  for share in take @read_shares() {
+    invariant every contents: List<u8> {
+      if @fits(contents) {
+        adds_up(@key, @layout, contents, blocks, worth, entries_of(shards))
+      }
+    }
+
+    prove entries_of(shards + [share.shard]) == entries_of(shards) + share.shard.entries()
+    prove every contents: List<u8> {
+      if @fits(contents) {
+        adds_up(
+          @key,
+          @layout,
+          contents,
+          blocks + share.blocks,
+          worth ^ share.worth,
+          entries_of(shards + [share.shard]),
+        )
+      }
+    } by {
+      shares_join(
+        @key,
+        @layout,
+        contents,
+        blocks,
+        worth,
+        entries_of(shards),
+        share.blocks,
+        share.worth,
+        share.shard.entries(),
+      )
+    }
+
+    blocks.extend(share.blocks)
+    worth ^= share.worth
+    shards.push(take share.shard)
+  }
+
+  spec taken = blocks
+  check_turns(blocks, @layout.block_count())
+  prove every contents: List<u8> {
+    if @fits(contents) {
+      listing.is_good_text(listing.without_mark(contents))
+        and worth == worth_of(face_up_in(contents))
+        and is_indexed(@key, @layout, contents, entries_of(shards))
+    }
+  } by {
+    shares_cover_file(@key, @layout, contents, taken, worth, entries_of(shards))
+  }
+
+  (worth, shards)
+}
+
+// The blocks that one core took, with their worth and their fingerprints.
+type Share { blocks: List<Int>, worth: u32, shard: Shard }
+
+spec fn Share.is_of(self, key: Key, layout: Layout, contents: [u8]) -> Bool {
+  adds_up(key, layout, contents, @blocks, @worth, @shard.entries())
+}
+
+fn Source.read_shares(self) -> List<Share> {
+  claim every contents: List<u8> {
+    if succeeds and @fits(contents) {
+      every share in result { share.is_of(@key, @layout, contents) }
+    }
+  }
+
+  // A core can collect more mats than this, but it has to make room for them.
+  likely_most = min(@layout.file_size / 8 / cores.count(), 1 << 24)
+  with Turns = TurnCounter {} { return cores.map(workers(), _ => @read_share(likely_most)) }
+}
+
+fn Source.read_share(self, likely_most: Size) -> Share {
+  claim every contents: List<u8> {
+    if succeeds and @fits(contents) { result.is_of(@key, @layout, contents) }
+  }
+
   var reader = BlockReader.new(), tally = Tally.new(), collector = Collector.new(@key, likely_most)
+  var blocks = List<Int>()
   block_count = @layout.block_count()
   loop {
+    invariant collector.is_ready(@key)
+    invariant every contents: List<u8> {
+      if @fits(contents) {
+        adds_up(@key, @layout, contents, blocks, tally.total(), collector.entries())
+      }
+    }
+
     first = Turns.next() * blocks_per_turn
-    if first >= block_count { return (tally.worth(), collector.finish()) }
+    if first >= block_count {
+      return Share { blocks, worth: tally.worth(), shard: collector.finish() }
+    }
+
     for block in first..min(first + blocks_per_turn, block_count) {
+      invariant collector.is_ready(@key)
+      invariant every contents: List<u8> {
+        if @fits(contents) {
+          adds_up(@key, @layout, contents, blocks, tally.total(), collector.entries())
+        }
+      }
+
       reader.read(@file, @layout, block) catch Problem(_) { fail Declined.bad_line }
+      spec (worth, entries) = (worth_of(reader.mats()), entries_for(@key, block, reader.mats()))
+      prove every contents: List<u8> {
+        if @fits(contents) {
+          adds_up(
+            @key,
+            @layout,
+            contents,
+            blocks + [block],
+            tally.total() ^ worth,
+            collector.entries() + entries,
+          )
+        }
+      } by {
+        prove @layout.mats_in(contents, [block]) == reader.mats()
+        prove entries_in(@key, @layout, contents, [block]) == entries
+        shares_join(
+          @key,
+          @layout,
+          contents,
+          blocks,
+          tally.total(),
+          collector.entries(),
+          [block],
+          worth,
+          entries,
+        )
+      }
+
       tally.add(reader.coordinates())
       collector.add(block, reader.coordinates()) catch Crowded(_) { fail Declined.crowded }
+      blocks.push(block)
     }
   }
 }

@@ -27,3 +27,40 @@ pub proof fn pairs_join(all: [u32], at: Int) {
   require 0 <= at <= all.size, at % 2 == 0
   claim paired(all) == paired(all[..at]) + paired(all[at..])
 }
+
+pub proof fn removal_changes_worth(mats: [Mat], at: Int, mat: Mat) {
+  require 0 <= at < mats.size, mats[at] == mat
+  claim worth_of(mats.without(at)) == worth_of(mats) ^ nimber.product(mat.row, mat.column)
+
+  last = mats.size - 1
+  if at < last {
+    removal_changes_worth(mats[..last], at, mat)
+    prove mats.without(at)[..last - 1] == mats[..last].without(at)
+    prove mats.without(at)[last - 1] == mats[last]
+    (rest, removed) = (worth_of(mats[..last]), nimber.product(mat.row, mat.column))
+    latest = nimber.product(mats[last].row, mats[last].column)
+    prove worth_of(mats) == rest ^ latest
+    prove worth_of(mats.without(at)) == rest ^ removed ^ latest
+    prove rest ^ removed ^ latest == rest ^ latest ^ removed by bits
+  } else {
+    prove mats.without(at) == mats[..last]
+  }
+}
+
+pub proof fn order_keeps_worth(a: [Mat], b: [Mat]) {
+  require every mat: Mat { a.count_of(mat) == b.count_of(mat) }
+  decreases a.size
+  claim worth_of(a) == worth_of(b)
+
+  if a.last() is some(last) {
+    prove a.count_of(last) > 0
+    prove b.has(last)
+    if b.find_where(other => other == last) is some(at) {
+      removal_changes_worth(b, at, last)
+      order_keeps_worth(a[..a.size - 1], b.without(at))
+      xor.cancels(worth_of(b), nimber.product(last.row, last.column))
+    }
+  } else {
+    prove b.size == 0 or b.count_of(b[0]) > 0
+  }
+}

@@ -100,25 +100,6 @@ proof fn turn_changes_worth(face_up: [Mat], row: u32, column: u32) {
 
   mat = Mat { row, column }
   if face_up.find_where(other => other == mat) is some(at) {
-    removal_changes_worth(face_up, at, mat)
-  }
-}
-
-proof fn removal_changes_worth(mats: [Mat], at: Int, mat: Mat) {
-  require 0 <= at < mats.size, mats[at] == mat
-  claim worth_of(mats.without(at)) == worth_of(mats) ^ nimber.product(mat.row, mat.column)
-
-  last = mats.size - 1
-  if at < last {
-    removal_changes_worth(mats[..last], at, mat)
-    prove mats.without(at)[..last - 1] == mats[..last].without(at)
-    prove mats.without(at)[last - 1] == mats[last]
-    (rest, removed) = (worth_of(mats[..last]), nimber.product(mat.row, mat.column))
-    latest = nimber.product(mats[last].row, mats[last].column)
-    prove worth_of(mats) == rest ^ latest
-    prove worth_of(mats.without(at)) == rest ^ removed ^ latest
-    prove rest ^ removed ^ latest == rest ^ latest ^ removed by bits
-  } else {
-    prove mats.without(at) == mats[..last]
+    board.removal_changes_worth(face_up, at, mat)
   }
 }
