@@ -2,7 +2,7 @@
 //
 // One pass adds up the worth and takes each mat's fingerprint. Any question about a single mat is
 // settled by reading its block again, so the answers are exact.
-part proofs/survey
+part proofs/survey, proofs/copies
 
 import cores
 import io
@@ -10,10 +10,10 @@ import ./blocks { BlockReader, BlockSize, Layout, blocks_make_up_file }
 import ./board { Mat, Problem, Summary, worth_of }
 import ./fingerprints {
   Collector, Crowded, Entry, Hash, Key, Shard, bucket_of, entries_for, entries_of, hash_of,
-  print_of, prints_in,
+  hash_with, print_of, prints_in,
 }
 import ./listing { face_up_in }
-import ./repeats { Finder }
+import ./repeats { Finder, has_new_repeats }
 import ./tally { Tally }
 
 // A survey only vouches for a good board, in a file that stays as it is. Any other has to be read
@@ -28,45 +28,77 @@ type Source { file: read io.File, stat: io.Stat, layout: Layout, key: Key }
 pub type Survey { source: Source, worth: u32, shards: List<Shard> }
 
 // Whether this is a survey of a file with these contents.
-pub spec fn Survey.is_of(self, file: io.File, contents: [u8]) -> Bool {
-  @source.file.name == file.name
-    and @source.layout.file_size == contents.size
+pub spec fn Survey.is_of(self, contents: [u8]) -> Bool {
+  @source.layout.file_size == contents.size
     and @worth == worth_of(face_up_in(contents))
     and is_indexed(@source.key, @source.layout, contents, entries_of(@shards))
 }
 
+pub spec fn Survey.name(self) -> Str { @source.file.name }
+
+pub spec fn Survey.is_still_of(self, contents: [u8]) -> Bool {
+  @is_of(contents) and io.holds(@name(), contents)
+}
+
 pub fn Survey.of(file: io.File, key: Key, block_size: BlockSize = default_block_size) -> Survey {
+  claim if succeeds { result.name() == file.name }
   claim every contents: List<u8> {
     if succeeds and io.holds(file.name, contents) {
-      listing.is_good_text(listing.without_mark(contents)) and result.is_of(file, contents)
+      listing.is_board(contents) and result.is_of(contents)
     }
   }
 
   stat = file.stat()
   source = Source { file, stat, layout: Layout { file_size: file.size(), block_size }, key }
   (worth, shards) = source.read_all()
-
-  with Turns = TurnCounter {} { _ = cores.map(workers(), _ => source.check_share(shards)) }
-
+  source.check_buckets(shards)
   Survey { source, worth, shards }
 }
 
 pub fn Survey.summary(self) -> Summary {
-  var reader = BlockReader.new(), suitable: Mat? = none
-  if @worth != 0 {
-    suitable =
-      @source.first_mat(edit reader, mat => mat.is_suitable(@worth)) else fail Declined.changed
+  claim every contents: List<u8> {
+    if succeeds and @is_still_of(contents) { result.describes(face_up_in(contents)) }
   }
 
-  can_move =
-    suitable is not none or @source.first_mat(edit reader, Mat.can_be_far_corner) is not none
+  var reader = BlockReader.new(), suitable: Mat? = none
+  if @worth != 0 {
+    suitable = @source.first_mat(edit reader, :suitable(@worth)) else fail Declined.changed
+  }
+
+  proof if suitable is some(mat) { board.suitable_mat_can_move(mat, @worth) }
+  can_move = suitable is not none or @source.first_mat(edit reader, :far_corner) is not none
   Summary(@worth, suitable, can_move)
 }
 
 pub fn Survey.has(self, mat: Mat) -> Bool {
+  claim every contents: List<u8> {
+    if succeeds and @is_still_of(contents) { result == face_up_in(contents).has(mat) }
+  }
+
+  spec (key, layout) = (@source.key, @source.layout)
   var reader = BlockReader.new()
-  for block in fingerprints.blocks_with(@shards, @source.key.hash(mat)) {
-    if @source.read_again(edit reader, block).has(mat) { return true }
+  blocks = fingerprints.blocks_with(@shards, @source.key.hash(mat))
+  proof unfold hash_of(key, mat)
+  for i, block in blocks {
+    invariant every contents: List<u8> {
+      if @is_still_of(contents) { not layout.mats_in(contents, blocks[..i]).has(mat) }
+    }
+
+    if @source.read_again(edit reader, block).has(mat) {
+      prove every contents: List<u8> {
+        if @is_still_of(contents) { face_up_in(contents).has(mat) }
+      } by {
+        block_is_in_file(layout, contents, block, mat)
+      }
+
+      return true
+    }
+  }
+
+  prove every contents: List<u8> {
+    if @is_still_of(contents) { not face_up_in(contents).has(mat) }
+  } by {
+    owners_have_every_copy(key, layout, contents, entries_of(@shards), blocks, mat)
   }
 
   false
@@ -88,11 +120,10 @@ fn workers() -> List<Int> { List.filled_by(cores.count(), i => i) }
 const blocks_per_turn = 4
 
 // A proof doesn't know what the counter gives each core, so this is checked on every run.
-fn check_turns(take taken: List<Int>, count: Size) {
+fn check_turns(taken: [Int], count: Size) {
   claim is_permutation(taken, range_list(0, count))
 
-  var sorted = taken
-  sorted.sort()
+  sorted = taken.sorted()
   if sorted != List.filled_by(count, i => i) { panic("each turn is taken exactly once") }
   prove sorted == range_list(0, count)
 }
@@ -146,7 +177,6 @@ fn Source.read_all(self) -> (u32, List<Shard>) {
     shards.push(take share.shard)
   }
 
-  spec taken = blocks
   check_turns(blocks, @layout.block_count())
   prove every contents: List<u8> {
     if @fits(contents) {
@@ -155,7 +185,7 @@ fn Source.read_all(self) -> (u32, List<Shard>) {
         and is_indexed(@key, @layout, contents, entries_of(shards))
     }
   } by {
-    shares_cover_file(@key, @layout, contents, taken, worth, entries_of(shards))
+    shares_cover_file(@key, @layout, contents, blocks, worth, entries_of(shards))
   }
 
   (worth, shards)
@@ -245,42 +275,200 @@ fn Source.read_share(self, likely_most: Size) -> Share {
   }
 }
 
-// Fails if a mat is repeated in one of the buckets that this core took.
-fn Source.check_share(self, shards: [Shard]) {
-  var finder = Finder.new(), reader = BlockReader.new()
-  while u8.of(Turns.next()) is some(bucket) {
-    runs = fingerprints.runs_of(shards, bucket)
-    finder.start(runs)
-    for index in 0..runs.size {
-      invariant finder.seen == fingerprints.prints_of(runs[..index])
+spec fn Source.is_indexed_by(self, shards: [Shard], contents: [u8]) -> Bool {
+  @fits(contents) and is_indexed(@key, @layout, contents, entries_of(shards))
+}
 
-      for print in finder.add(runs, index) {
-        @check_hash(edit reader, shards, fingerprints.hash_with(bucket, print))
+// Fails if a mat is repeated.
+fn Source.check_buckets(self, shards: [Shard]) {
+  claim every contents: List<u8> {
+    if succeeds and @is_indexed_by(shards, contents) { listing.has_no_repeat(face_up_in(contents)) }
+  }
+
+  buckets = @check_shares(shards).flatten()
+  check_turns(buckets, fingerprints.bucket_count)
+  prove every contents: List<u8> {
+    if @is_indexed_by(shards, contents) { listing.has_no_repeat(face_up_in(contents)) }
+  } by {
+    buckets_cover_mats(@key, face_up_in(contents), buckets)
+  }
+}
+
+fn Source.check_shares(self, shards: [Shard]) -> List<List<Int>> {
+  claim every contents: List<u8> {
+    if succeeds and @is_indexed_by(shards, contents) {
+      every buckets in result { are_clear(@key, face_up_in(contents), buckets) }
+    }
+  }
+
+  with Turns = TurnCounter {} { return cores.map(workers(), _ => @check_share(shards)) }
+}
+
+// Returns the buckets that this core took.
+fn Source.check_share(self, shards: [Shard]) -> List<Int> {
+  claim every contents: List<u8> {
+    if succeeds and @is_indexed_by(shards, contents) {
+      are_clear(@key, face_up_in(contents), result)
+    }
+  }
+
+  var finder = Finder.new(), reader = BlockReader.new(), buckets = List<Int>()
+  while u8.of(Turns.next()) is some(bucket) {
+    invariant every contents: List<u8> {
+      if @is_indexed_by(shards, contents) { are_clear(@key, face_up_in(contents), buckets) }
+    }
+
+    @check_bucket(edit finder, edit reader, shards, bucket)
+    buckets.push(bucket)
+  }
+
+  buckets
+}
+
+fn Source.check_bucket(
+  self,
+  edit finder: Finder,
+  edit reader: BlockReader,
+  shards: [Shard],
+  bucket: u8,
+) {
+  claim every contents: List<u8> {
+    if succeeds and @is_indexed_by(shards, contents) {
+      bucket_is_clear(@key, face_up_in(contents), bucket)
+    }
+  }
+
+  runs = fingerprints.runs_of(shards, bucket)
+  finder.start(runs)
+  spec var settled: List<u32> = []
+  for index in 0..runs.size {
+    invariant finder.seen == fingerprints.prints_of(runs[..index]),
+      has_new_repeats(settled, [], finder.seen)
+    invariant every contents: List<u8> {
+      if @is_indexed_by(shards, contents) {
+        prints_are_clear(@key, face_up_in(contents), bucket, settled)
       }
     }
+
+    prints = finder.add(runs, index)
+    for i, print in prints {
+      invariant every contents: List<u8> {
+        if @is_indexed_by(shards, contents) {
+          prints_are_clear(@key, face_up_in(contents), bucket, settled + prints[..i])
+        }
+      }
+
+      @check_hash(edit reader, shards, hash_with(bucket, print))
+    }
+
+    spec settled = settled + prints
+  }
+
+  prove every contents: List<u8> {
+    if @is_indexed_by(shards, contents) { bucket_is_clear(@key, face_up_in(contents), bucket) }
+  } by {
+    repeats_cover_bucket(@key, @layout, contents, entries_of(shards), bucket, settled)
   }
 }
 
 fn Source.check_hash(self, edit reader: BlockReader, shards: [Shard], hash: Hash) {
+  claim every contents: List<u8> {
+    if succeeds and @is_indexed_by(shards, contents) {
+      hash_is_clear(@key, face_up_in(contents), hash)
+    }
+  }
+
   var seen = Set<Mat>()
-  for block in fingerprints.blocks_with(shards, hash) {
-    for mat in @read_again(edit reader, block) {
+  spec var read_so_far: List<Mat> = []
+  blocks = fingerprints.blocks_with(shards, hash)
+  for i, block in blocks {
+    invariant were_seen_once(@key, read_so_far, hash, seen)
+    invariant every contents: List<u8> {
+      if @fits(contents) { read_so_far == @layout.mats_in(contents, blocks[..i]) }
+    }
+
+    mats = @read_again(edit reader, block)
+    for j, mat in mats {
+      invariant were_seen_once(@key, read_so_far + mats[..j], hash, seen)
+
+      proof unfold hash_of(@key, mat)
+      prove read_so_far + mats[..j + 1] == read_so_far + mats[..j] + [mat]
       if @key.hash(mat) == hash and not seen.add(mat) { fail Declined.repeated }
     }
+
+    spec read_so_far = read_so_far + mats
+  }
+
+  prove every contents: List<u8> {
+    if @is_indexed_by(shards, contents) { hash_is_clear(@key, face_up_in(contents), hash) }
+  } by {
+    owners_clear_hash(@key, @layout, contents, entries_of(shards), blocks, hash, seen)
   }
 }
 
-fn Source.first_mat(self, edit reader: BlockReader, is_wanted: fn(Mat) -> Bool) -> Mat? {
+type Wanted = suitable(position_worth: u32) | far_corner
+
+fn Wanted.accepts(self, mat: Mat) -> Bool {
+  claim result == is_wanted(mat, self)
+
+  match self {
+    :suitable(position_worth) => mat.is_suitable(position_worth)
+    :far_corner => mat.can_be_far_corner()
+  }
+}
+
+fn Source.first_mat(self, edit reader: BlockReader, wanted: Wanted) -> Mat? {
+  claim every contents: List<u8> {
+    if succeeds and @fits(contents) { is_first(result, face_up_in(contents), wanted) }
+  }
+
   for block in 0..@layout.block_count() {
-    for mat in @read_again(edit reader, block) {
-      if is_wanted(mat) { return mat }
+    invariant every contents: List<u8> {
+      if @fits(contents) {
+        is_first(none, @layout.mats_in(contents, range_list(0, block)), wanted)
+      }
     }
+
+    found = first_in(@read_again(edit reader, block), wanted)
+    prove every contents: List<u8> {
+      if @fits(contents) {
+        is_first(found, @layout.mats_in(contents, range_list(0, block + 1)), wanted)
+          and (found is none or is_first(found, face_up_in(contents), wanted))
+      }
+    } by {
+      first_in_next_block(@layout, contents, block, found, wanted)
+    }
+
+    if found is not none { return found }
+  }
+
+  prove every contents: List<u8> {
+    if @fits(contents) {
+      face_up_in(contents) == @layout.mats_in(contents, range_list(0, @layout.block_count()))
+    }
+  } by {
+    blocks_make_up_file(@layout, contents)
+  }
+
+  none
+}
+
+fn first_in(mats: [Mat], wanted: Wanted) -> Mat? {
+  claim is_first(result, mats, wanted)
+
+  for mat in mats {
+    if wanted.accepts(mat) { return mat }
   }
 
   none
 }
 
 fn Source.read_again(self, edit reader: BlockReader, block: Int) -> List<Mat> {
+  claim if succeeds { 0 <= block < @layout.block_count() }
+  claim every contents: List<u8> {
+    if succeeds and @fits(contents) { result == block_mats(@layout, contents, block) }
+  }
+
   reader.read(@file, @layout, block) catch Problem(_) { fail Declined.changed }
   if @file.stat() != @stat { fail Declined.changed }
   board.mats_of(reader.coordinates())

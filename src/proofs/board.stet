@@ -64,3 +64,11 @@ pub proof fn order_keeps_worth(a: [Mat], b: [Mat]) {
     prove b.size == 0 or b.count_of(b[0]) > 0
   }
 }
+
+pub proof fn suitable_mat_can_move(mat: Mat, worth: u32) {
+  require suits(mat, worth)
+  claim mat.row > 0, mat.column > 0
+
+  nimber.product_distributes(0, 0, mat.row)
+  nimber.product_distributes(0, 0, mat.column)
+}

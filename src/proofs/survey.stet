@@ -162,3 +162,89 @@ proof fn block_has_entries(key: Key, layout: Layout, contents: [u8], blocks: [In
       == Entry { block, hash: hash_of(key, mat) }
   }
 }
+
+proof fn next_block(layout: Layout, contents: [u8], block: Int) {
+  require contents.size == layout.file_size, 0 <= block < layout.block_count()
+
+  spec done = layout.mats_in(contents, range_list(0, block + 1))
+  claim done == layout.mats_in(contents, range_list(0, block)) + block_mats(layout, contents, block)
+  claim done.is_prefix_of(face_up_in(contents))
+
+  blocks_make_up_file(layout, contents)
+  rest = range_list(block + 1, layout.block_count())
+  prove range_list(0, block + 1) == range_list(0, block) + [block]
+  prove range_list(0, layout.block_count()) == range_list(0, block + 1) + rest
+  prove face_up_in(contents) == done + layout.mats_in(contents, rest)
+}
+
+proof fn block_is_in_file(layout: Layout, contents: [u8], block: Int, mat: Mat) {
+  require contents.size == layout.file_size, 0 <= block < layout.block_count()
+  require block_mats(layout, contents, block).has(mat)
+  claim face_up_in(contents).has(mat)
+
+  next_block(layout, contents, block)
+}
+
+spec fn is_wanted(mat: Mat, wanted: Wanted) -> Bool {
+  match wanted {
+    :suitable(position_worth) => board.suits(mat, position_worth)
+    :far_corner => mat.row > 0 and mat.column > 0
+  }
+}
+
+spec fn is_first(found: Mat?, mats: [Mat], wanted: Wanted) -> Bool {
+  opaque
+  if mats.find_where(mat => is_wanted(mat, wanted)) is some(at) {
+    found == mats[at]
+  } else {
+    found is none
+  }
+}
+
+proof fn first_of_both(first: [Mat], second: [Mat], found: Mat?, wanted: Wanted) {
+  claim if is_first(none, first, wanted) and is_first(found, second, wanted) {
+    is_first(found, first + second, wanted)
+  }
+
+  claim if found is not none and is_first(found, first, wanted) {
+    is_first(found, first + second, wanted)
+  }
+
+  unfold is_first(none, first, wanted)
+  unfold is_first(found, first, wanted)
+  unfold is_first(found, second, wanted)
+  unfold is_first(found, first + second, wanted)
+  if second.find_where(mat => is_wanted(mat, wanted)) is some(at) {
+    prove (first + second)[first.size + at] == second[at]
+  }
+
+  if first.find_where(mat => is_wanted(mat, wanted)) is some(at) {
+    prove (first + second)[at] == first[at]
+  }
+}
+
+proof fn first_in_next_block(
+  layout: Layout,
+  contents: [u8],
+  block: Int,
+  found: Mat?,
+  wanted: Wanted,
+) {
+  require contents.size == layout.file_size, 0 <= block < layout.block_count()
+
+  spec (earlier, done) = (
+    layout.mats_in(contents, range_list(0, block)),
+    layout.mats_in(contents, range_list(0, block + 1)),
+  )
+
+  require is_first(none, earlier, wanted),
+    is_first(found, block_mats(layout, contents, block), wanted)
+
+  claim is_first(found, done, wanted),
+    found is none or is_first(found, face_up_in(contents), wanted)
+
+  next_block(layout, contents, block)
+  first_of_both(earlier, block_mats(layout, contents, block), found, wanted)
+  prove face_up_in(contents) == done + face_up_in(contents)[done.size..]
+  first_of_both(done, face_up_in(contents)[done.size..], found, wanted)
+}
