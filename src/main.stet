@@ -7,11 +7,12 @@ import cli
 import cores
 import io
 import system
-import ./board { Mat, Summary }
+import ./answer { Answer }
 import ./fingerprints { Key }
 import ./lines { BadLine }
+import ./listing { face_up_in, is_board }
 import ./patter
-import ./search { Limit, Verdict }
+import ./search { Limit }
 import ./survey { Declined, Survey }
 
 // Finds a winning move in the game of turning beer mats. FILE lists the face-up mats, as one
@@ -27,12 +28,35 @@ const exit_limit_reached = 1
 const exit_bad_input = 2
 const exit_output_lost = 3
 
-type Answer { verdict: Verdict, text: Text }
-
 // A smaller file is read before the cores could be started.
 const min_survey_bytes = 512 << 10
 
+// Whether every read of the input so far has agreed with these contents. So they're what it holds,
+// unless another program changed it meanwhile.
+spec fn input_is(contents: [u8]) -> Bool {
+  (every io.open returned file { io.holds(file.name, contents) })
+    and (every io.open_stdin returned opened {
+      if opened is some(file) { io.holds(file.name, contents) }
+    })
+    and (every io.stdin returned input { io.holds(input.name, contents) })
+}
+
+spec fn answers(answer: Answer, contents: [u8], limit: Limit) -> Bool {
+  is_board(contents) and answer.is_right(face_up_in(contents), limit)
+}
+
 fn answer_for(path: Path?, limit: Limit) -> Answer {
+  // Only a good board is answered, and only a bad one is said to have a bad line.
+  claim every contents: List<u8> {
+    if input_is(contents) {
+      if succeeds {
+        answers(result, contents, limit)
+      } else {
+        fails io.Error or not is_board(contents)
+      }
+    }
+  }
+
   opened = if path is some(named) { io.open(named) } else { io.open_stdin() }
   file = take opened else return answer_by_lines(io.stdin(), limit)
 
@@ -45,28 +69,52 @@ fn answer_for(path: Path?, limit: Limit) -> Answer {
 }
 
 fn answer_by_survey(file: io.File, limit: Limit) -> Answer? {
-  cores.use_huge_pages()
-  {
-    survey = Survey.of(file, Key.random())
-    answer_from(survey.summary(), limit, mat => survey.has(mat))
-  } catch Declined(_) {
-    none
+  claim every contents: List<u8> {
+    if succeeds and io.holds(file.name, contents) and result is some(answer) {
+      answers(answer, contents, limit)
+    }
   }
+
+  cores.use_huge_pages()
+  Answer.for_survey(Survey.of(file, Key.random()), limit) catch Declined(_) { none }
 }
 
 fn answer_by_lines(take input: io.Reader, limit: Limit) -> Answer {
   proved require input.position() == 0, input.end == system.no_limit
+  claim every contents: List<u8> {
+    if io.holds(input.name, contents) {
+      if succeeds {
+        answers(result, contents, limit)
+      } else {
+        fails io.Error or not is_board(contents)
+      }
+    }
+  }
 
-  board = lines.read_board(input)
-  answer_from(board.summary(), limit, mat => board.face_up.has(mat))
-}
-
-fn answer_from<E>(summary: Summary, limit: Limit, is_face_up: fn(Mat) -> Bool fails E) -> Answer {
-  verdict = search.advise(summary, limit)
-  Answer { verdict, text: patter.describe(summary, verdict, limit, is_face_up) }
+  Answer.for_board(lines.read_board(input), limit)
 }
 
 fn main() -> u8 {
+  claim never uses files except [files.read]
+  claim never uses Stdout except [io.write_stdout, cli.read, cli.report]
+
+  // What's printed is the right answer for the board that was read.
+  claim before io.write_stdout(text) {
+    last answer_for(_, limit) returned answer
+      and patter.says(text, answer, limit)
+      and every contents: List<u8> {
+        if input_is(contents) { answers(answer, contents, limit) }
+      }
+  }
+
+  // An answer is always printed, and just once.
+  claim if succeeds { io.write_stdout.calls.size == Int(answer_for returned _) }
+
+  // The exit code says whether the search reached its limit.
+  claim io.write_stdout failed _ or every answer_for returned answer {
+    result == if answer.verdict is :limit_reached(_) { 1 } else { 0 }
+  }
+
   options = cli.read<Options>("hustler") catch e { return cli.report(e) }
   answer = answer_for(options.file?.path(), options.limit) catch e {
     return match e {
@@ -76,7 +124,7 @@ fn main() -> u8 {
     }
   }
 
-  io.write_stdout(answer.text) catch e {
+  io.write_stdout(patter.describe(answer, options.limit)) catch e {
     return io.report(exit_output_lost, "hustler: the answer was lost: {e}")
   }
 

@@ -25,6 +25,11 @@ pub type Verdict =
   | lost
   | limit_reached(far: Mat)  // There's a winning move from this mat, but it wasn't found.
 
+// The mats that it says to turn.
+pub fn Verdict.corners(self) -> List<Mat> {
+  if self is :play(move) { copy move.corners()[..] } else { [] }
+}
+
 // The most rows that the search may try.
 pub type Limit = Int where it >= 1
 

@@ -1,0 +1,60 @@
+// All that the player is told of a position, whichever way its board was read.
+import ./board { Board, Mat, Summary }
+import ./listing { face_up_in }
+import ./search { Limit, Verdict }
+import ./survey { Survey }
+
+pub data Answer {
+  summary: Summary,
+  verdict: Verdict,
+  face_up_corners: List<Mat>,  // Those of the move's four mats that are face up before it.
+}
+
+pub spec fn Answer.is_right(self, face_up: [Mat], limit: Limit) -> Bool {
+  @summary.describes(face_up)
+    and @verdict.is_right(face_up, limit)
+    and every corner in @verdict.corners() { @face_up_corners.has(corner) == face_up.has(corner) }
+}
+
+pub fn Answer.for_board(board: Board, limit: Limit) -> Answer {
+  claim result.is_right(board.face_up.keys(), limit)
+
+  summary = board.summary()
+  verdict = search.advise(summary, limit)
+  proof search.verdict_is_right(verdict, summary, board.face_up.keys(), limit)
+  Answer {
+    summary,
+    verdict,
+    face_up_corners: verdict.corners().filter(mat => board.face_up.has(mat)),
+  }
+}
+
+pub fn Answer.for_survey(survey: Survey, limit: Limit) -> Answer {
+  claim every contents: List<u8> {
+    if succeeds and survey.is_still_of(contents) { result.is_right(face_up_in(contents), limit) }
+  }
+
+  summary = survey.summary()
+  verdict = search.advise(summary, limit)
+  prove every contents: List<u8> {
+    if survey.is_still_of(contents) { verdict.is_right(face_up_in(contents), limit) }
+  } by {
+    search.verdict_is_right(verdict, summary, face_up_in(contents), limit)
+  }
+
+  corners = verdict.corners()
+  var face_up_corners = List<Mat>()
+  for i, corner in corners {
+    invariant every contents: List<u8> {
+      if survey.is_still_of(contents) {
+        every mat: Mat {
+          face_up_corners.has(mat) == (corners[..i].has(mat) and face_up_in(contents).has(mat))
+        }
+      }
+    }
+
+    if survey.has(corner) { face_up_corners.push(corner) }
+  }
+
+  Answer { summary, verdict, face_up_corners }
+}
