@@ -58,11 +58,6 @@ pub fn BlockReader.read(edit self, file: io.File, layout: Layout, block: Int) {
   text = if block == 0 { lines.strip_prefix(byte_order_mark) else lines } else { lines }
   prove every contents: List<u8> {
     if layout.fits(file, contents) { text == layout.text_of(contents, block) }
-  } by {
-    unfold layout.text_of(contents, block)
-    unfold layout.bytes_of(contents, block)
-    cuts_are_in_order(layout, contents, block)
-    unfold piece(contents, layout.cut(contents, block), layout.cut(contents, block + 1))
   }
 
   @scanner.scan(text)
@@ -84,22 +79,13 @@ fn load_lines(file: io.File, layout: Layout, block: Int, edit buffer: List<u8>) 
   var size = min(own + overhang, rest)
   load(file, start, 0, size, edit buffer)
 
+  // A later block with no LF is inside a line, which an earlier block has.
   first_end = buffer[..own].find('\n')
-  if block > 0 and first_end is none {
-    prove every contents: List<u8> {
-      if layout.fits(file, contents) { layout.bytes_of(contents, block).size == 0 }
-    } by {
-      block_is_inside_line(layout, contents, block, buffer)
-    }
-
-    return (0, 0)
-  }
+  if block > 0 and first_end is none { return (0, 0) }
 
   from = if block > 0 and first_end is some(at) { at + 1 } else { 0 }
   prove every contents: List<u8> {
     if layout.fits(file, contents) { layout.cut(contents, block) == start + from }
-  } by {
-    if block > 0 { cut_is_found(contents, start, buffer, own, 0, from) }
   }
 
   loop {
@@ -115,8 +101,6 @@ fn load_lines(file: io.File, layout: Layout, block: Int, edit buffer: List<u8>) 
         if layout.fits(file, contents) { buffer[from..to] == layout.bytes_of(contents, block) }
       } by {
         if own < rest { cut_is_found(contents, start, buffer, size, own, to) }
-        prove layout.cut(contents, block + 1) == start + to
-        unfold layout.bytes_of(contents, block)
       }
 
       return (from, to)

@@ -132,8 +132,6 @@ pub fn parse_line(line: [u8]) -> Mat? {
     mats_on(line) == if result is some(mat) { [mat] } else { [] }
   }
 
-  proof unfold is_good_line(line)
-  proof unfold mats_on(line)
   var words = line[..line.find_or_end('#')].words()
   row = try words.next()
   column = words.next() else fail Problem.not_a_mat

@@ -84,7 +84,6 @@ inline fn Shard.run(self, segment: Segment, bucket: u8) -> Run {
   proved require segment.is_packed_in(@prints)
   claim result.prints == prints_in(segment.entries, bucket)
 
-  proof unfold segment.is_packed_in(@prints)
   start = segment.offset + segment.starts[bucket]
   prints =
     @prints.slice(start, start + segment.counts[bucket]) else panic("a segment is inside its shard")
@@ -105,7 +104,6 @@ pub fn runs_of(shards: [Shard], bucket: u8) -> List<Run> {
 
       invariant prints_of(runs) == prints_in(done, bucket)
 
-      proof prints_join(done, segment.entries, bucket)
       runs.push(shard.run(segment, bucket))
     }
   }
@@ -120,8 +118,6 @@ pub fn blocks_with(shards: [Shard], hash: Hash) -> List<Int> {
   var blocks = List<Int>()
   for i, shard in shards {
     spec earlier = entries_of(shards[..i])
-
-    invariant lists_owners(blocks, earlier, hash)
 
     for j, segment in shard.segments {
       invariant lists_owners(
@@ -151,10 +147,7 @@ inline fn Shard.add_owners(self, segment: Segment, hash: Hash, edit blocks: List
   (bucket, print) = (bucket_of(hash), print_of(hash))
   run = @run(segment, bucket).prints
   spec own = in_bucket(segment.entries, bucket)
-  prove marks_bucket(segment.marks, bucket, own) by {
-    unfold segment.is_packed_in(@prints)
-    unfold are_marked(segment.entries, segment.marks)
-  }
+  prove marks_bucket(segment.marks, bucket, own)
 
   if not has_print(run, print) { return }
   for at, other in run {
@@ -180,7 +173,6 @@ pub simd fn has_print(prints: [u32], print: u32) -> Bool {
   var least = [u32(0); 16], at: Size = 0
   for k in 0..16 { least[k] = prints[prints.size - 16 + k] ^ print }
   while at + 16 <= prints.size {
-    invariant at <= prints.size
     invariant every k in 0..16 {
       if least[k] == 0 { prints.has(print) }
     }
@@ -256,7 +248,6 @@ pub fn Collector.add(edit self, block: Int, coordinates: [u32]) {
     size = min(coordinates.size / 2 - at, batch_size)
     edit hashes = buffer[..size]
     hash_all(@key, coordinates[2 * at..2 * (at + size)], edit hashes)
-    prove stamped(block, hashes) == added[at..at + size]
     @add_hashes(block, hashes)
     at += size
   }
@@ -291,10 +282,6 @@ inline fn Collector.add_hashes(edit self, block: Int, hashes: [Hash]) {
       proof_only(@marked + @unmarked),
       proof_only(block),
     )
-    prove @marked + @unmarked + stamped(block, rest[..placed])
-      == @marked + (@unmarked + stamped(block, rest[..placed]))
-    prove stamped(block, hashes[..done + placed])
-      == stamped(block, hashes[..done]) + stamped(block, rest[..placed])
     @unmarked = proof_only(@unmarked + stamped(block, rest[..placed]))
     done += placed
     if done == hashes.size { return }
@@ -319,13 +306,6 @@ fn Collector.mark(edit self, block: Int) {
   proved require @is_in(block)
   claim @is_ready(old @key), @entries() == (old self).entries()
 
-  proof new_mark_covers_rest(
-    @marks,
-    Mark { block, counts: @counts },
-    @marked,
-    @unmarked,
-    @buckets.value,
-  )
   @marks.push(Mark { block, counts: @counts })
   (@marked, @unmarked) = (proof_only(@marked + @unmarked), proof_only([]))
 }
@@ -334,7 +314,6 @@ fn Collector.seal(edit self) {
   proved require @is_ready(@key)
   claim @is_ready(old @key), @marked.is_empty(), @shard.entries() == (old self).entries()
 
-  prove @marked + @unmarked == @marked
   @shard.pack(@counts, @buckets.value, @marks, @marked)
   @marks.clear()
   @counts.fill(0)
@@ -356,10 +335,6 @@ fn Shard.pack(
 
   // The copy has no spare room.
   segment = Segment { offset, starts, counts, marks: copy marks, entries }
-  prove segment.is_packed_in(@prints) by { unfold are_stored(entries, counts, buckets) }
-  prove every earlier in @segments { earlier.is_packed_in(@prints) } by {
-    segment_is_kept(earlier, old @prints, @prints)
-  }
 
   @segments.push(segment)
 }
@@ -378,19 +353,8 @@ inline fn append_runs(
   offset = prints.size
   var starts = [u16(0); bucket_count]
   for bucket in 0..bucket_count {
-    invariant (old prints).is_prefix_of(prints)
-    invariant every done in 0..bucket {
-      has_run(prints, offset + starts[done], buckets[done][..counts[done]])
-    }
-
-    spec shorter = prints
     starts[bucket] = u16.of(prints.size - offset) else panic("the buckets hold under 65,536 prints")
     prints.extend(buckets[bucket][..counts[bucket]])
-    prove every done in 0..bucket {
-      has_run(prints, offset + starts[done], buckets[done][..counts[done]])
-    } by {
-      run_is_kept(shorter, prints, offset + starts[done], buckets[done][..counts[done]])
-    }
   }
 
   starts
@@ -438,8 +402,6 @@ fn scatter(
       and are_stored(earlier + stamped(block, hashes[..at]), counts, buckets)
 
     for k in 0..8 {
-      invariant are_stored(earlier + stamped(block, hashes[..at + k]), counts, buckets)
-
       if not place(hashes, at + k, edit counts, edit buckets, earlier, block) { return at + k }
     }
 
@@ -447,8 +409,6 @@ fn scatter(
   }
 
   for i in at..hashes.size {
-    invariant are_stored(earlier + stamped(block, hashes[..i]), counts, buckets)
-
     if not place(hashes, i, edit counts, edit buckets, earlier, block) { return i }
   }
 
@@ -479,7 +439,6 @@ inline fn place(
   proof {
     (done, entry) = (earlier + stamped(block, hashes[..at]), Entry { block, hash })
     one_more_is_stored(done, entry, old counts, old buckets, counts, buckets)
-    prove done + [entry] == earlier + stamped(block, hashes[..at + 1])
   }
 
   true

@@ -25,7 +25,7 @@ pub proof fn product_is_no_option(a: u32, b: u32, i: u32, j: u32) {
 
   option_changes_product(a, b, i, j)
   times_is_not_zero(a ^ i, b ^ j, 32)
-  prove product(a ^ i, b ^ j) != 0 by { unfold product(a ^ i, b ^ j) }
+  prove product(a ^ i, b ^ j) != 0
 }
 
 pub proof fn smaller_number_is_option(a: u32, b: u32, smaller: u32) {
@@ -36,9 +36,6 @@ pub proof fn smaller_number_is_option(a: u32, b: u32, smaller: u32) {
 
   change = product(a, b) ^ smaller
   (d, e) = factors(a, b, change, 32)
-  unfold product(a, b)
-  unfold product(d, e)
-  unfold option_for(a, b, smaller)
   factors_are_right(a, b, change, 32)
   xor.cancels(a, d)
   xor.cancels(b, e)
@@ -123,7 +120,6 @@ fn Table.multiply_pairs<bits>(self, a: u32, b: u32) -> u32 {
   require a < 1 << (2 * bits), b < 1 << (2 * bits)
   claim result == times(a, b, 2 * bits)
 
-  proof karatsuba(a, b, bits)
   multiply_by_halves(a, b, bits, (x, y) => @multiply(x, y))
 }
 
@@ -135,8 +131,6 @@ fn double_table<half_bits, bits>(halves: Table<half_bits>) -> Table<bits> {
 
     var row = [u8(0); 256]
     for b in 0..size {
-      invariant is_row(row, a, b, bits)
-
       row[b] = u8.of(halves.multiply_pairs(a, b)) else panic("the product of two bytes is a byte")
     }
 
@@ -183,8 +177,6 @@ pub fn divide(dividend: u32, divisor: u32) -> u32 {
 inline fn invert(a: u32) -> u32 {
   claim if a != 0 { result == inverse(a, 32) }
 
-  proof unfold inverse(a, 32)
-  prove every word: u32 { fits(word, 16) == (word < 1 << 16) }
   prove high_of(a, 16) == a >> 16, low_of(a, 16) == a & 0xffff, top_of(16) == 0x8000
   prove every high: u32 {
     every low: u32 {
@@ -199,7 +191,6 @@ inline fn invert(a: u32) -> u32 {
 inline fn invert_16(a: u32) -> u32 {
   claim if 0 < a < 1 << 16 { result == inverse(a, 16) }
 
-  proof unfold inverse(a, 16)
   proof if 0 < a < 1 << 16 { norm_is_not_zero(a, 8) }
   invert_by_halves(a, 8, multiply_8, invert_8)
 }
@@ -219,8 +210,6 @@ const byte_inverses = find_byte_inverses()
 fn find_byte_inverses() -> Inverses {
   var inverses = [u8(0); 256]
   for a in u32(1)..256 {
-    invariant every i in 1..a { inverses[i] == inverse(u32(i), 8) }
-
     inverses[a] = u8(byte_table.products[a].find(1) else panic("every nonzero byte has an inverse"))
     proof inverse_is_unique(a, inverses[a], 8)
   }

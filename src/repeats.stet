@@ -50,17 +50,14 @@ pub fn Finder.add(edit self, runs: [Run], index: Size) -> List<u32> {
 
   var repeats = List<u32>(), at: Size = 0
   loop {
-    invariant at <= run.size, remembers(@filter, @word_bits, @seen + run[..at])
     invariant has_new_repeats(repeats, @seen, @seen + run[..at])
 
     added =
       add_while_new(run[at..], masks[at..], @word_bits, edit @filter, proof_only(@seen + run[..at]))
-    prove @seen + run[..at] + run[at..][..added] == @seen + run[..at + added]
     at += added
     if at == run.size { break }
 
     print = run[at]
-    prove @seen + run[..at + 1] == @seen + run[..at] + [print]
     if has_print(run[..at], print) or is_in_runs(runs[..index], print) { repeats.push(print) }
     at += 1
   }
@@ -115,15 +112,14 @@ simd fn add_while_new(
   claim has_new_repeats([], seen, seen + prints[..result])
 
   for i, print in prints {
-    invariant remembers(filter, word_bits, seen + prints[..i]),
-      has_new_repeats([], seen, seen + prints[..i])
+    // The filter has the bits of every print so far, so a print that lacks one is new.
+    invariant remembers(filter, word_bits, seen + prints[..i])
 
     spec before = filter
     edit word = filter[print >> (32 - word_bits)]
     if word | masks[i] == word { return i }
     word |= masks[i]
     proof new_print_is_added(before, filter, word_bits, seen + prints[..i], print)
-    prove seen + prints[..i + 1] == seen + prints[..i] + [print]
   }
 
   prints.size

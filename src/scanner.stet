@@ -49,13 +49,12 @@ pub fn Scanner.scan(edit self, text: [u8]) {
   @count = 0
   var at: Size = 0
   while at < text.size {
+    // Whole lines have been read so far, and each of their mats once.
     invariant is_cut(text, at), is_good_text(text[..at]), @mats() == mats_in(text[..at])
 
     if simple_span_size(text, at) is some(size) {
-      spec span = text[at..at + size]
       proof listing.next_piece(text, at, at + size)
       with_margins = text[at - margin_before..at + size + margin_after]
-      prove with_margins[margin_before..margin_before + size] == span
       if not @add_simple_lines(with_margins) { @add_lines(text[at..at + size]) }
       at += size
     } else {
@@ -76,7 +75,6 @@ fn Scanner.add_lines(edit self, text: [u8]) {
   claim succeeds == is_good_text(text)
   claim if succeeds { @mats() == before + mats_in(text) }
 
-  proof listing.empty_text(text[..0])
   var at: Size = 0
   loop {
     invariant is_cut(text, at), is_good_text(text[..at]), @mats() == before + mats_in(text[..at])
@@ -105,7 +103,6 @@ inline fn Scanner.add_line_at(edit self, text: [u8], at: Size) -> Size {
   end = at + text[at..].find_or_end('\n')
   next = min(end + 1, text.size)
   proof {
-    prove text[at..next][..end - at] == text[at..end]
     listing.line_with_ending(text[at..next], end - at)
     listing.next_piece(text, at, next)
   }
@@ -144,21 +141,12 @@ fn Scanner.add_simple_lines(edit self, text: [u8]) -> Bool {
   if count % 2 != 0 { return false }
 
   padded = count.round_up(16)
-  spec (copied, lasts) = (@fields, separators(text, text.size - margin_after))
   @fields[count * field_size..][..filler.size].copy_from(filler)
   @make_room(padded)
   is_simple = convert(@fields[..padded * field_size], edit @numbers[@count..@count + padded])
-  prove @numbers[..@count] == (old @numbers)[..@count]
   if not is_simple { return false }
 
-  proof {
-    (all, added) = (@numbers[..@count + count], @numbers[@count..@count + count])
-    fields_are_kept(copied, @fields[..padded * field_size], text, lasts)
-    span_is_simple(@fields[..padded * field_size], text, added)
-    board.pairs_join(all, @count)
-    prove all[..@count] == @numbers[..@count], all[@count..] == added
-  }
-
+  proof span_is_simple(@fields[..padded * field_size], text, @numbers[@count..@count + count])
   @count += count
   true
 }
@@ -185,9 +173,6 @@ simd fn copy_fields(text: [u8], edit fields: [u8]) -> Size {
   }
 
   ends[last] = up_to(ends[last], last_byte % 64)
-  prove every i in 0..last + 1 {
-    marks_separators(ends[i], text, window(i), window(i), min(window(i + 1), end))
-  }
 
   var count: Size = 0
   for i in 0..last + 1 {
@@ -261,8 +246,6 @@ inline fn copy_window(
     left = masks.clear_first_set_bit(left)
     index += 1
   }
-
-  proof unfold is_partway(fields, text, at, end, left, total)
 }
 
 inline fn copy_field(text: [u8], last: Size, edit fields: [u8], index: Size) {
@@ -344,13 +327,9 @@ simd fn convert(fields: [u8], edit numbers: [u32]) -> Bool {
     } by {
       field = nth_field(fields, at + k)
       prove field.junk_bits()
-          == Field { high: high_junk[k], middle: middle_junk[k], low: low_junk[k] } by {
-        unfold field.junk_bits()
-      }
+        == Field { high: high_junk[k], middle: middle_junk[k], low: low_junk[k] }
 
-      prove field.value() == highs[k] * 10_000_000 + middles[k] * 1000 + lows[k] by {
-        unfold field.value()
-      }
+      prove field.value() == highs[k] * 10_000_000 + middles[k] * 1000 + lows[k]
 
       prove endings[k] == if (at + k) % 2 == 0 { 0x2010_0000 } else { 0x0a10_0000 }
       failures_stay(
@@ -363,7 +342,6 @@ simd fn convert(fields: [u8], edit numbers: [u32]) -> Bool {
       )
       sum_is_exact(highs[k], middles[k], lows[k])
       ending_is_right(low[k], endings[k])
-      unfold field.is_read_as(sums[k], (at + k) % 2 == 0)
     }
 
     for k in 0..16 { numbers[at + k] = sums[k] }
@@ -469,8 +447,6 @@ inline fn word_values(
     prove pairs[2 * k] == digits[4 * k] * 10 + digits[4 * k + 1]
     prove pairs[2 * k + 1]
       == if has_four { digits[4 * k + 2] * 10 + digits[4 * k + 3] } else { Int(digits[4 * k + 2]) }
-    unfold four_digit_value(kept[k])
-    unfold three_digit_value(kept[k])
   }
 
   values

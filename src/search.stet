@@ -100,7 +100,6 @@ fn find_near_corner(far: Mat, worth: u32, limit: Limit) -> Mat? {
   if far.row <= far.column { return try_rows(far, worth, limit) }
   proof nimber.product_commutes(far.row, far.column)
   near = try try_rows(mirrored(far), worth, limit)
-  proof nimber.product_commutes(far.row ^ near.column, far.column ^ near.row)
   mirrored(near)
 }
 
@@ -121,7 +120,6 @@ fn try_rows(far: Mat, worth: u32, limit: Limit) -> Mat? {
     column = far.column ^ change
     proof {
       xor.cancels(far.column, change)
-      nimber.product_commutes(far.row ^ row, change)
       nimber.product_commutes(far.row ^ row, far.column ^ winner.column)
     }
 

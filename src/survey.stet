@@ -78,7 +78,6 @@ pub fn Survey.has(self, mat: Mat) -> Bool {
   spec (key, layout) = (@source.key, @source.layout)
   var reader = BlockReader.new()
   blocks = fingerprints.blocks_with(@shards, @source.key.hash(mat))
-  proof unfold hash_of(key, mat)
   for i, block in blocks {
     invariant every contents: List<u8> {
       if @is_still_of(contents) { not layout.mats_in(contents, blocks[..i]).has(mat) }
@@ -125,7 +124,6 @@ fn check_turns(taken: [Int], count: Size) {
 
   sorted = taken.sorted()
   if sorted != List.filled_by(count, i => i) { panic("each turn is taken exactly once") }
-  prove sorted == range_list(0, count)
 }
 
 // Returns the worth and the fingerprints of the whole file.
@@ -314,10 +312,6 @@ fn Source.check_share(self, shards: [Shard]) -> List<Int> {
 
   var finder = Finder.new(), reader = BlockReader.new(), buckets = List<Int>()
   while u8.of(Turns.next()) is some(bucket) {
-    invariant every contents: List<u8> {
-      if @is_indexed_by(shards, contents) { are_clear(@key, face_up_in(contents), buckets) }
-    }
-
     @check_bucket(edit finder, edit reader, shards, bucket)
     buckets.push(bucket)
   }
@@ -392,7 +386,6 @@ fn Source.check_hash(self, edit reader: BlockReader, shards: [Shard], hash: Hash
       invariant were_seen_once(@key, read_so_far + mats[..j], hash, seen)
 
       proof unfold hash_of(@key, mat)
-      prove read_so_far + mats[..j + 1] == read_so_far + mats[..j] + [mat]
       if @key.hash(mat) == hash and not seen.add(mat) { fail Declined.repeated }
     }
 

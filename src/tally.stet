@@ -60,9 +60,7 @@ pub fn Tally.add(edit self, coordinates: [u32]) {
 
   proof {
     board.worth_of_both(whole, mats[in_vectors..])
-    prove whole + mats[in_vectors..] == mats
     xor.interchanges(@leftovers, rest, worth_of(old @vectored), worth_of(whole))
-    xor.cancels(rest, worth_of(whole))
   }
 
   @leftovers ^= rest
@@ -155,8 +153,6 @@ fn fold(lanes: [u32; 16], distance: Int) -> u32 {
 
   var odd: u32 = 0
   for mat in 0..8 {
-    invariant odd == folded(lanes, distance, mat)
-
     // At 0 and 16, a column's lane finds the same pairs of bits as its row's.
     odd ^= lanes[2 * mat] ^ if distance % 16 == 0 { 0 } else { lanes[2 * mat + 1] }
   }

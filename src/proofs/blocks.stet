@@ -47,23 +47,6 @@ proof fn cut_is_found(contents: [u8], start: Int, buffer: [u8], size: Int, from:
   require every at in from..to - 1 { buffer[at] != '\n' }
   require buffer[to - 1] == '\n' or start + to == contents.size
   claim cut_after(contents, start + from) == start + to
-
-  found = cut_after(contents, start + from) - start
-  prove contents[start + to - 1] == buffer[to - 1]
-  if found < to { prove contents[start + found - 1] == buffer[found - 1] }
-}
-
-proof fn block_is_inside_line(layout: Layout, contents: [u8], block: Int, buffer: [u8]) {
-  spec start = block * layout.block_size
-  spec own = min(layout.block_size, contents.size - start)
-
-  require block > 0, own > 0, is_loaded(buffer, own, contents, start), not buffer[..own].has('\n')
-
-  claim layout.bytes_of(contents, block).size == 0
-
-  found = layout.cut(contents, block) - start
-  if found <= own { prove contents[start + found - 1] == buffer[found - 1] }
-  unfold layout.bytes_of(contents, block)
 }
 
 // A block's lines, which don't include a byte-order mark.
@@ -91,11 +74,8 @@ proof fn first_blocks_join(layout: Layout, contents: [u8], count: Int) {
   claim is_good_text(text)
     == every block in 0..count { is_good_text(layout.text_of(contents, block)) }
 
-  if count == 0 {
-    listing.whole_piece(contents)
-  } else {
+  if count > 0 {
     first_blocks_join(layout, contents, count - 1)
-    cuts_are_in_order(layout, contents, count - 1)
     unfold layout.text_of(contents, count - 1)
     listing.pieces_join(contents, 0, layout.cut(contents, count - 1), layout.cut(contents, count))
     prove range_list(0, count) == range_list(0, count - 1) + [count - 1]
@@ -110,5 +90,4 @@ pub proof fn blocks_make_up_file(layout: Layout, contents: [u8]) {
     == every block in 0..layout.block_count() { is_good_text(layout.text_of(contents, block)) }
 
   first_blocks_join(layout, contents, layout.block_count())
-  listing.whole_piece(contents)
 }

@@ -18,14 +18,8 @@ pub proof fn worth_of_both(first: [Mat], second: [Mat]) {
   if second.last() is some(last) {
     rest = second[..second.size - 1]
     worth_of_both(first, rest)
-    prove (first + second)[..first.size + rest.size] == first + rest
     xor.regroups(worth_of(first), worth_of(rest), nimber.product(last.row, last.column))
   }
-}
-
-pub proof fn pairs_join(all: [u32], at: Int) {
-  require 0 <= at <= all.size, at % 2 == 0
-  claim paired(all) == paired(all[..at]) + paired(all[at..])
 }
 
 pub proof fn removal_changes_worth(mats: [Mat], at: Int, mat: Mat) {
@@ -35,12 +29,8 @@ pub proof fn removal_changes_worth(mats: [Mat], at: Int, mat: Mat) {
   last = mats.size - 1
   if at < last {
     removal_changes_worth(mats[..last], at, mat)
-    prove mats.without(at)[..last - 1] == mats[..last].without(at)
-    prove mats.without(at)[last - 1] == mats[last]
     (rest, removed) = (worth_of(mats[..last]), nimber.product(mat.row, mat.column))
     latest = nimber.product(mats[last].row, mats[last].column)
-    prove worth_of(mats) == rest ^ latest
-    prove worth_of(mats.without(at)) == rest ^ removed ^ latest
     prove rest ^ removed ^ latest == rest ^ latest ^ removed by bits
   } else {
     prove mats.without(at) == mats[..last]
@@ -53,7 +43,6 @@ pub proof fn order_keeps_worth(a: [Mat], b: [Mat]) {
   claim worth_of(a) == worth_of(b)
 
   if a.last() is some(last) {
-    prove a.count_of(last) > 0
     prove b.has(last)
     if b.find_where(other => other == last) is some(at) {
       removal_changes_worth(b, at, last)

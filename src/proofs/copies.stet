@@ -18,8 +18,6 @@ proof fn copies_grow(layout: Layout, contents: [u8], blocks: [Int], limit: Int, 
   if blocks.last() is some(last) {
     rest = blocks[..blocks.size - 1]
     copies_grow(layout, contents, rest, limit, mat)
-    prove layout.mats_in(contents, blocks)
-      == layout.mats_in(contents, rest) + block_mats(layout, contents, last)
   }
 }
 
@@ -33,7 +31,6 @@ proof fn copies_are_covered(layout: Layout, contents: [u8], blocks: [Int], limit
   claim layout.mats_in(contents, range_list(0, limit)).count_of(mat)
     <= copies_below(layout, contents, blocks, limit, mat)
 
-  copies_grow(layout, contents, blocks, limit, mat)
   if limit > 0 {
     copies_are_covered(layout, contents, blocks, limit - 1, mat)
     copies_grow(layout, contents, blocks, limit - 1, mat)
@@ -129,7 +126,6 @@ proof fn repeats_cover_bucket(
     hash = hash_of(key, mat)
     prove hash_with(bucket_of(hash), print_of(hash)) == hash by bits
     prove settled.has(print_of(hash))
-    unfold hash_is_clear(key, face_up_in(contents), hash)
   }
 }
 
@@ -141,7 +137,5 @@ proof fn buckets_cover_mats(key: Key, mats: [Mat], buckets: [Int]) {
   prove every mat: Mat { mats.count_of(mat) <= 1 } by {
     bucket = Int(bucket_of(hash_of(key, mat)))
     prove range_list(0, fingerprints.bucket_count)[bucket] == bucket
-    prove buckets.has(bucket)
-    unfold bucket_is_clear(key, mats, bucket)
   }
 }

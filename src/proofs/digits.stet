@@ -80,27 +80,6 @@ spec fn Field.byte(self, back: Int) -> Int {
 proof fn field_has_bytes(bytes: [u8], last: Int) {
   require 11 <= last < bytes.size
   claim every back in 0..12 { field_at(bytes, last).byte(back) == bytes[last - back] }
-
-  unfold field_at(bytes, last)
-  word_has_bytes(bytes, last - 11)
-  word_has_bytes(bytes, last - 7)
-  word_has_bytes(bytes, last - 3)
-}
-
-proof fn word_has_bytes(bytes: [u8], at: Int) {
-  require 0 <= at, at + 4 <= bytes.size
-
-  spec word = bytes.load_le32(at)
-  claim byte_in(word, 0) == bytes[at], byte_in(word, 1) == bytes[at + 1]
-  claim byte_in(word, 2) == bytes[at + 2], byte_in(word, 3) == bytes[at + 3]
-}
-
-proof fn copy_is_same_field(fields: [u8], index: Int, text: [u8], last: Int) {
-  require has_field(fields, index, text, last)
-  claim nth_field(fields, index) == field_at(text, last)
-
-  unfold field_at(text, last)
-  unfold field_at(fields, index * field_size + 15)
 }
 
 // Whether a field has this many digits, after a space or an LF unless they fill it.
@@ -163,9 +142,6 @@ proof fn digits_match_text(text: [u8], first: Int, last: Int, back: Int) {
   if back < 12 {
     digits_match_text(text, first, last, back + 1)
     field_has_bytes(text, last)
-    if back <= last - first {
-      prove text[first..last + 1 - back][..last - back - first] == text[first..last - back]
-    }
   }
 }
 
@@ -178,9 +154,6 @@ proof fn field_is_coordinate(text: [u8], first: Int, last: Int, number: u32, is_
 
   (field, count) = (field_at(text, last), min(last - first, 11))
   field_has_bytes(text, last)
-  unfold field.is_read_as(number, is_row)
-  prove field.has_digits(count)
-  prove field.byte(0) == (if is_row { 32 } else { 10 }), field.byte(1) is not 32 | 10 by bits
   only_digits_are_kept(field, count)
   value_is_of_digits(field, count)
   digits_match_text(text, first, last, 1)

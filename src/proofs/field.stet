@@ -43,7 +43,6 @@ proof fn squaring_keeps_top(a: u32, bits: Int) {
     n = bits / 2
     halves_of_square(a, n)
     squaring_keeps_top(high_of(a, n), n)
-    top_is_in_high_half(a, n)
     top_is_in_high_half(square(a, bits), n)
   }
 }
@@ -66,7 +65,6 @@ proof fn times_conjugate(a: u32, n: Int) {
   claim times(a, conjugate(a, n), 2 * n) == joined(0, norm_of(a, n), n)
 
   (high, low) = (high_of(a, n), low_of(a, n))
-  halves_of_product(a, conjugate(a, n), n)
   right_distributes(high, high, low, n)
   times_commutes(high, low, n)
   (highs, cross) = (square(high, n), times(high, low, n))
@@ -106,7 +104,6 @@ proof fn inverse_is_right(a: u32, bits: Int) {
   decreases (bits, 0)
   claim times(a, inverse(a, bits), bits) == 1
 
-  unfold inverse(a, bits)
   if bits > 1 {
     n = bits / 2
     norm_is_not_zero(a, n)
@@ -152,8 +149,6 @@ proof fn norm_is_not_zero(a: u32, n: Int) {
 
   (high, low, top) = (high_of(a, n), low_of(a, n), top_of(n))
   if high == 0 {
-    halves_rejoin(a, n)
-    small_words(n)
     times_is_not_zero(low, low, n)
     times_zero(0, n)
     times_zero(top, n)
@@ -162,15 +157,14 @@ proof fn norm_is_not_zero(a: u32, n: Int) {
     quotient_is_right(low, high, n)
     factors_regroup(high, x, high, x, n)
     factors_swap(high, x, high, n)
-    right_distributes(low, high, low, n)
     right_distributes(square(high, n), x, square(x, n), n)
     right_distributes(square(high, n), x ^ square(x, n), top, n)
-    prove norm_of(a, n) == times(square(high, n), x ^ square(x, n) ^ top, n)
 
+    // Neither of these factors is zero.
+    prove norm_of(a, n) == times(square(high, n), x ^ square(x, n) ^ top, n)
     squaring_keeps_top(x, n)
     top_of_xor(x, square(x, n), n)
     top_of_xor(x ^ square(x, n), top, n)
-    times_is_not_zero(high, high, n)
     times_is_not_zero(square(high, n), x ^ square(x, n) ^ top, n)
   }
 }
@@ -180,7 +174,6 @@ proof fn factors_regroup(a: u32, b: u32, c: u32, d: u32, bits: Int) {
   claim times3(a, b, times(c, d, bits), bits) == times3(a, c, times(b, d, bits), bits)
 
   times_associates(times(a, b, bits), c, d, bits)
-  times_associates(times(a, c, bits), b, d, bits)
   factors_swap(a, b, c, bits)
 }
 

@@ -72,7 +72,6 @@ proof fn window_starts(fields: [u8], text: [u8], at: Int, end: Int, mask: u64) {
   claim is_partway(fields, text, at, end, mask, separators(text, at).size + mask.count_ones())
 
   stop = next_stop(mask, at, end)
-  prove every place in at..stop { is_digit(text[place]) } by { prove not has_bit(mask, place - at) }
   digits_add_no_separator(text, at, stop)
 }
 
@@ -102,15 +101,6 @@ proof fn window_advances(
   clearing_counts(left)
   fields_are_kept(before, after, text, separators(text, stop))
   if left != 0 {
-    prove separators(text, stop + 1) == separators(text, stop) + [stop] by {
-      unfold separators(text, stop + 1)
-    }
-
-    prove has_fields(after, text, separators(text, stop + 1)) by {
-      unfold has_fields(after, text, separators(text, stop))
-      unfold has_fields(after, text, separators(text, stop + 1))
-    }
-
     prove marks_separators(rest, text, at, stop + 1, end)
     next = next_stop(rest, at, end)
     prove every place in stop + 1..next { is_digit(text[place]) } by {

@@ -39,14 +39,6 @@ proof fn one_more_is_stored(
   }
 
   claim are_stored(entries + [entry], new_counts, new_buckets)
-
-  unfold are_stored(entries, counts, buckets)
-  prove every bucket: u8 {
-    new_buckets[bucket][..new_counts[bucket]] == prints_in(entries + [entry], bucket)
-  } by {
-    prove prints_in(entries + [entry], bucket)
-      == prints_in(entries, bucket) + if bucket == own { [print_of(entry.hash)] } else { [] }
-  }
 }
 
 // The block that the marks give for one of a bucket's prints.
@@ -68,57 +60,6 @@ spec fn are_marked(entries: [Entry], marks: [Mark]) -> Bool {
   every bucket: u8 { marks_bucket(marks, bucket, in_bucket(entries, bucket)) }
 }
 
-proof fn new_mark_covers_bucket(
-  marks: [Mark],
-  mark: Mark,
-  bucket: u8,
-  earlier: [Entry],
-  later: [Entry],
-) {
-  require marks_bucket(marks, bucket, earlier), mark.counts[bucket] == earlier.size + later.size
-  require every entry in later { entry.block == mark.block }
-  claim marks_bucket(marks + [mark], bucket, earlier + later)
-
-  prove every at in 0..earlier.size {
-    owner(marks + [mark], bucket, at) == owner(marks, bucket, at)
-  } by {
-    prove owner(marks, bucket, at) == earlier[at].block
-  }
-
-  prove every at in earlier.size..earlier.size + later.size {
-    owner(marks + [mark], bucket, at) == mark.block
-  }
-}
-
-proof fn new_mark_covers_rest(
-  marks: [Mark],
-  mark: Mark,
-  earlier: [Entry],
-  later: [Entry],
-  buckets: Buckets,
-) {
-  require are_marked(earlier, marks), are_stored(earlier + later, mark.counts, buckets)
-  require every entry in later { entry.block == mark.block }
-  claim are_marked(earlier + later, marks + [mark])
-
-  unfold are_marked(earlier, marks)
-  unfold are_stored(earlier + later, mark.counts, buckets)
-  prove every bucket: u8 {
-    marks_bucket(marks + [mark], bucket, in_bucket(earlier + later, bucket))
-  } by {
-    prove in_bucket(earlier + later, bucket)
-      == in_bucket(earlier, bucket) + in_bucket(later, bucket)
-    prove buckets[bucket][..mark.counts[bucket]] == prints_in(earlier + later, bucket)
-    new_mark_covers_bucket(
-      marks,
-      mark,
-      bucket,
-      in_bucket(earlier, bucket),
-      in_bucket(later, bucket),
-    )
-  }
-}
-
 spec fn has_run(prints: [u32], start: Int, run: [u32]) -> Bool {
   0 <= start and start + run.size <= prints.size and prints[start..start + run.size] == run
 }
@@ -131,26 +72,6 @@ spec fn Segment.has_bucket(self, prints: [u32], bucket: u8) -> Bool {
 spec fn Segment.is_packed_in(self, prints: [u32]) -> Bool {
   opaque
   are_marked(@entries, @marks) and every bucket: u8 { @has_bucket(prints, bucket) }
-}
-
-proof fn run_is_kept(prints: [u32], longer: [u32], start: Int, run: [u32]) {
-  require prints.is_prefix_of(longer), has_run(prints, start, run)
-  claim has_run(longer, start, run)
-}
-
-proof fn segment_is_kept(segment: Segment, prints: [u32], longer: [u32]) {
-  require segment.is_packed_in(prints), prints.is_prefix_of(longer)
-  claim segment.is_packed_in(longer)
-
-  unfold segment.is_packed_in(prints)
-  prove every bucket: u8 { segment.has_bucket(longer, bucket) } by {
-    run_is_kept(
-      prints,
-      longer,
-      segment.offset + segment.starts[bucket],
-      prints_in(segment.entries, bucket),
-    )
-  }
 }
 
 pub proof fn prints_join(first: [Entry], second: [Entry], bucket: u8) {

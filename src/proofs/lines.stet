@@ -33,11 +33,6 @@ proof fn next_line(contents: [u8], from: Int, to: Int, line: [u8]) {
 
   claim adds_line(contents, from, to, line)
 
-  unfold piece(contents, from, end)
-  unfold piece(contents, from, to)
-  prove piece(contents, from, to)[..line.size] == line
   listing.line_with_ending(piece(contents, from, to), line.size)
-  listing.pieces_join(contents, 0, from, to)
   listing.pieces_join(contents, 0, to, contents.size)
-  listing.whole_piece(contents)
 }

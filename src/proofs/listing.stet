@@ -4,15 +4,11 @@ part of listing
 pub proof fn one_line(line: [u8]) {
   require not line.has('\n')
   claim is_good_text(line) == is_good_line(line), mats_in(line) == mats_on(line)
-
-  parts_one(line, '\n')
 }
 
 pub proof fn empty_text(text: [u8]) {
   require text.size == 0
   claim is_good_text(text), mats_in(text).size == 0
-
-  one_line(text)
 }
 
 // Whether a text has the same mats and mistakes as two pieces have together.
@@ -27,14 +23,7 @@ pub proof fn splits_around(text: [u8], at: Int) {
 
   (first, second) = (text[..at], text[at + 1..])
   prove text == first + ['\n'] + second
-  parts_join(first, '\n', second)
   flat_map_join(first.parts('\n'), second.parts('\n'), line => mats_on(line))
-  unfold mats_in(text)
-  unfold mats_in(first)
-  unfold mats_in(second)
-  unfold is_good_text(text)
-  unfold is_good_text(first)
-  unfold is_good_text(second)
 }
 
 // Whether this place is between two lines, or at either end.
@@ -50,8 +39,6 @@ pub proof fn splits_at(text: [u8], at: Int) {
   if 0 < at < text.size {
     splits_around(text, at - 1)
     splits_around(text[..at], at - 1)
-    empty_text(text[..at][at..])
-    prove text[..at][..at - 1] == text[..at - 1]
   }
 }
 
@@ -62,10 +49,7 @@ pub proof fn line_with_ending(text: [u8], size: Int) {
   claim is_good_text(text) == is_good_line(text[..size]), mats_in(text) == mats_on(text[..size])
 
   one_line(text[..size])
-  if size < text.size {
-    splits_around(text, size)
-    empty_text(text[size + 1..])
-  }
+  if size < text.size { splits_around(text, size) }
 }
 
 // A part of a file, less the byte-order mark if it has the file's.
@@ -87,18 +71,12 @@ pub proof fn pieces_join(contents: [u8], from: Int, middle: Int, to: Int) {
 
   (whole, first, second) =
     (piece(contents, from, to), piece(contents, from, middle), piece(contents, middle, to))
-  unfold piece(contents, from, to)
-  unfold piece(contents, from, middle)
-  unfold piece(contents, middle, to)
-  prove first.size <= whole.size and first == whole[..first.size] and second == whole[first.size..]
   splits_at(whole, first.size)
 }
 
 pub proof fn whole_piece(contents: [u8]) {
   claim piece(contents, 0, contents.size) == without_mark(contents)
   claim is_good_text(piece(contents, 0, 0)), mats_in(piece(contents, 0, 0)).size == 0
-
-  empty_text(piece(contents, 0, 0))
 }
 
 pub proof fn slices_join(text: [u8], from: Int, middle: Int, to: Int) {
@@ -107,8 +85,6 @@ pub proof fn slices_join(text: [u8], from: Int, middle: Int, to: Int) {
   claim reads_as_both(text[from..to], text[from..middle], text[middle..to])
 
   splits_at(text[from..to], middle - from)
-  prove text[from..to][..middle - from] == text[from..middle],
-    text[from..to][middle - from..] == text[middle..to]
 }
 
 // What a reader needs to know of the piece that it has come to.
@@ -126,9 +102,5 @@ pub proof fn blank_lines(text: [u8]) {
   decreases text.size
   claim is_good_text(text), mats_in(text).size == 0
 
-  empty_text(text[..0])
-  if text.size > 0 {
-    splits_around(text, 0)
-    blank_lines(text[1..])
-  }
+  if text.size > 0 { blank_lines(text[1..]) }
 }

@@ -16,11 +16,6 @@ spec fn remembers(filter: [u64], word_bits: Int, seen: [u32]) -> Bool {
   every print in seen { may_have(filter, word_bits, print) }
 }
 
-proof fn bits_stay(word: u64, mask: u64, more: u64) {
-  claim word | more | more == word | more
-  claim if word | mask == word { word | more | mask == word | more }
-}
-
 proof fn new_print_is_added(before: [u64], after: [u64], word_bits: Int, seen: [u32], print: u32) {
   require 1 <= word_bits <= 26,
     remembers(before, word_bits, seen),
@@ -32,8 +27,5 @@ proof fn new_print_is_added(before: [u64], after: [u64], word_bits: Int, seen: [
 
   claim remembers(after, word_bits, seen + [print]), not seen.has(print)
 
-  bits_stay(before[at], 0, bits_for(print))
-  prove every other in seen { may_have(after, word_bits, other) } by {
-    bits_stay(before[at], bits_for(other), bits_for(print))
-  }
+  prove every other in seen { may_have(after, word_bits, other) }
 }

@@ -98,8 +98,6 @@ proof fn halves_of_product(a: u32, b: u32, n: Int) {
   spec low = times(a0, b0, n) ^ times(times(a1, b1, n), top_of(n), n)
   claim times(a, b, 2 * n) == joined(high, low, n)
   claim high_of(times(a, b, 2 * n), n) == high, low_of(times(a, b, 2 * n), n) == low
-
-  unfold times(a, b, 2 * n)
 }
 
 proof fn times_commutes(a: u32, b: u32, bits: Int) {
@@ -149,8 +147,6 @@ proof fn right_distributes(a: u32, b: u32, c: u32, bits: Int) {
 
   left_distributes(b, c, a, bits)
   times_commutes(a, b ^ c, bits)
-  times_commutes(a, b, bits)
-  times_commutes(a, c, bits)
 }
 
 proof fn karatsuba(a: u32, b: u32, n: Int) {
@@ -207,7 +203,6 @@ proof fn times_one(a: u32, bits: Int) {
   times_commutes(a, 1, bits)
   if bits > 1 {
     n = bits / 2
-    small_words(n)
     times_half(a, 1, n)
     times_one(high_of(a, n), n)
     times_one(low_of(a, n), n)
@@ -265,7 +260,6 @@ proof fn three_distribute(a: u32, b: u32, c: u32, factor: u32, bits: Int) {
     == times(a, factor, bits) ^ times(b, factor, bits) ^ times(c, factor, bits)
 
   left_distributes(a ^ b, c, factor, bits)
-  left_distributes(a, b, factor, bits)
 }
 
 proof fn factors_swap(a: u32, b: u32, c: u32, bits: Int) {
@@ -311,5 +305,4 @@ proof fn times_associates(a: u32, b: u32, c: u32, bits: Int) {
 
   times_commutes(a, b, bits)
   factors_swap(b, a, c, bits)
-  times_commutes(a, times(b, c, bits), bits)
 }

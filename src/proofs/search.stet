@@ -67,7 +67,6 @@ proof fn wins_if_it_cancels(face_up: [Mat], move: Move) {
   claim wins(face_up, move)
     == (face_up.has(move.far) and cancels(move.far, move.near, worth_of(face_up)))
 
-  unfold wins(face_up, move)
   move_changes_worth(face_up, move)
   xor.cancels(
     worth_of(face_up),

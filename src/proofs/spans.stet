@@ -26,15 +26,9 @@ proof fn digits_lie_between(text: [u8], end: Int, index: Int) {
     if index < lasts.size { lasts[index] } else { end },
   )
 
-  unfold separators(text, end)
   if end > margin_before and index <= separators(text, end - 1).size {
     digits_lie_between(text, end - 1, index)
   }
-}
-
-proof fn coordinate_is_one_word(word: [u8]) {
-  require listing.coordinate(word) is not none
-  claim word.size > 0, every byte in word { is_digit(byte) }
 }
 
 proof fn simple_line(line: [u8], space: Int, mat: Mat) {
@@ -43,17 +37,8 @@ proof fn simple_line(line: [u8], space: Int, mat: Mat) {
     listing.coordinate(line[space + 1..]) == mat.column
   claim not line.has('\n'), is_good_line(line), mats_on(line) == [mat]
 
-  coordinate_is_one_word(line[..space])
-  coordinate_is_one_word(line[space + 1..])
-  prove every at in 0..line.size { at == space or is_digit(line[at]) }
-  prove line.find_or_end('#') == line.size
   rest = line[space..]
-  prove line.word_start(0) == 0, line.word_end(1) == space
   prove rest.word_start(0) == 1, rest.word_end(2) == rest.size
-  prove rest.word_list() == [line[space + 1..]] by { unfold rest.word_list() 2 }
-  prove listing.words_on(line) == [line[..space], line[space + 1..]]
-  unfold mats_on(line)
-  unfold is_good_line(line)
 }
 
 spec fn is_span(text: [u8]) -> Bool {
@@ -82,9 +67,7 @@ proof fn nth_coordinate(fields: [u8], text: [u8], numbers: [u32], index: Int) {
     text[lasts[index]] == if index % 2 == 0 { ' ' } else { '\n' }
   claim listing.coordinate(text[start_of(lasts, index)..lasts[index]]) == numbers[index]
 
-  unfold has_fields(fields, text, lasts)
   digits_lie_between(text, text.size - margin_after, index)
-  copy_is_same_field(fields, index, text, lasts[index])
   field_is_coordinate(text, start_of(lasts, index), lasts[index], numbers[index], index % 2 == 0)
 }
 
@@ -99,21 +82,15 @@ proof fn first_lines_are_simple(fields: [u8], text: [u8], numbers: [u32], count:
   claim text[end - 1] == '\n', is_good_text(text[margin_before..end])
   claim mats_in(text[margin_before..end]) == paired(numbers)[..count]
 
-  if count == 0 {
-    listing.empty_text(text[margin_before..end])
-  } else {
+  if count > 0 {
     first_lines_are_simple(fields, text, numbers, count - 1)
     nth_coordinate(fields, text, numbers, 2 * count - 2)
     nth_coordinate(fields, text, numbers, 2 * count - 1)
     (start, space) = (start_of(lasts, 2 * count - 2), lasts[2 * count - 2])
     line = text[start..end - 1]
-    prove line[..space - start] == text[start..space],
-      line[space - start + 1..] == text[space + 1..end - 1]
     simple_line(line, space - start, paired(numbers)[count - 1])
-    prove text[start..end][..line.size] == line
     listing.line_with_ending(text[start..end], line.size)
     listing.slices_join(text, margin_before, start, end)
-    prove paired(numbers)[..count] == paired(numbers)[..count - 1] + [paired(numbers)[count - 1]]
   }
 }
 
@@ -124,5 +101,4 @@ proof fn span_is_simple(fields: [u8], text: [u8], numbers: [u32]) {
   claim is_good_text(span), mats_in(span) == paired(numbers)
 
   first_lines_are_simple(fields, text, numbers, numbers.size / 2)
-  unfold separators(text, text.size - margin_after)
 }

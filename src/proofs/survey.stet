@@ -48,8 +48,6 @@ proof fn shares_join(
     entries + more_entries,
   )
 
-  unfold adds_up(key, layout, contents, blocks, worth, entries)
-  unfold adds_up(key, layout, contents, more_blocks, more_worth, more_entries)
   (first, second) = (layout.mats_in(contents, blocks), layout.mats_in(contents, more_blocks))
   prove layout.mats_in(contents, blocks + more_blocks) == first + second
   prove entries_in(key, layout, contents, blocks + more_blocks) == entries + more_entries
@@ -86,7 +84,6 @@ proof fn mats_have_prints(key: Key, block: Int, mats: [Mat], mat: Mat) {
     rest = mats[..mats.size - 1]
     mats_have_prints(key, block, rest, mat)
     entry = Entry { block, hash: hash_of(key, last) }
-    prove entries_for(key, block, mats) == entries_for(key, block, rest) + [entry]
     fingerprints.prints_join(entries_for(key, block, rest), [entry], bucket_of(hash_of(key, mat)))
   }
 }
@@ -124,11 +121,8 @@ proof fn shares_cover_file(
   claim worth == worth_of(face_up_in(contents)), is_indexed(key, layout, contents, entries)
 
   (listed, face_up) = (layout.mats_in(contents, blocks), face_up_in(contents))
-  unfold adds_up(key, layout, contents, blocks, worth, entries)
   blocks_make_up_file(layout, contents)
-  prove every block in 0..layout.block_count() { blocks.has(block) } by {
-    prove range_list(0, layout.block_count())[block] == block
-  }
+  prove every block in 0..layout.block_count() { blocks.has(block) }
 
   prove every mat: Mat { listed.count_of(mat) == face_up.count_of(mat) } by {
     count_is_sum(layout, contents, blocks, mat)
@@ -155,11 +149,6 @@ proof fn block_has_entries(key: Key, layout: Layout, contents: [u8], blocks: [In
   require blocks.has(block)
   claim every mat in block_mats(layout, contents, block) {
     entries_in(key, layout, contents, blocks).has(Entry { block, hash: hash_of(key, mat) })
-  }
-
-  prove every i, mat in block_mats(layout, contents, block) {
-    entries_for(key, block, block_mats(layout, contents, block))[i]
-      == Entry { block, hash: hash_of(key, mat) }
   }
 }
 
@@ -209,18 +198,6 @@ proof fn first_of_both(first: [Mat], second: [Mat], found: Mat?, wanted: Wanted)
   claim if found is not none and is_first(found, first, wanted) {
     is_first(found, first + second, wanted)
   }
-
-  unfold is_first(none, first, wanted)
-  unfold is_first(found, first, wanted)
-  unfold is_first(found, second, wanted)
-  unfold is_first(found, first + second, wanted)
-  if second.find_where(mat => is_wanted(mat, wanted)) is some(at) {
-    prove (first + second)[first.size + at] == second[at]
-  }
-
-  if first.find_where(mat => is_wanted(mat, wanted)) is some(at) {
-    prove (first + second)[at] == first[at]
-  }
 }
 
 proof fn first_in_next_block(
@@ -245,6 +222,4 @@ proof fn first_in_next_block(
 
   next_block(layout, contents, block)
   first_of_both(earlier, block_mats(layout, contents, block), found, wanted)
-  prove face_up_in(contents) == done + face_up_in(contents)[done.size..]
-  first_of_both(done, face_up_in(contents)[done.size..], found, wanted)
 }

@@ -89,11 +89,10 @@ proof fn vector_is_added(
     vector_is_added(before, after, coordinates, at, distance, mats - 1)
     (k, done) = (2 * mats - 2, paired(coordinates)[at / 2..at / 2 + mats - 1])
     (row, column) = (coordinates[at + k], coordinates[at + k + 1])
-    prove k ^ 1 == k + 1, (k + 1) ^ 1 == k by { cases mats }
+    prove k ^ 1 == k + 1, (k + 1) ^ 1 == k
     prove after[k] == before[k] ^ pairs(row, column, distance)
     prove after[k + 1] == before[k + 1] ^ pairs(column, row, distance)
     added = mat_pairs(row, column, distance)
-    unfold mat_pairs(row, column, distance)
     prove paired(coordinates)[at / 2..at / 2 + mats] == done + [Mat { row, column }]
     prove all_pairs(done + [Mat { row, column }], distance) == all_pairs(done, distance) ^ added
     xor.interchanges(
@@ -116,7 +115,6 @@ proof fn pairs_of_both(first: [Mat], second: [Mat], distance: Int) {
   if second.last() is some(last) {
     rest = second[..second.size - 1]
     pairs_of_both(first, rest, distance)
-    prove (first + second)[..first.size + rest.size] == first + rest
     xor.regroups(
       all_pairs(first, distance),
       all_pairs(rest, distance),
@@ -152,12 +150,7 @@ proof fn pairs_worth_xor(a: u32, b: u32, distance: Int, places: Int) {
     pairs_worth_xor(a, b, distance, places - 1)
     bit = u32(1) << (places - 1)
     (of_a, of_b) = (pair_worth(a & bit, distance), pair_worth(b & bit, distance))
-    nimber.product_distributes(0, 0, 0)
-    prove a & bit is 0 or a & bit == bit,
-      b & bit is 0 or b & bit == bit,
-      (a ^ b) & bit == (a & bit) ^ (b & bit) by bits
-    prove pair_worth(0, distance) == 0
-    prove pair_worth((a ^ b) & bit, distance) == of_a ^ of_b by { cases a & bit == 0, b & bit == 0 }
+    prove pair_worth((a ^ b) & bit, distance) == of_a ^ of_b
     xor.interchanges(
       pairs_worth(a, distance, places - 1),
       pairs_worth(b, distance, places - 1),
@@ -224,8 +217,6 @@ proof fn mat_pairs_are_linear(a: u32, b: u32, c: u32, distance: Int) {
   require is_distance(distance)
   claim mat_pairs(a ^ b, c, distance) == mat_pairs(a, c, distance) ^ mat_pairs(b, c, distance)
   claim mat_pairs(c, a ^ b, distance) == mat_pairs(c, a, distance) ^ mat_pairs(c, b, distance)
-
-  cases distance
 }
 
 // Bits i and j are found at just one distance, which is the shorter way round from one to the
@@ -345,7 +336,6 @@ proof fn mats_total_splits(mats: [Mat], count: Int) {
       rest = mats[..mats.size - 1]
       (earlier, own) = (all_pairs(rest, d), mat_pairs(last.row, last.column, d))
       pairs_worth_xor(earlier, own, d, 32)
-      unfold mat_total(last.row, last.column, count)
       xor.interchanges(
         mats_total(rest, d),
         mat_total(last.row, last.column, d),

@@ -51,7 +51,6 @@ proof fn square_root_is_right(a: u32, bits: Int) {
   decreases bits
   claim square(square_root(a, bits), bits) == a
 
-  unfold square_root(a, bits)
   if bits > 1 {
     n = bits / 2
     square_root_is_right(high_of(a, n), n)
@@ -89,7 +88,6 @@ proof fn other_solution(c: u32, x: u32, n: Int) {
   claim fits(x ^ 1, n), square(x ^ 1, n) ^ (x ^ 1) == square(x, n) ^ x
   claim has_top(left_to_solve(c, x ^ 1, n), n) != has_top(left_to_solve(c, x, n), n)
 
-  small_words(n)
   left_distributes(x, 1, x ^ 1, n)
   right_distributes(x, x, 1, n)
   times_one(x, n)
@@ -97,7 +95,6 @@ proof fn other_solution(c: u32, x: u32, n: Int) {
   prove square(x ^ 1, n) == square(x, n) ^ 1
   left_distributes(square(x, n), 1, top_of(n), n)
   times_one(top_of(n), n)
-  prove left_to_solve(c, x ^ 1, n) == left_to_solve(c, x, n) ^ top_of(n)
   top_of_xor(left_to_solve(c, x, n), top_of(n), n)
 }
 
@@ -106,7 +103,6 @@ proof fn solution_is_right(c: u32, bits: Int) {
   decreases bits
   claim square(solution(c, bits), bits) ^ solution(c, bits) == c
 
-  unfold solution(c, bits)
   if bits > 1 {
     n = bits / 2
     first = solution(high_of(c, n), n)
@@ -139,7 +135,6 @@ proof fn product_of_scaled(d: u32, x: u32, e: u32, y: u32, n: Int) {
   claim times(scaled(d, x, n), scaled(e, y, n), 2 * n)
     == joined(p ^ times(p, y, n) ^ times(p, x, n), times(p, times(x, y, n) ^ top_of(n), n), n)
 
-  halves_of_product(scaled(d, x, n), scaled(e, y, n), n)
   times_associates(d, e, y, n)
   factors_swap(d, x, e, n)
   factors_regroup(d, x, e, y, n)
@@ -199,11 +194,7 @@ proof fn lowers_a_half(change: u32, rest: u32, word: u32, n: Int) {
     lowers_by_halves(joined(change, rest, n), word, n)
   }
 
-  if lowers(change, low_of(word, n)) {
-    lowering_fits(change, low_of(word, n), n)
-    half_is_word(change, n)
-    lowers_by_halves(change, word, n)
-  }
+  if lowers(change, low_of(word, n)) { lowering_fits(change, low_of(word, n), n) }
 }
 
 proof fn half_is_word(a: u32, n: Int) {
@@ -216,12 +207,10 @@ proof fn factors_are_right(a: u32, b: u32, change: u32, bits: Int) {
   decreases bits
   claim are_factors(factors(a, b, change, bits), a, b, change, bits)
 
-  unfold factors(a, b, change, bits)
   if bits == 1 { return }
   n = bits / 2
   (a1, a0, b1, b0) = (high_of(a, n), low_of(a, n), high_of(b, n), low_of(b, n))
   (high, low, top) = (high_of(change, n), low_of(change, n), top_of(n))
-  halves_of_product(a, b, n)
   lowering_fits(change, times(a, b, bits), bits)
   lowers_by_halves(change, times(a, b, bits), n)
   halves_rejoin(change, n)
@@ -262,7 +251,6 @@ proof fn factors_are_right(a: u32, b: u32, change: u32, bits: Int) {
     times_commutes(d, e, n)
   } else {
     lowers_a_term(high, times(a1, b1, n) ^ times(a1, b0, n), times(a0, b1, n))
-    lowers_a_term(high, times(a1, b1, n), times(a1, b0, n))
     factors_are_right(a1, b1, high, n)
     (d, e) = factors(a1, b1, high, n)
     x = square_root(quotient(low, high, n) ^ top, n)
@@ -283,7 +271,6 @@ proof fn high_halves_cancel(d: u32, e: u32, t: u32, n: Int) {
   claim times(scaled(d, x, n), scaled(e, x ^ 1, n), 2 * n) == joined(0, times3(d, e, t, n), n)
 
   p = times(d, e, n)
-  top_of_xor(t, top_of(n), n)
   solution_is_right(t ^ top_of(n), n)
   product_of_scaled(d, x, e, x ^ 1, n)
   right_distributes(p, x, 1, n)
