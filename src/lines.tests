@@ -41,3 +41,17 @@ test "a line may be longer than the reader's buffer" {
 test "generated boards are read as they are by std" (size: u8) {
   expect_same_as_std(samples.any_board(4 * Int(size)))
 }
+
+// The claims only cover runs in which `io.holds` is true, so see that an ordinary run is one. Stet
+// lists this as untested, since `holds` also has parts for kinds of read that aren't made here.
+fn read_holding(take input: io.Reader, contents: [u8]) -> Board {
+  tested claim io.holds(input.name, contents)
+
+  read_board(input)
+}
+
+test "the reader's reads all agree with the file's contents" {
+  text = samples.scattered_lines(300)
+  Fs.files["board"] = copy text.bytes
+  expect read_holding(io.reader("board"), text).face_up.size == 300
+}

@@ -46,6 +46,8 @@ spec fn answers(answer: Answer, contents: [u8], limit: Limit) -> Bool {
 }
 
 fn answer_for(path: Path?, limit: Limit) -> Answer {
+  claim io.open.calls.size + io.open_stdin.calls.size <= 1
+
   // Only a good board is answered, and only a bad one is said to have a bad line.
   claim every contents: List<u8> {
     if input_is(contents) {

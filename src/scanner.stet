@@ -42,6 +42,7 @@ pub fn Scanner.coordinates(self) -> [u32] {
 
 // Fails with the first bad line's `board.Problem`. It doesn't look for repeated mats.
 pub fn Scanner.scan(edit self, text: [u8]) {
+  claim terminates
   claim succeeds == is_good_text(text)
   claim if succeeds { @mats() == mats_in(text) }
 

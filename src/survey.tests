@@ -88,3 +88,17 @@ test "cores that take turns in any order, on a disk that may fail, never give a 
     expect summary == expected
   })
 }
+
+// The claims only cover runs in which `io.holds` is true, so see that an ordinary run is one. Stet
+// lists this as untested, since `holds` also has parts for kinds of read that aren't made here.
+fn survey_holding(file: io.File, contents: [u8]) -> Bool {
+  tested claim io.holds(file.name, contents)
+
+  survey = Survey.of(file, fair_key, 16)
+  survey.summary().suitable is some(mat) and survey.has(mat)
+}
+
+test "a survey's reads all agree with the file's contents" {
+  text = samples.scattered_lines(10)
+  expect survey_holding(open(text), text)
+}
