@@ -11,6 +11,7 @@
 4. Every move that I'm offered is legal: it turns the four corners of a rectangle, and the corner farthest from the origin starts face up.
 5. Every move that I'm offered leaves a position worth zero.
 6. I'm told that I've lost only if the position is worth zero. If the search reaches its limit, it says so.
+7. If there's a winning move, I'm offered one unless the search reaches its limit, and each corner is rightly said to turn face up or face down.
 
 ## Other rules
 - The move comes from the first listed mat whose own worth has the top bit of the position's worth, so the order of the lines can change which winning move is offered. No other mat is searched if that one reaches the limit.

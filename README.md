@@ -29,28 +29,41 @@ The search stops after 33,554,432 tries, or as many as `--limit` gives. By an ar
 ## How it works
 A mat is worth the nim product of its coordinates, and a position the XOR of its mats. Only a position worth zero is lost. src/nimber.stet multiplies and divides by halving words down to a table of bytes. src/search.stet picks a mat, tries rows for the opposite corner, and divides to find the column.
 
-A pipe, or a file under 512 KB, is read line by line into a set (src/board.stet). A larger file is *surveyed* on all cores (src/survey.stet), with the same answer:
+A pipe, or a file under 512 KB, is read line by line into a set (src/lines.stet). A larger file is *surveyed* on all cores (src/survey.stet), with the same answer:
 - src/blocks.stet cuts it into blocks, and src/scanner.stet parses them with vector code. Lines with comments, tabs or CR LF are about four times slower.
 - src/tally.stet adds up the worth from the parities of pairs of bits, and multiplies those out at the end.
 - src/fingerprints.stet keeps four bytes for each mat, and src/repeats.stet finds the ones that match. A match is settled by reading its blocks again, so no answer depends on a hash.
 - If the survey meets a bad line or a repeated mat, or sees that the file has changed, the file is read line by line after all.
 
-Either way, the search gets a summary: the worth, and a suitable mat.
+Either way, the search gets a summary: the worth, and a suitable mat. src/answer.stet adds its verdict and which corners are face up, and src/patter.stet puts that into words.
 
 ## How sure is it?
-**Proved,** taking the program's own multiplication as the nim product:
-- When a board is read line by line, its summary has the XOR of its face-up mats' products, and any mat that it names is face up. For a surveyed file, that's only tested.
+The claims on `main` and `answer_for` in src/main.stet tie what's printed to the bytes of the input. src/listing.stet says what those bytes mean, and `Verdict.is_right` in src/search.stet what good advice is. The lemmas are in src/proofs/.
 
-And for any summary of which that's true:
-- Any move that the search offers is legal.
-- The search says "lost" exactly when the worth is zero, so reaching the limit is never taken for a loss.
-- The search ends, and only reports its limit for a face-up mat whose row and column are both above that limit.
+**Proved of the arithmetic,** for all 32-bit words:
+- A product matches the textbook definition: it's the least number that isn't one of its options. It also commutes, and distributes over XOR.
+- Dividing undoes multiplying by anything nonzero.
 
-**Checked on every run:** a move leaves a position worth zero. The search adds up the four corners before it offers them, and would crash sooner than offer a wrong move. It's proved that passing this check leaves zero, if the summary is true.
+**Proved of the answer that's printed,** for an input of any size, whether it's surveyed or read line by line:
+- Only a good board gets an answer: each line is a mat, a comment or blank, and no mat is listed twice. A good board is never said to have a bad line.
+- The worth is the XOR of the products of exactly the mats that are listed.
+- A move is legal and leaves a position worth zero. It starts from the first suitable mat, and each corner is rightly said to turn face up or face down.
+- "Lost" is said just when the worth is zero, and then no move leaves zero. "No move left" is said just when every mat is in row 0 or column 0.
+- Any other position gets a winning move, unless the search reaches its limit. That only happens for a mat whose row and column are both above the limit, and which does have a winning move.
+- The text has those numbers, each in its place. Once it's written, the exit code is 1 if the limit was reached, and otherwise 0.
+- The search and the vector parser always end, and the search never crashes.
+
+**Where those proofs stop:**
+- They assume that the input doesn't change while it's read. A survey looks for a change in the file's size or time, which is only tested.
+- They take Stet's library on trust: its file reads, its parsing of digits and words, and `cores.map`.
+- They're about runs that finish. Outside the search, a few `panic` calls on the program's own bookkeeping are only tested never to be reached. No number can overflow, apart from counters, and no index can be out of range.
+
+**Checked on every run:** the cores take each block and each bucket of a survey exactly once. The program would crash sooner than answer otherwise.
 
 **Only tested:**
-- Products match the textbook definition for every pair below 256, and Conway's rules on samples of 32-bit words.
-- Dividing undoes multiplying, on samples. slow/every_divisor.stet tries all 4,294,967,295 divisors, with one dividend each.
-- The search finds a move, and doesn't crash, when there is one. Its advice agrees with perfect play in all 65,536 positions of a 4 by 4 grid, and is checked on generated boards of every scale and on a million mats.
-- A survey finds the same worth, suitable mat, face-up corners and mistakes as reading line by line. Its parts are compared with plain versions on generated boards, and the whole on ten million mats and with a key that gives every mat the same hash.
-- Reading the board, and putting the answer into words.
+- The default limit is enough, on generated boards of every scale and on a million mats.
+- A survey accepts an ordinary file, and the vector code an ordinary line. If either gave up, the answer would be the same, but slower.
+- FILE and `--limit` are the ones that are used. A refusal names the first bad line and its problem, and has the right exit code.
+- Leaving zero is how to win: the advice agrees with perfect play in all 65,536 positions of a 4 by 4 grid.
+
+The tests also compare each part with a plain version, and the whole on ten million mats. slow/every_divisor.stet tries all 4,294,967,295 divisors on the built code.
