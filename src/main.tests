@@ -1,4 +1,6 @@
 // These tests run the real main on a simulated machine.
+import sim
+import tasks
 import server/scenarios { CommandResult, run_command, start_command, write_file }
 import ./samples
 
@@ -113,5 +115,32 @@ test "a large file's first mistake is the one that's named" with scenarios {
     expect run_command("large") == refusal("line 1003: expected a row and a column, such as 3 5")
     _ = large_board("5 5\n4 4")
     expect run_command("large") == refusal("line 1004: that mat is already listed")
+  })
+}
+
+// Runs the command, and rewrites its file in place just before this one of its file operations.
+// Returns none if it ends sooner.
+fn run_during_rewrite(before: Str, after: Str, operation: Int) -> CommandResult? {
+  write_file("board", before)
+  (outcome, rewrite) = sim.pause_at_file_operation(
+    operation,
+    1m,
+    () => run_command("board"),
+    _ => {
+      _ = tasks.sleep(1s)  // So that the file gets a later time.
+      write_file("board", after)
+    },
+  )
+
+  if rewrite is none { none } else { outcome }
+}
+
+test "a file that's rewritten halfway through isn't answered as a mix of two boards"
+    with scenarios {
+  comment = "# {"x".repeat(5000)}"
+  second_read = 5
+  with_tool(() => {
+    expect run_during_rewrite("1 1\n{comment}\n1 2\n", "1 4\n{comment}\n1 8\n", second_read)
+      == refusal("\"board\": it has changed since it was read")
   })
 }
