@@ -118,6 +118,8 @@ test "a large file's first mistake is the one that's named" with scenarios {
   })
 }
 
+const changed_message = "\"board\": it has changed since it was read"
+
 // Runs the command, and rewrites its file in place just before this one of its file operations.
 // Returns none if it ends sooner.
 fn run_during_rewrite(before: Str, after: Str, operation: Int) -> CommandResult? {
@@ -141,6 +143,26 @@ test "a file that's rewritten halfway through isn't answered as a mix of two boa
   second_read = 5
   with_tool(() => {
     expect run_during_rewrite("1 1\n{comment}\n1 2\n", "1 4\n{comment}\n1 8\n", second_read)
-      == refusal("\"board\": it has changed since it was read")
+      == refusal(changed_message)
+  })
+}
+
+test "a file of any size is refused if it changes in any way once it's being read" with scenarios {
+  comment = "# {"x".repeat(each(5000, min_survey_bytes))}"
+  before = "1 1\n{comment}\n{each("1 2\n", "1")}"
+  after = each("1 4\n{comment}\n1 8\n", "1 4\n{comment}\n1 1\n", "{before}7 7\n", "1 1\n", "")
+  with_tool(() => {
+    // The first two operations open the file and see how large it is.
+    for operation in 1..=2 {
+      expect run_during_rewrite(before, after, operation) == run_command("", input: after)
+    }
+
+    var operation = 3
+    while run_during_rewrite(before, after, operation) is some(outcome) {
+      expect outcome == refusal(changed_message)
+      operation += 1
+    }
+
+    expect operation > 5
   })
 }
