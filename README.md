@@ -23,7 +23,7 @@ The search stops after 33,554,432 tries, or as many as `--limit` gives. By an ar
 |-|-|
 | 0 | Here's a winning move, or the position is lost |
 | 1 | The search reached its limit |
-| 2 | The board or an option is wrong, or the board can't be read |
+| 2 | The board or an option is wrong, the board can't be read, or its file changed while it was read |
 | 3 | The answer couldn't be written |
 
 ## How it works
@@ -33,7 +33,7 @@ A pipe, or a file under 512 KB, is read line by line into a set (src/lines.stet)
 - src/blocks.stet cuts it into blocks, and src/scanner.stet parses them with vector code. Lines with comments, tabs or CR LF are about four times slower.
 - src/tally.stet adds up the worth from the parities of pairs of bits, and multiplies those out at the end.
 - src/fingerprints.stet keeps four bytes for each mat, and src/repeats.stet finds the ones that match. A match is settled by reading its blocks again, so no answer depends on a hash.
-- If the survey meets a bad line or a repeated mat, or sees that the file has changed, the file is read line by line after all.
+- If the survey meets a bad line or a repeated mat, the file is read line by line after all.
 
 Either way, the search gets a summary: the worth, and a suitable mat. src/answer.stet adds its verdict and which corners are face up, and src/patter.stet puts that into words.
 
@@ -54,7 +54,7 @@ The claims on `main` and `answer_for` in src/main.stet tie what's printed to the
 - The search and the vector parser always end, and the search never crashes.
 
 **Where those proofs stop:**
-- They assume that the input doesn't change while it's read. A survey looks for a change in the file's size or time, which is only tested.
+- They assume that the input doesn't change while it's read. A file is refused if its size or time changes, which is only tested.
 - They take Stet's library on trust: its file reads, its parsing of digits and words, and `cores.map`.
 - They're about runs that finish. Outside the search, a few `panic` calls on the program's own bookkeeping are only tested never to be reached. No number can overflow, apart from counters, and no index can be out of range.
 

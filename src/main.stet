@@ -63,11 +63,37 @@ fn answer_for(path: Path?, limit: Limit) -> Answer {
   file = take opened else return answer_by_lines(io.stdin(), limit)
 
   stat = file.stat()
+  answer = answer_from_file(file, stat, limit) catch e {
+    check_unchanged(file, stat)
+    fail e
+  }
+
+  check_unchanged(file, stat)
+  answer
+}
+
+// Reads of a file that changed may mix two boards, or stop inside a line. So neither their answer
+// nor their mistake can be trusted. A named pipe's time changes with every write.
+fn check_unchanged(file: io.File, before: io.Stat) {
+  if before.kind is :file and file.stat() != before { fail file.error(:changed) }
+}
+
+fn answer_from_file(file: io.File, stat: io.Stat, limit: Limit) -> Answer {
+  claim every contents: List<u8> {
+    if io.holds(file.name, contents) {
+      if succeeds {
+        answers(result, contents, limit)
+      } else {
+        fails io.Error or not is_board(contents)
+      }
+    }
+  }
+
   if stat.kind is :file and stat.size >= min_survey_bytes {
     if answer_by_survey(file, limit) is some(answer) { return answer }
   }
 
-  answer_by_lines(file.into_reader(), limit)
+  answer_by_lines(file.reader(), limit)
 }
 
 fn answer_by_survey(file: io.File, limit: Limit) -> Answer? {

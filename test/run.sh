@@ -30,6 +30,11 @@ cat board > pipe &
 expect_exit 0 pipe
 expect_text out 'row 3, column 3: turn it face up'
 
+# A named pipe that's written slowly isn't a file that has changed.
+{ echo '4 4'; sleep 0.2; echo '1 2'; } > pipe &
+expect_exit 0 pipe
+expect_text out 'row 3, column 3: turn it face up'
+
 expect_exit 2 missing
 expect_text err 'no such file or folder'
 
