@@ -83,6 +83,13 @@ test "a board that can't be read gets no answer" with scenarios {
   })
 }
 
+test "a comment doesn't swallow the lines after it when they end with CR alone" with scenarios {
+  with_tool(() => {
+    expect run_command("", input: "# my board\r4 4\r1 2\r")
+      == refusal("line 1: a line has to end with LF or CR LF, and not with CR alone")
+  })
+}
+
 test "an answer that can't be written is reported" with scenarios {
   with_tool(() => {
     process = start_command("board")
