@@ -18,20 +18,35 @@ fn by_std_lines() -> Outcome {
   :read(board.face_up.keys())
 }
 
-fn expect_same_as_std(text: [u8]) {
+fn outcome_of(text: [u8]) -> Outcome {
   Fs.files["board"] = copy text
-  board = read_board(io.reader("board")) catch BadLine(bad) {
-    expect by_std_lines() == :refused(bad)
-    return
-  }
+  board = read_board(io.reader("board")) catch BadLine(bad) { return :refused(bad) }
+  :read(board.face_up.keys())
+}
 
-  expect by_std_lines() == :read(board.face_up.keys())
+fn expect_same_as_std(text: [u8]) {
+  outcome = outcome_of(text)
+  expect by_std_lines() == outcome
 }
 
 test "lines end and are numbered as they are by std" {
   mark = each("", "\u{feff}", "\u{feff}\u{feff}", "\n\u{feff}")
   text = each("", "\n", "1 2", "1 2\r", "1 2\r\n\n3\n", "1\r2\n\r\n1 2", "1 2\r3 4\n")
   expect_same_as_std("{mark}{text}")
+}
+
+test "however its lines end, a board is read in full or refused" {
+  first = each("", "# mine", "1 2", " 1 2 # mine ", "1")
+  second = each("", "# mine", "3 4", " 3 4 # mine ", "3")
+  (ending, last_ending) = (each("\n", "\r\n", "\r\r\n", "\n\r", "\r"), each("", "\n", "\r\n", "\r"))
+  outcome = outcome_of("{first}{ending}{second}{last_ending}")
+  if ending != "\r" {
+    expect outcome == outcome_of("{first}\n{second}")
+  } else if first == "" or second == "" {
+    expect outcome == outcome_of("{first}{second}")
+  } else {
+    expect outcome is :refused(BadLine { line_number: 1, .. })
+  }
 }
 
 test "a line may be longer than the reader's buffer" {

@@ -35,10 +35,11 @@ pub spec fn mats_in(text: [u8]) -> [Mat] {
   text.parts('\n').flat_map(line => mats_on(line))
 }
 
-// A good line has a row and a column, or nothing.
+// A good line has a row and a column, or nothing. It has no CR with text on both sides, since its
+// writer may have meant that as two lines.
 pub spec fn is_good_line(line: [u8]) -> Bool {
   opaque
-  words_on(line).size == 0 or mats_on(line).size == 1
+  not line.trim().has('\r') and (words_on(line).size == 0 or mats_on(line).size == 1)
 }
 
 pub spec fn mats_on(line: [u8]) -> List<Mat> {
