@@ -13,7 +13,7 @@ Build it with `stet build -o hustler`, and then:
       row 3, column 3: turn it face up
     That leaves them a position worth 0. Try not to smile.
 
-`hustler [--limit TRIES] [FILE]` reads the board from FILE, or else from standard input. Each line is one face-up mat's `ROW COLUMN`, both from 0 to 4294967295. Blank lines are skipped, `#` begins a comment, and a mat that's listed twice is an error.
+`hustler [--limit TRIES] [FILE]` reads the board from FILE, or else from standard input. Each line is one face-up mat's `ROW COLUMN`, both from 0 to 4294967295. Blank lines are skipped, `#` begins a comment, and a mat that's listed twice is an error. Lines end with LF or CR LF, and a CR in the middle of one is an error too.
 
 Ten million scattered mats in a file, whether it's named or given as `< FILE`, take about 0.03 seconds and 48 MB on four cores with AVX-512. Through a pipe they take about 1.5 seconds and 300 MB, as they do if the file's last line is wrong.
 

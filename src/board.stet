@@ -113,6 +113,7 @@ fn Board.first_suitable(self, worth: u32) -> Mat {
 pub table Problem | message: LogLine {
   not_a_mat       | "expected a row and a column, such as 3 5"
   bad_coordinate  | "a row or a column has to be a whole number from 0 to 4294967295"
+  bad_ending      | "a line has to end with LF or CR LF, and not with CR alone"
   repeated        | "that mat is already listed"
 }
 
@@ -131,6 +132,8 @@ pub fn parse_line(line: [u8]) -> Mat? {
   claim if succeeds {
     mats_on(line) == if result is some(mat) { [mat] } else { [] }
   }
+
+  if line.trim().has('\r') { fail Problem.bad_ending }
 
   var words = line[..line.find_or_end('#')].words()
   row = try words.next()
