@@ -1,7 +1,7 @@
 // All that the player is told of a position, whichever way its board was read.
 import ./board { Board, Mat, Summary }
 import ./listing { face_up_in }
-import ./search { Limit, Verdict }
+import ./search { Limit, Move, Verdict }
 import ./survey { Survey }
 
 pub data Answer {
@@ -13,7 +13,19 @@ pub data Answer {
 pub spec fn Answer.is_right(self, face_up: [Mat], limit: Limit) -> Bool {
   @summary.describes(face_up)
     and @verdict.is_right(face_up, limit)
-    and every corner in @verdict.corners() { @face_up_corners.has(corner) == face_up.has(corner) }
+    and if @verdict is :play(move) {
+      @summary.suitable == move.far and agree_at_corners(@face_up_corners, face_up, move)
+    }
+}
+
+// This names the corners itself, so that a mistake in `Verdict.corners` can't hide one.
+spec fn agree_at_corners(these: [Mat], those: [Mat], move: Move) -> Bool {
+  every mat: Mat {
+    if (mat.row == move.far.row or mat.row == move.near.row)
+        and (mat.column == move.far.column or mat.column == move.near.column) {
+      these.has(mat) == those.has(mat)
+    }
+  }
 }
 
 pub fn Answer.for_board(board: Board, limit: Limit) -> Answer {
