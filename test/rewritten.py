@@ -1,5 +1,5 @@
 #!/usr/bin/env python3
-# Stops the built program partway through a real file, and saves another board over it.
+# Stops the built program partway through a real file, and changes the file.
 import os
 import pathlib
 import signal
@@ -36,6 +36,7 @@ def run_during(change, mode, skipped):
             process = subprocess.Popen([os.environ["PROGRAM"]], text=True, **streams)
         try:
             if is_partway := stop_partway(process):
+                time.sleep(0.05)  # So that the disk's clock moves on.
                 change()
         finally:
             process.send_signal(signal.SIGCONT)
@@ -46,14 +47,34 @@ def run_during(change, mode, skipped):
 
 
 def rewrite():
-    time.sleep(0.05)  # So that the disk's clock moves on.
     BOARD.write_bytes(NEW)
+
+
+# This is what `cp -p` does, if the two boards have the same time.
+def rewrite_and_keep_time():
+    before = BOARD.stat()
+    rewrite()
+    os.utime(BOARD, ns=(before.st_atime_ns, before.st_mtime_ns))
+
+
+def cut_short():
+    os.truncate(BOARD, 100)
 
 
 if not os.path.exists("/proc/self/io"):
     print("skipped: this system doesn't say how much a process has read")
     sys.exit()
 
-outcome = run_during(rewrite, "rb", 1)
-assert outcome == (2, "", 'hustler: "standard input": it has changed since it was read\n'), outcome
+REFUSAL = (2, "", 'hustler: "standard input": it has changed since it was read\n')
+
+# The file is given whole, with a line already read, and open for writing too.
+for way in [("rb", 0), ("rb", 1), ("r+b", 0)]:
+    for change in [rewrite, rewrite_and_keep_time, cut_short]:
+        outcome = run_during(change, *way)
+        assert outcome == REFUSAL, (way, change.__name__, outcome)
+
+    # Another reader changes nothing.
+    code, stdout, stderr = run_during(BOARD.read_bytes, *way)
+    assert code == 0 and stdout.startswith("The position is worth 3.\n"), (way, stdout, stderr)
+
 BOARD.unlink()
