@@ -18,4 +18,4 @@
 - One try is one row for the opposite corner, or one column if the two are swapped, counting up from 0.
 - A lost position gets no move, not even one to stall with.
 - A coordinate is decimal digits alone, and may have leading zeros. The message names the first bad line. A pipe isn't read any further, but a large file may be.
-- A file is refused if its size or its time of modification changes while it's read. It isn't tried again, since whoever is writing it may not have finished.
+- A file is refused if its size, its time of modification or its time of last change (ctime) changes while it's read, even as standard input. So renaming it, replacing it or changing its permissions counts too. It isn't tried again, since whoever is writing it may not have finished.

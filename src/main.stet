@@ -14,6 +14,7 @@ import ./listing { face_up_in, is_board }
 import ./patter
 import ./search { Limit }
 import ./survey { Declined, Survey }
+import ./version { Version }
 
 // Finds a winning move in the game of turning beer mats. FILE lists the face-up mats, as one
 // "ROW COLUMN" on each line, counting from 0. With no FILE, they're read from standard input.
@@ -60,25 +61,32 @@ fn answer_for(path: Path?, limit: Limit) -> Answer {
   }
 
   opened = if path is some(named) { io.open(named) } else { io.open_stdin() }
-  file = take opened else return answer_by_lines(io.stdin(), limit)
-
-  stat = file.stat()
-  answer = answer_from_file(file, stat, limit) catch e {
-    check_unchanged(file, stat)
+  before = version_of(opened)
+  answer = (if opened is some(file) {
+    answer_from_file(file, before, limit)
+  } else {
+    answer_by_lines(io.stdin(), limit)
+  }) catch e {
+    check_unchanged(opened, before)
     fail e
   }
 
-  check_unchanged(file, stat)
+  check_unchanged(opened, before)
   answer
 }
 
-// Reads of a file that changed may mix two boards, or stop inside a line. So neither their answer
-// nor their mistake can be trusted. A named pipe's time changes with every write.
-fn check_unchanged(file: io.File, before: io.Stat) {
-  if before.kind is :file and file.stat() != before { fail file.error(:changed) }
+fn version_of(opened: io.File?) -> Version? {
+  if opened is some(file) { version.of_file(file) } else { version.of_stdin() }
 }
 
-fn answer_from_file(file: io.File, stat: io.Stat, limit: Limit) -> Answer {
+// Reads of a file that changed may mix two boards, or stop inside a line. So neither their answer
+// nor their mistake can be trusted.
+fn check_unchanged(opened: io.File?, before: Version?) {
+  if version_of(opened) == before { return }
+  fail io.Error { path: opened?.name else "standard input", reason: :changed }
+}
+
+fn answer_from_file(file: io.File, before: Version?, limit: Limit) -> Answer {
   claim every contents: List<u8> {
     if io.holds(file.name, contents) {
       if succeeds {
@@ -89,7 +97,7 @@ fn answer_from_file(file: io.File, stat: io.Stat, limit: Limit) -> Answer {
     }
   }
 
-  if stat.kind is :file and stat.size >= min_survey_bytes {
+  if before is some(Version { size, .. }) and size >= min_survey_bytes {
     if answer_by_survey(file, limit) is some(answer) { return answer }
   }
 
