@@ -54,12 +54,20 @@ pub spec fn Verdict.is_right(self, face_up: [Mat], limit: Limit) -> Bool {
     :play(move) => wins(face_up, move)
     :lost => worth_of(face_up) == 0 and every move: Move { not wins(face_up, move) }
 
-    // It never gives up on a mat that it could have searched in full.
+    // It only gives up on a mat whose winning moves all lie beyond the limit.
     :limit_reached(far) => worth_of(face_up) != 0
       and far.row > limit
       and far.column > limit
-      and any near: Mat { wins(face_up, Move { far, near }) }
+      and (any near: Mat { wins(face_up, Move { far, near }) })
+      and every near: Mat {
+        if wins(face_up, Move { far, near }) { tries_to_reach(far, near) > limit }
+      }
   }
+}
+
+// Tries count up from 0, along the far corner's smaller coordinate.
+spec fn tries_to_reach(far: Mat, near: Mat) -> Int {
+  1 + Int(if far.row <= far.column { near.row } else { near.column })
 }
 
 pub spec fn wins(face_up: [Mat], move: Move) -> Bool {
@@ -94,11 +102,17 @@ fn find_near_corner(far: Mat, worth: u32, limit: Limit) -> Mat? {
   claim if result is some(near) {
     cancels(far, near, worth)
   } else {
-    min(far.row, far.column) > limit
+    is_out_of_reach(far, worth, limit)
   }
 
   if far.row <= far.column { return try_rows(far, worth, limit) }
   proof nimber.product_commutes(far.row, far.column)
+  prove every other: Mat {
+    cancels(far, other, worth) == cancels(mirrored(far), mirrored(other), worth)
+  } by {
+    nimber.product_commutes(far.row ^ other.row, far.column ^ other.column)
+  }
+
   near = try try_rows(mirrored(far), worth, limit)
   mirrored(near)
 }
@@ -109,18 +123,29 @@ fn mirrored(mat: Mat) -> Mat { Mat { row: mat.column, column: mat.row } }
 fn try_rows(far: Mat, worth: u32, limit: Limit) -> Mat? {
   proved require suits(far, worth)
   claim if result is some(near) { cancels(far, near, worth) } else { far.row > limit }
+  claim every near: Mat {
+    if result is none and cancels(far, near, worth) { near.row >= limit }
+  }
 
   // If no earlier row works, this one does.
   spec winner = winning_corner(far, worth)
   for row in 0..far.row {
     invariant row <= winner.row
+    invariant every near: Mat {
+      if cancels(far, near, worth) { row <= near.row }
+    }
 
     if row >= limit { return none }
     change = nimber.divide(worth, far.row ^ row)
     column = far.column ^ change
     proof {
       xor.cancels(far.column, change)
-      nimber.product_commutes(far.row ^ row, far.column ^ winner.column)
+      prove every near: Mat {
+        if near.row == row and cancels(far, near, worth) { near.column == column }
+      } by {
+        nimber.product_commutes(far.row ^ row, far.column ^ near.column)
+        xor.cancels(far.column, near.column)
+      }
     }
 
     if column < far.column { return Mat { row, column } }

@@ -5,7 +5,13 @@ pub spec fn Verdict.follows_from(self, summary: Summary, limit: Limit) -> Bool {
   match self {
     :play(move) => summary.suitable == move.far and cancels(move.far, move.near, summary.worth)
     :lost => summary.worth == 0
-    :limit_reached(far) => summary.suitable == far and far.row > limit and far.column > limit
+    :limit_reached(far) => summary.suitable == far and is_out_of_reach(far, summary.worth, limit)
+  }
+}
+
+spec fn is_out_of_reach(far: Mat, worth: u32, limit: Limit) -> Bool {
+  min(far.row, far.column) > limit and every near: Mat {
+    if cancels(far, near, worth) { tries_to_reach(far, near) > limit }
   }
 }
 
