@@ -106,6 +106,12 @@ test "a move is found from mats at the edges of each size of word" {
   }
 }
 
+test "the default limit is enough for a mat whose first 2^23 rows all fail" {
+  board = board_of([(8_389_192, 8_392_163), (1, 542_548_804)])
+  expect advise(board.summary(), 1 << 23) is :limit_reached(_)
+  expect_sound_advice(board)
+}
+
 test "a mat beside either edge takes one try, however far out it is" {
   mats = each([(u32(4_000_000_000), u32(1)), (1, 77)], [(1, 4_000_000_000), (77, 1)])
   expect advise(board_of(mats).summary(), 1) is :play(_)
