@@ -47,7 +47,14 @@ spec fn answers(answer: Answer, contents: [u8], limit: Limit) -> Bool {
 }
 
 fn answer_for(path: Path?, limit: Limit) -> Answer {
+  // The board is in the file that's named, or else on standard input.
+  claim before io.open(named) { path is some(given) and named.display() == given.display() }
+  claim if path is not none { io.open_stdin never called and io.stdin never called }
+
+  // A second reader would miss what the first took. Then `input_is` would be false, and the claims
+  // that depend on it would say nothing.
   claim io.open.calls.size + io.open_stdin.calls.size <= 1
+  claim io.stdin.calls.size + io.File.reader.calls.size <= 1
 
   // Only a good board is answered, and only a bad one is said to have a bad line.
   claim every contents: List<u8> {
@@ -133,6 +140,14 @@ fn answer_by_lines(take input: io.Reader, limit: Limit) -> Answer {
 fn main() -> u8 {
   claim never uses files except [files.read]
   claim never uses Stdout except [io.write_stdout, cli.read, cli.report]
+  claim never uses Stdin except [io.open_stdin, io.stdin, lines.read_board]
+
+  // It asks about the file and the limit that are on the command line.
+  claim before answer_for(path, limit) {
+    last cli.read<Options> returned options
+      and limit == options.limit
+      and path?.display() == options.file?.path().display()
+  }
 
   // What's printed is the right answer for the board that was read.
   claim before io.write_stdout(text) {
@@ -150,6 +165,10 @@ fn main() -> u8 {
   claim io.write_stdout failed _ or every answer_for returned answer {
     result == if answer.verdict is :limit_reached(_) { 1 } else { 0 }
   }
+
+  // A board that's refused, or an answer that's lost, never looks like a success.
+  claim if answer_for failed _ { result == 2 }
+  claim if io.write_stdout failed _ { result == 3 }
 
   options = cli.read<Options>("hustler") catch e { return cli.report(e) }
   answer = answer_for(options.file?.path(), options.limit) catch e {
