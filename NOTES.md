@@ -3,6 +3,7 @@
 ## Open questions
 - **Do coordinates start at 0 or at 1?** The spec doesn't say. They start at 0, since only then is a mat worth the nim product of its coordinates. So a mat in row 0 or column 0 is worth nothing, and can't be a move's far corner.
 - **May the search try columns?** The spec has it try rows and solve for the column. For a mat such as row 4,000,000,000, column 1, that could take billions of tries, where trying columns takes one. The game is symmetric, so the search swaps the two when the mat's column is less than its row.
+- **Should a board say where it ends?** The format has no count or closing line. So an empty input is a lost position, and one that's cut off, even inside its last number, may be answered as it stands. Requiring a count would catch that, but would refuse today's boards.
 
 ## Rules that must always hold
 1. Products match the slow textbook definition on small numbers.

@@ -25,6 +25,7 @@ The search stops after 33,554,432 tries, or as many as `--limit` gives. By an ar
 | 1 | The search reached its limit |
 | 2 | The board or an option is wrong, the board can't be read, or its file changed while it was read |
 | 3 | The answer couldn't be written |
+| 101, 102 | Stet's own codes: a crash or `--help` text that couldn't be written, and too little memory |
 
 ## How it works
 A mat is worth the nim product of its coordinates, and a position the XOR of its mats. Only a position worth zero is lost. src/nimber.stet multiplies and divides by halving words down to a table of bytes. src/search.stet picks a mat, tries rows for the opposite corner, and divides to find the column.
@@ -45,25 +46,28 @@ The claims on `main` and `answer_for` in src/main.stet tie what's printed to the
 - Dividing undoes multiplying by anything nonzero.
 
 **Proved of the answer that's printed,** for an input of any size, whether it's surveyed or read line by line:
+- The board is read from FILE, or else from standard input, and the limit is the one that was given.
 - Only a good board gets an answer: each line is a mat, a comment or blank, and no mat is listed twice. A good board is never said to have a bad line.
 - The worth is the XOR of the products of exactly the mats that are listed.
 - A move is legal and leaves a position worth zero. It starts from the first suitable mat, and each corner is rightly said to turn face up or face down.
 - "Lost" is said just when the worth is zero, and then no move leaves zero. "No move left" is said just when every mat is in row 0 or column 0.
-- Any other position gets a winning move, unless the search reaches its limit. That only happens for a mat whose row and column are both above the limit, and which does have a winning move.
-- The text has those numbers, each in its place. Once it's written, the exit code is 1 if the limit was reached, and otherwise 0.
+- Any other position gets a winning move, unless the search reaches its limit. That only happens for a mat whose row and column are both above the limit, and which does have a winning move, but none within that many tries.
+- The text has those numbers, each in its place. Once it's written, the exit code is 1 if the limit was reached, and otherwise 0. A board that's refused gives 2, and an answer that can't be written gives 3.
 - The search and the vector parser always end, and the search never crashes.
 
 **Where those proofs stop:**
-- They assume that the input doesn't change while it's read. A file is refused if its size or time changes, which is only tested.
-- They take Stet's library on trust: its file reads, its parsing of digits and words, and `cores.map`.
+- They assume that the input doesn't change while it's read. A file is refused if its size or times change, which is only tested. That can miss a write through a memory mapping, or within one tick of the disk's clock. A board that's cut off before it's read, or by a pipe's writer dying, looks complete.
+- They take Stet's library on trust: its file reads, its parsing of options, digits and words, and `cores.map`.
 - They're about runs that finish. Outside the search, a few `panic` calls on the program's own bookkeeping are only tested never to be reached. No number can overflow, apart from counters, and no index can be out of range.
 
 **Checked on every run:** the cores take each block and each bucket of a survey exactly once. The program would crash sooner than answer otherwise.
 
 **Only tested:**
-- The default limit is enough, on generated boards of every scale and on a million mats.
+- The default limit is enough, on generated boards of every scale, on a million mats, and on a board that needs over 8 million tries.
 - A survey accepts an ordinary file, and the vector code an ordinary line. If either gave up, the answer would be the same, but slower.
-- FILE and `--limit` are the ones that are used. A refusal names the first bad line and its problem, and has the right exit code.
+- A good board that can be read isn't refused as unreadable or changed.
+- A refusal names the first bad line and its problem.
+- The wording of the patter, since the claims share some of its sentences with the code.
 - Leaving zero is how to win: the advice agrees with perfect play in all 65,536 positions of a 4 by 4 grid.
 
 The tests also compare each part with a plain version, and the whole on ten million mats. slow/every_divisor.stet tries all 4,294,967,295 divisors on the built code.
