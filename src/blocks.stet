@@ -84,6 +84,8 @@ fn load_lines(file: io.File, layout: Layout, block: Int, edit buffer: List<u8>) 
   if block > 0 and first_end is none { return (0, 0) }
 
   from = if block > 0 and first_end is some(at) { at + 1 } else { 0 }
+
+  // The lines start at this block's cut, and the loop reads on until it finds the next one's.
   prove every contents: List<u8> {
     if layout.fits(file, contents) { layout.cut(contents, block) == start + from }
   }

@@ -398,6 +398,7 @@ fn scatter(
 
   var at: Size = 0
   while at + 8 <= hashes.size {
+    // Every hash so far is in its bucket.
     invariant at <= hashes.size
       and are_stored(earlier + stamped(block, hashes[..at]), counts, buckets)
 

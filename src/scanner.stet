@@ -224,6 +224,7 @@ inline fn copy_window(
   proof window_starts(fields, text, at, end, ends)
   var left = ends
   for k in 0..6 {
+    // A spare copy lands beyond the last real field, so it spoils none.
     invariant is_partway(fields, text, at, end, left, total)
     invariant if left == 0 { total <= first + k } else { first + k + left.count_ones() == total }
 

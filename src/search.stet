@@ -109,8 +109,6 @@ fn find_near_corner(far: Mat, worth: u32, limit: Limit) -> Mat? {
   proof nimber.product_commutes(far.row, far.column)
   prove every other: Mat {
     cancels(far, other, worth) == cancels(mirrored(far), mirrored(other), worth)
-  } by {
-    nimber.product_commutes(far.row ^ other.row, far.column ^ other.column)
   }
 
   near = try try_rows(mirrored(far), worth, limit)
@@ -131,6 +129,8 @@ fn try_rows(far: Mat, worth: u32, limit: Limit) -> Mat? {
   spec winner = winning_corner(far, worth)
   for row in 0..far.row {
     invariant row <= winner.row
+
+    // No row that's been tried has a winning move.
     invariant every near: Mat {
       if cancels(far, near, worth) { row <= near.row }
     }

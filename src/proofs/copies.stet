@@ -34,7 +34,6 @@ proof fn copies_are_covered(layout: Layout, contents: [u8], blocks: [Int], limit
   if limit > 0 {
     copies_are_covered(layout, contents, blocks, limit - 1, mat)
     copies_grow(layout, contents, blocks, limit - 1, mat)
-    next_block(layout, contents, limit - 1)
   }
 }
 
@@ -119,7 +118,6 @@ proof fn repeats_cover_bucket(
   require prints_are_clear(key, face_up_in(contents), bucket, settled)
   claim bucket_is_clear(key, face_up_in(contents), bucket)
 
-  unfold is_indexed(key, layout, contents, entries)
   prove every mat: Mat {
     if bucket_of(hash_of(key, mat)) == bucket { face_up_in(contents).count_of(mat) <= 1 }
   } by {

@@ -103,9 +103,7 @@ proof fn window_advances(
   if left != 0 {
     prove marks_separators(rest, text, at, stop + 1, end)
     next = next_stop(rest, at, end)
-    prove every place in stop + 1..next { is_digit(text[place]) } by {
-      prove not has_bit(rest, place - at)
-    }
+    prove every place in stop + 1..next { is_digit(text[place]) }
 
     digits_add_no_separator(text, stop + 1, next)
     prove marks_separators(rest, text, at, next, end)

@@ -122,7 +122,6 @@ proof fn shares_cover_file(
 
   (listed, face_up) = (layout.mats_in(contents, blocks), face_up_in(contents))
   blocks_make_up_file(layout, contents)
-  prove every block in 0..layout.block_count() { blocks.has(block) }
 
   prove every mat: Mat { listed.count_of(mat) == face_up.count_of(mat) } by {
     count_is_sum(layout, contents, blocks, mat)
