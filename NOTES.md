@@ -1,22 +1,27 @@
 # Notes
 
 ## Open questions
-- **Do coordinates start at 0 or at 1?** The spec doesn't say. They start at 0, since only then is a mat worth the nim product of its coordinates. So a mat in row 0 or column 0 is worth nothing, and can't be a move's far corner.
-- **May the search try columns?** The spec has it try rows and solve for the column. For a mat such as row 4,000,000,000, column 1, that could take billions of tries, where trying columns takes one. The game is symmetric, so the search swaps the two when the mat's column is less than its row.
-- **Should a board say where it ends?** The format has no count or closing line. So an empty input is a lost position, and one that's cut off, even inside its last number, may be answered as it stands. Requiring a count would catch that, but would refuse today's boards.
+None.
 
 ## Rules that must always hold
 1. Products match the slow textbook definition on small numbers.
 2. Dividing undoes multiplying by anything nonzero.
-3. A position is worth the XOR of exactly the mats that I listed. A board that can't be read is refused, and never guessed at.
+3. A position is worth the XOR of exactly the mats that I listed, as turned by any moves that I recorded. A board or a record that can't be read is refused, and never guessed at.
 4. Every move that I'm offered is legal: it turns the four corners of a rectangle, and the corner farthest from the origin starts face up.
 5. Every move that I'm offered leaves a position worth zero.
 6. I'm told that I've lost only if the position is worth zero. If the search reaches its limit, it says so.
-7. If there's a winning move, I'm offered one unless the search reaches its limit, and each corner is rightly said to turn face up or face down.
+7. If it's my turn and there's a winning move, I'm offered one unless the search reaches its limit, and each corner is rightly said to turn face up or face down.
+8. A foul is called just when a recorded move was illegal when it was made, and it's the first such move.
+9. The worth, the advice and each "face up" or "face down" are right for the table as it stands after all the recorded moves.
 
 ## Other rules
+- Coordinates start at 0. So a mat in row 0 or column 0 is worth nothing, and can't be a move's far corner.
+- Neither a board nor a record has a count or a closing line. So one that's empty or cut off, even inside its last number, may be answered as it stands.
 - The move comes from the first listed mat whose own worth has the top bit of the position's worth, so the order of the lines can change which winning move is offered. No other mat is searched if that one reaches the limit.
-- One try is one row for the opposite corner, or one column if the two are swapped, counting up from 0.
+- After recorded moves, the mats are listed as if the board had been edited move by move: one that's turned face down is struck out, and one that's turned face up is added at the end, in the order in which a move's corners are printed. So a mat that's turned down and up again loses its place.
+- One try is one row for the opposite corner, counting up from 0. If the mat's column is less than its row, the search tries columns instead.
 - A lost position gets no move, not even one to stall with.
 - A coordinate is decimal digits alone, and may have leading zeros. The message names the first bad line. A pipe isn't read any further, but a large file may be.
-- A file is refused if its size, its time of modification or its time of last change (ctime) changes while it's read, even as standard input. So renaming it, replacing it or changing its permissions counts too. It isn't tried again, since whoever is writing it may not have finished.
+- A record's `me` and `them` are in lower case. The whole record is read before any line of it is judged, even from a pipe.
+- The board is read before the record, and counts as being read until the answer is ready.
+- A board's or a record's file is refused if its size, its time of modification or its time of last change (ctime) changes while it's read, even as standard input. So renaming it, replacing it or changing its permissions counts too. It isn't tried again, since whoever is writing it may not have finished.
