@@ -110,11 +110,14 @@ fn Board.first_suitable(self, worth: u32) -> Mat {
   panic("the top bit of the position's worth has to come from some mat")
 }
 
+// What's wrong with a line of a board, or of a game's record.
 pub table Problem | message: LogLine {
   not_a_mat       | "expected a row and a column, such as 3 5"
   bad_coordinate  | "a row or a column has to be a whole number from 0 to 4294967295"
   bad_ending      | "a line has to end with LF or CR LF, and not with CR alone"
   repeated        | "that mat is already listed"
+  not_a_move      | "expected me or them and two opposite corners, such as me 4 4 3 3"
+  out_of_turn     | "that's a second move running by the same side"
 }
 
 pub fn Board.add_line(edit self, line: [u8]) {
@@ -143,7 +146,7 @@ pub fn parse_line(line: [u8]) -> Mat? {
   Mat { row: parse_coordinate(row), column: parse_coordinate(column) }
 }
 
-fn parse_coordinate(word: [u8]) -> u32 {
+pub fn parse_coordinate(word: [u8]) -> u32 {
   claim if coordinate(word) is some(number) { succeeds and result == number } else { fails }
 
   number = word.parse_digits(10) else fail Problem.bad_coordinate

@@ -1,0 +1,50 @@
+const square = Move { far: Mat { row: 4, column: 4 }, near: Mat { row: 3, column: 3 } }
+
+test "a move is a side, and the ends of either diagonal in either order" {
+  corners = each("4 4 3 3", "3 3 4 4", "3 4 4 3", "4 3 3 4")
+  side = each(Side.all)
+  expect parse("{side.name} {corners}") == [Entry { line_number: 1, side, move: square }]
+}
+
+test "rows come before columns, and go up to 32 bits" {
+  move = Move { far: Mat { row: 7, column: 4_294_967_295 }, near: Mat { row: 0, column: 2 } }
+  expect parse("me 0 4294967295 7 2") == [Entry { line_number: 1, side: :me, move }]
+}
+
+test "the text is laid out as a board's is, and every line counts" {
+  text = "\u{feff}# Friday\r\n\r\n me\t4 4  3 03 # as advised\r\n \nthem 4 4 3 3#{each("", "\n")}"
+  expect parse(text) == [
+    Entry { line_number: 3, side: :me, move: square },
+    Entry { line_number: 5, side: :them, move: square },
+  ]
+}
+
+test "a record may have no moves" {
+  expect parse(each("", "\n", "\u{feff}", "# me 4 4 3 3")).is_empty()
+}
+
+test "a line that isn't a move is refused" {
+  line = each("me", "4 4 3 3", "me 4 4 3", "me 4 4 3 3 2", "you 4 4 3 3", "Me 4 4 3 3", "me4 4 3 3")
+  expect parse("# Friday\n{line}\nnor this") fails BadEntry { line_number: 2, problem: :not_a_move }
+}
+
+test "a byte-order mark is only skipped at the start" {
+  expect parse("\n\u{feff}me 4 4 3 3") fails BadEntry { line_number: 2, problem: :not_a_move }
+}
+
+test "a coordinate that isn't a 32-bit number is refused" {
+  var numbers: List<Text> = ["4", "4", "3", "3"]
+  numbers[each(0..4)] = each("-1", "+1", "1.0", "é", "4294967296")
+  expect parse("me {numbers.join(" ")}") fails BadEntry { line_number: 1, problem: :bad_coordinate }
+}
+
+test "a comment doesn't swallow the moves after it when they end with CR alone" {
+  expect parse("# Friday\rme 4 4 3 3\r") fails BadEntry { line_number: 1, problem: :bad_ending }
+}
+
+test "a second move running by one side is refused" {
+  (first, second) = each(("me", "them"), ("them", "me"))
+  expect parse(
+    "{first} 4 4 3 3\n{second} 3 3 2 2\n# missed one\n{second} 2 2 1 1\nnonsense"
+  ) fails BadEntry { line_number: 4, problem: :out_of_turn }
+}
