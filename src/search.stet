@@ -11,6 +11,8 @@ import ./proofs/xor
 // Two opposite corners of a rectangle. The far one is the farthest from the origin.
 pub data Move { far: Mat, near: Mat }
 
+pub fn Move.is_rectangle(self) -> Bool { @near.row < @far.row and @near.column < @far.column }
+
 pub fn Move.corners(self) -> [Mat; 4] {
   [
     @far,
