@@ -1,5 +1,6 @@
 // All that the player is told of a position, whichever way its board was read.
 import ./board { Board, Mat, Summary }
+import ./edits { Edits }
 import ./listing { face_up_in }
 import ./search { Limit, Move, Verdict }
 import ./survey { Survey }
@@ -41,12 +42,12 @@ pub fn Answer.for_board(board: Board, limit: Limit) -> Answer {
   }
 }
 
-pub fn Answer.for_survey(survey: Survey, limit: Limit) -> Answer {
+pub fn Answer.for_survey(survey: Survey, limit: Limit, edits: Edits = Edits {}) -> Answer {
   claim every contents: List<u8> {
     if succeeds and survey.is_still_of(contents) { result.is_right(face_up_in(contents), limit) }
   }
 
-  summary = survey.summary()
+  summary = survey.summary(edits)
   verdict = search.advise(summary, limit)
   prove every contents: List<u8> {
     if survey.is_still_of(contents) { verdict.is_right(face_up_in(contents), limit) }
@@ -65,7 +66,8 @@ pub fn Answer.for_survey(survey: Survey, limit: Limit) -> Answer {
       }
     }
 
-    if survey.has(corner) { face_up_corners.push(corner) }
+    is_face_up = if edits.struck.has(corner) { edits.added.has(corner) } else { survey.has(corner) }
+    if is_face_up { face_up_corners.push(corner) }
   }
 
   Answer { summary, verdict, face_up_corners }

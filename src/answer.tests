@@ -28,6 +28,33 @@ test "each corner is face up just if it's listed" {
 
 // The grid is small, so that corners are often face up and positions are often lost.
 test "a survey gets the same answer as a board" (picks: List<(u8, u8)>, tries: u8) {
-  mats = Set.of(picks.map(((row, column)) => Mat { row: row % 6, column: column % 6 }))
-  expect_same_both_ways(mats, Int(tries % 6) + 1)
+  expect_same_both_ways(Set.of(small_mats(picks)), Int(tries % 6) + 1)
+}
+
+fn small_mats(picks: [(u8, u8)]) -> List<Mat> {
+  picks.map(((row, column)) => Mat { row: row % 6, column: column % 6 })
+}
+
+test "a survey with edits gets the same answer as a board that's edited" (
+  picks: List<(u8, u8)>,
+  turns: List<(u8, u8)>,
+  tries: u8,
+) {
+  (start, turned, limit) = (Set.of(small_mats(picks)), small_mats(turns), Int(tries % 6) + 1)
+  var board = Board { face_up: start }, worth_change: u32 = 0
+  for mat in turned {
+    if board.face_up.has(mat) {
+      board.face_up.retain(other => other != mat)
+    } else {
+      board.face_up.add(mat)
+    }
+
+    worth_change ^= mat.worth()
+  }
+
+  Fs.files["board"] = start.map(mat => "{mat.row} {mat.column}\n").join("").into_bytes()
+  file = io.open("board")
+  edits = Edits.of(turned, board.face_up, worth_change)
+  expect Answer.for_survey(Survey.of(file, fair_key, 8), limit, edits)
+    == Answer.for_board(board, limit)
 }

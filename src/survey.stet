@@ -8,6 +8,7 @@ import cores
 import io
 import ./blocks { BlockReader, BlockSize, Layout, blocks_make_up_file }
 import ./board { Mat, Problem, Summary, worth_of }
+import ./edits { Edits }
 import ./fingerprints {
   Collector, Crowded, Entry, Hash, Key, Shard, bucket_of, entries_for, entries_of, hash_of,
   hash_with, print_of, prints_in,
@@ -25,7 +26,7 @@ pub const default_block_size = 64 << 10
 
 type Source { file: read io.File, stat: io.Stat, layout: Layout, key: Key }
 
-pub type Survey { source: Source, worth: u32, shards: List<Shard> }
+pub type Survey { source: Source, pub readonly worth: u32, shards: List<Shard> }
 
 // Whether this is a survey of a file with these contents.
 pub spec fn Survey.is_of(self, contents: [u8]) -> Bool {
@@ -55,19 +56,38 @@ pub fn Survey.of(file: io.File, key: Key, block_size: BlockSize = default_block_
   Survey { source, worth, shards }
 }
 
-pub fn Survey.summary(self) -> Summary {
+pub fn Survey.summary(self, edits: Edits = Edits {}) -> Summary {
   claim every contents: List<u8> {
     if succeeds and @is_still_of(contents) { result.describes(face_up_in(contents)) }
   }
 
-  var reader = BlockReader.new(), suitable: Mat? = none
-  if @worth != 0 {
-    suitable = @source.first_mat(edit reader, :suitable(@worth)) else fail Declined.changed
+  worth = @worth ^ edits.worth_change
+  var suitable: Mat? = none
+  if worth != 0 {
+    suitable = @first_mat(:suitable(worth), edits) else fail Declined.changed
   }
 
-  proof if suitable is some(mat) { board.suitable_mat_can_move(mat, @worth) }
-  can_move = suitable is not none or @source.first_mat(edit reader, :far_corner) is not none
-  Summary(@worth, suitable, can_move)
+  proof if suitable is some(mat) { board.suitable_mat_can_move(mat, worth) }
+  can_move = suitable is not none or @first_mat(:far_corner, edits) is not none
+  Summary(worth, suitable, can_move)
+}
+
+fn Survey.first_mat(self, wanted: Wanted, edits: Edits) -> Mat? {
+  @source.first_mat(wanted, edits.struck) else first_in(edits.added, wanted, Set())
+}
+
+// Returns those of these mats that are listed. It reads the whole file again, on all cores, which
+// is far quicker than asking `has` about thousands of them.
+pub fn Survey.among(self, mats: Set<Mat>) -> Set<Mat> {
+  if mats.is_empty() { return Set() }
+
+  blocks = List.filled_by(@source.layout.block_count(), block => block)
+  Set.of(cores.map(blocks, block => @source.among(block, mats)).flatten())
+}
+
+fn Source.among(self, block: Int, mats: Set<Mat>) -> List<Mat> {
+  var reader = BlockReader.new()
+  @read_again(edit reader, block).filter(mat => mats.has(mat))
 }
 
 pub fn Survey.has(self, mat: Mat) -> Bool {
@@ -410,11 +430,12 @@ fn Wanted.accepts(self, mat: Mat) -> Bool {
   }
 }
 
-fn Source.first_mat(self, edit reader: BlockReader, wanted: Wanted) -> Mat? {
+fn Source.first_mat(self, wanted: Wanted, struck: Set<Mat>) -> Mat? {
   claim every contents: List<u8> {
     if succeeds and @fits(contents) { is_first(result, face_up_in(contents), wanted) }
   }
 
+  var reader = BlockReader.new()
   for block in 0..@layout.block_count() {
     invariant every contents: List<u8> {
       if @fits(contents) {
@@ -422,7 +443,7 @@ fn Source.first_mat(self, edit reader: BlockReader, wanted: Wanted) -> Mat? {
       }
     }
 
-    found = first_in(@read_again(edit reader, block), wanted)
+    found = first_in(@read_again(edit reader, block), wanted, struck)
     prove every contents: List<u8> {
       if @fits(contents) {
         is_first(found, @layout.mats_in(contents, range_list(0, block + 1)), wanted)
@@ -446,11 +467,11 @@ fn Source.first_mat(self, edit reader: BlockReader, wanted: Wanted) -> Mat? {
   none
 }
 
-fn first_in(mats: [Mat], wanted: Wanted) -> Mat? {
+fn first_in(mats: [Mat], wanted: Wanted, struck: Set<Mat>) -> Mat? {
   claim is_first(result, mats, wanted)
 
   for mat in mats {
-    if wanted.accepts(mat) { return mat }
+    if wanted.accepts(mat) and not struck.has(mat) { return mat }
   }
 
   none

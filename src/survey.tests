@@ -37,6 +37,9 @@ fn expect_same_as_plain(text: [u8], key: Key, block_size: BlockSize) {
       expect survey.has(near) == board.face_up.has(near)
     }
   }
+
+  asked = Set.of(mats.map(mat => Mat { ..mat, column: mat.column | 1 }))
+  expect survey.among(asked) == asked.intersection(board.face_up)
 }
 
 test "a survey agrees with a board that's read line by line" (size: u8, block_size: u8) {
@@ -77,6 +80,13 @@ test "a file that's edited after the survey is declined" {
   survey = Survey.of(file, fair_key)
   io.open_to_write("board").write_at(0, each("4 4\n1 2\n7 7\n", "4 x\n1 2\n", "1 1\n1 2\n"))
   expect survey.summary() fails Declined.changed
+}
+
+test "mats aren't looked up in a file that has grown or gone bad since the survey" {
+  file = open("4 4\n1 2\n")
+  survey = Survey.of(file, fair_key)
+  io.open_to_write("board").write_at(0, each("4 4\n1 2\n7 7\n", "4 x\n1 2\n"))
+  expect survey.among(Set.of([Mat { row: 4, column: 4 }])) fails Declined.changed
 }
 
 test "cores that take turns in any order, on a disk that may fail, never give a wrong answer" {
