@@ -19,7 +19,8 @@ pub fn Edits.of(turned: [Mat], face_up: Set<Mat>, worth_change: u32) -> Edits {
   Edits { struck, added: added.reversed(), worth_change }
 }
 
-pub fn Edits.apply(self, edit board: Board) {
+pub fn Edits.applied_to(self, take board: Board) -> Board {
   if not @struck.is_empty() { board.face_up.retain(mat => not @struck.has(mat)) }
   for mat in @added { board.face_up.add(mat) }
+  board
 }

@@ -13,6 +13,7 @@ import ./lines { BadLine }
 import ./listing { face_up_in, is_board }
 import ./patter
 import ./search { Limit }
+import ./start { Start }
 import ./survey { Declined, Survey }
 import ./version { Version }
 
@@ -69,10 +70,8 @@ fn answer_for(path: Path?, limit: Limit) -> Answer {
 
   opened = if path is some(named) { io.open(named) } else { io.open_stdin() }
   before = version_of(opened)
-  answer = (if opened is some(file) {
-    answer_from_file(file, before, limit)
-  } else {
-    answer_by_lines(io.stdin(), limit)
+  answer = (read_start(opened, before).answer(limit) catch Declined(_) {
+    fail changed(opened)
   }) catch e {
     check_unchanged(opened, before)
     fail e
@@ -89,52 +88,41 @@ fn version_of(opened: io.File?) -> Version? {
 // Reads of a file that changed may mix two boards, or stop inside a line. So neither their answer
 // nor their mistake can be trusted.
 fn check_unchanged(opened: io.File?, before: Version?) {
-  if version_of(opened) == before { return }
-  fail io.Error { path: opened?.name else "standard input", reason: :changed }
+  if version_of(opened) != before { fail changed(opened) }
 }
 
-fn answer_from_file(file: io.File, before: Version?, limit: Limit) -> Answer {
+fn changed(opened: io.File?) -> io.Error {
+  io.Error { path: opened?.name else "standard input", reason: :changed }
+}
+
+fn read_start(opened: io.File?, before: Version?) -> Start {
   claim every contents: List<u8> {
-    if io.holds(file.name, contents) {
+    if (if opened is some(file) { io.holds(file.name, contents) } else { input_is(contents) }) {
       if succeeds {
-        answers(result, contents, limit)
+        is_board(contents) and result.is_of(contents)
       } else {
         fails io.Error or not is_board(contents)
       }
     }
   }
 
+  file = opened else return :listed(lines.read_board(io.stdin()))
   if before is some(Version { size, .. }) and size >= min_survey_bytes {
-    if answer_by_survey(file, limit) is some(answer) { return answer }
+    if try_survey(file) is some(survey) { return :surveyed(survey) }
   }
 
-  answer_by_lines(file.reader(), limit)
+  :listed(lines.read_board(file.reader()))
 }
 
-fn answer_by_survey(file: io.File, limit: Limit) -> Answer? {
+fn try_survey(file: io.File) -> Survey? {
   claim every contents: List<u8> {
-    if succeeds and io.holds(file.name, contents) and result is some(answer) {
-      answers(answer, contents, limit)
+    if succeeds and io.holds(file.name, contents) and result is some(survey) {
+      is_board(contents) and survey.is_still_of(contents)
     }
   }
 
   cores.use_huge_pages()
-  Answer.for_survey(Survey.of(file, Key.random()), limit) catch Declined(_) { none }
-}
-
-fn answer_by_lines(take input: io.Reader, limit: Limit) -> Answer {
-  proved require input.position() == 0, input.end == system.no_limit
-  claim every contents: List<u8> {
-    if io.holds(input.name, contents) {
-      if succeeds {
-        answers(result, contents, limit)
-      } else {
-        fails io.Error or not is_board(contents)
-      }
-    }
-  }
-
-  Answer.for_board(lines.read_board(input), limit)
+  Survey.of(file, Key.random()) catch Declined(_) { none }
 }
 
 fn main() -> u8 {

@@ -38,10 +38,9 @@ test "a win is missed by a move that neither starts from zero nor leaves it" {
 }
 
 test "a mat that's turned down and up again goes to the end of the list" {
-  var board = board_of("1 1\n9 9\n2 2\n0 1\n3 3")
-  :fair(_, edits) = replay(record.parse("me 2 2 1 1\nthem 3 3 1 1"), board.face_up, board.worth())
-    else panic("the moves are legal")
-  edits.apply(edit board)
+  start = "1 1\n9 9\n2 2\n0 1\n3 3"
+  :fair(_, edits) = ruling_on(start, "me 2 2 1 1\nthem 3 3 1 1") else panic("the moves are legal")
+  board = edits.applied_to(board_of(start))
   expect board.face_up.keys() == board_of("9 9\n0 1\n2 1\n1 2\n3 1\n1 3\n1 1").face_up.keys()
-  expect board.worth() == board_of("1 1\n9 9\n2 2\n0 1\n3 3").worth() ^ edits.worth_change
+  expect board.worth() == board_of(start).worth() ^ edits.worth_change
 }
