@@ -1,6 +1,6 @@
 // The position that a board lists, whichever way it was read.
 import ./answer { Answer }
-import ./board { Board }
+import ./board { Board, Mat, Summary }
 import ./edits { Edits }
 import ./listing { face_up_in }
 import ./search { Limit }
@@ -12,6 +12,28 @@ pub spec fn Start.is_of(self, contents: [u8]) -> Bool {
   match self {
     :listed(board) => board.face_up.keys() == face_up_in(contents)
     :surveyed(survey) => survey.is_still_of(contents)
+  }
+}
+
+pub fn Start.worth(self) -> u32 {
+  match self {
+    :listed(board) => board.worth()
+    :surveyed(survey) => survey.worth
+  }
+}
+
+// Returns those of these mats that are face up.
+pub fn Start.among(self, mats: Set<Mat>) -> Set<Mat> {
+  match self {
+    :listed(board) => mats.filter(mat => board.face_up.has(mat))
+    :surveyed(survey) => survey.among(mats)
+  }
+}
+
+pub fn Start.summary(take self, edits: Edits) -> Summary {
+  match take self {
+    :listed(board) => edits.applied_to(board).summary()
+    :surveyed(survey) => survey.summary(edits)
   }
 }
 
