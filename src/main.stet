@@ -1,17 +1,19 @@
-// hustler [--limit TRIES] [FILE]
+// hustler [--game RECORD] [--limit TRIES] [FILE]
 //
-// Reads the face-up mats from a file or from standard input, and says which four to turn.
+// Reads the face-up mats from a file or from standard input, and says which four to turn. Given a
+// record of the moves made since, it checks and plays those first.
 must only panic explicitly
 
 import cli
 import cores
 import io
 import system
-import ./answer { Answer }
 import ./fingerprints { Key }
+import ./game { Report }
 import ./lines { BadLine }
 import ./listing { face_up_in, is_board }
 import ./patter
+import ./record { BadEntry, Entry }
 import ./search { Limit }
 import ./start { Start }
 import ./survey { Declined, Survey }
@@ -19,16 +21,25 @@ import ./version { Version }
 
 // Finds a winning move in the game of turning beer mats. FILE lists the face-up mats, as one
 // "ROW COLUMN" on each line, counting from 0. With no FILE, they're read from standard input.
+//
+// With --game, that's the starting position, and RECORD has the moves made since. Each is a line
+// with "me" or "them" and two opposite corners, such as "them 4 4 3 3". The first illegal move is
+// called a foul, with exit code 4. Otherwise any missed wins are listed, and the answer is for the
+// table as it now stands.
 data Options {
   file: cli.File?,
+  game: cli.File?,                      // follow the moves in this file
   limit: Limit = search.default_limit,  // stop searching after this many tries
 }
 
-Options is cli.Cli { file as "FILE", limit as "--limit TRIES" }
+Options is cli.Cli {
+  file as "FILE", game as "--game RECORD", limit as "--limit TRIES"
+}
 
 const exit_limit_reached = 1
 const exit_bad_input = 2
 const exit_output_lost = 3
+const exit_foul = 4
 
 // A smaller file is read before the cores could be started.
 const min_survey_bytes = 512 << 10
@@ -43,18 +54,22 @@ spec fn input_is(contents: [u8]) -> Bool {
     and (every io.stdin returned input { io.holds(input.name, contents) })
 }
 
-spec fn answers(answer: Answer, contents: [u8], limit: Limit) -> Bool {
-  is_board(contents) and answer.is_right(face_up_in(contents), limit)
+spec fn answers(report: Report, contents: [u8], limit: Limit) -> Bool {
+  is_board(contents)
+    and if report is :no_record(answer) { answer.is_right(face_up_in(contents), limit) }
 }
 
-fn answer_for(path: Path?, limit: Limit) -> Answer {
+fn report_for(path: Path?, record_path: Path?, limit: Limit) -> Report {
   // The board is in the file that's named, or else on standard input.
-  claim before io.open(named) { path is some(given) and named.display() == given.display() }
+  claim before io.open(named) {
+    named.display() == path?.display() or named.display() == record_path?.display()
+  }
+
   claim if path is not none { io.open_stdin never called and io.stdin never called }
 
   // A second reader would miss what the first took. Then `input_is` would be false, and the claims
   // that depend on it would say nothing.
-  claim io.open.calls.size + io.open_stdin.calls.size <= 1
+  claim io.open.calls.size + io.open_stdin.calls.size <= 1 + Int(record_path is not none)
   claim io.stdin.calls.size + io.File.reader.calls.size <= 1
 
   // Only a good board is answered, and only a bad one is said to have a bad line.
@@ -70,22 +85,37 @@ fn answer_for(path: Path?, limit: Limit) -> Answer {
 
   opened = if path is some(named) { io.open(named) } else { io.open_stdin() }
   before = version_of(opened)
-  answer = (read_start(opened, before).answer(limit) catch Declined(_) {
-    fail changed(opened)
-  }) catch e {
+  report = {
+    report_on(read_start(opened, before), record_path, limit) catch Declined(_) {
+      fail changed(opened)
+    }
+  } catch e {
     check_unchanged(opened, before)
     fail e
   }
 
   check_unchanged(opened, before)
-  answer
+  report
+}
+
+fn report_on(take start: Start, record_path: Path?, limit: Limit) -> Report {
+  path = record_path else return :no_record(start.answer(limit))
+  game.follow(start, read_record(path), limit)
+}
+
+fn read_record(path: Path) -> List<Entry> {
+  file = io.open(path)
+  before = version.of_file(file)
+  contents = file.read_all()
+  check_unchanged(take file, before)
+  record.parse(contents)
 }
 
 fn version_of(opened: io.File?) -> Version? {
   if opened is some(file) { version.of_file(file) } else { version.of_stdin() }
 }
 
-// Reads of a file that changed may mix two boards, or stop inside a line. So neither their answer
+// Reads of a file that changed may mix two versions, or stop inside a line. So neither their answer
 // nor their mistake can be trusted.
 fn check_unchanged(opened: io.File?, before: Version?) {
   if version_of(opened) != before { fail changed(opened) }
@@ -130,46 +160,61 @@ fn main() -> u8 {
   claim never uses Stdout except [io.write_stdout, cli.read, cli.report]
   claim never uses Stdin except [io.open_stdin, io.stdin, lines.read_board]
 
-  // It asks about the file and the limit that are on the command line.
-  claim before answer_for(path, limit) {
+  // It asks about the files and the limit that are on the command line.
+  claim before report_for(path, record_path, limit) {
     last cli.read<Options> returned options
       and limit == options.limit
       and path?.display() == options.file?.path().display()
+      and record_path?.display() == options.game?.path().display()
   }
 
   // What's printed is the right answer for the board that was read.
   claim before io.write_stdout(text) {
-    last answer_for(_, limit) returned answer
-      and patter.says(text, answer, limit)
+    last report_for(_, _, limit) returned report
+      and patter.says(text, report, limit)
       and every contents: List<u8> {
-        if input_is(contents) { answers(answer, contents, limit) }
+        if input_is(contents) { answers(report, contents, limit) }
       }
   }
 
   // An answer is always printed, and just once.
-  claim if succeeds { io.write_stdout.calls.size == Int(answer_for returned _) }
+  claim if succeeds { io.write_stdout.calls.size == Int(report_for returned _) }
 
-  // The exit code says whether the search reached its limit.
-  claim io.write_stdout failed _ or every answer_for returned answer {
-    result == if answer.verdict is :limit_reached(_) { 1 } else { 0 }
+  // The exit code says whether there was a foul, or the search reached its limit.
+  claim io.write_stdout failed _ or every report_for returned report {
+    result == match report {
+      :foul(_) => 4
+      :their_turn(_, _) => 0
+      :no_record(answer) | :my_turn(_, answer, _) => Int(answer.verdict is :limit_reached(_))
+    }
   }
 
-  // A board that's refused, or an answer that's lost, never looks like a success.
-  claim if answer_for failed _ { result == 2 }
+  // An input that's refused, or an answer that's lost, never looks like a success.
+  claim if report_for failed _ { result == 2 }
   claim if io.write_stdout failed _ { result == 3 }
 
   options = cli.read<Options>("hustler") catch e { return cli.report(e) }
-  answer = answer_for(options.file?.path(), options.limit) catch e {
+  report = report_for(options.file?.path(), options.game?.path(), options.limit) catch e {
     return match e {
       BadLine(bad) =>
         io.report(exit_bad_input, "hustler: line {bad.line_number}: {bad.problem.message}")
+      BadEntry(bad) =>
+        io.report(exit_bad_input, "hustler: record line {bad.line_number}: {bad.problem.message}")
       io.Error(error) => io.report(exit_bad_input, "hustler: {error}")
     }
   }
 
-  io.write_stdout(patter.describe(answer, options.limit)) catch e {
+  io.write_stdout(patter.describe(report, options.limit)) catch e {
     return io.report(exit_output_lost, "hustler: the answer was lost: {e}")
   }
 
-  if answer.verdict is :limit_reached(_) { exit_limit_reached } else { 0 }
+  match report {
+    :foul(_) => exit_foul
+    :their_turn(_, _) => 0
+    :no_record(answer) | :my_turn(_, answer, _) => if answer.verdict is :limit_reached(_) {
+      exit_limit_reached
+    } else {
+      0
+    }
+  }
 }

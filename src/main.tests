@@ -127,17 +127,23 @@ test "a large file's first mistake is the one that's named" with scenarios {
 
 const changed_message = "\"board\": it has changed since it was read"
 
-// Runs the command, and rewrites its file in place just before this one of its file operations.
+// Runs the command, and rewrites one file in place just before this one of its file operations.
 // Returns none if it ends sooner.
-fn run_during_rewrite(before: Str, after: Str, operation: Int) -> CommandResult? {
-  write_file("board", before)
+fn run_during_rewrite(
+  before: Str,
+  after: Str,
+  operation: Int,
+  file: Str = "board",
+  command: Str = "board",
+) -> CommandResult? {
+  write_file(file, before)
   (outcome, rewrite) = sim.pause_at_file_operation(
     operation,
     1m,
-    () => run_command("board"),
+    () => run_command(command),
     _ => {
       _ = tasks.sleep(1s)  // So that the file gets a later time.
-      write_file("board", after)
+      write_file(file, after)
     },
   )
 
@@ -166,6 +172,179 @@ test "a file of any size is refused if it changes in any way once it's being rea
 
     var operation = 3
     while run_during_rewrite(before, after, operation) is some(outcome) {
+      expect outcome == refusal(changed_message)
+      operation += 1
+    }
+
+    expect operation > 5
+  })
+}
+
+const opening = "4 4\n1 2\n3 4\n12 1\n"
+
+fn run_game(board: Str, moves: Str, options: Str = "") -> CommandResult {
+  write_file("board", board)
+  write_file("game", moves)
+  run_command("--game game board {options}")
+}
+
+test "on my turn, the move that's offered is also given as a line for the record" with scenarios {
+  stdout = """
+    The position is worth 5.
+    Bet them the next round, look unsure, and turn these four:
+      row 12, column 1: turn it face down
+      row 12, column 0: turn it face up
+      row 9, column 1: turn it face up
+      row 9, column 0: turn it face up
+    That leaves them a position worth 0. Try not to smile.
+    For the record: me 12 1 9 0
+
+    """
+  with_tool(() => {
+    expect run_game(opening, "me 4 4 3 3\nthem 1 3 4 2\n") == CommandResult { stdout }
+  })
+}
+
+test "missed wins come first, in order" with scenarios {
+  stdout = """
+    Line 1: you missed a win.
+    Line 2: they missed a win.
+    The position is worth 14.
+    Bet them the next round, look unsure, and turn these four:
+      row 3, column 4: turn it face down
+      row 3, column 3: turn it face up
+      row 0, column 4: turn it face up
+      row 0, column 3: turn it face up
+    That leaves them a position worth 0. Try not to smile.
+    For the record: me 3 4 0 3
+
+    """
+  with_tool(() => {
+    expect run_game("2 4\n2 2\n3 5\n4 4\n", "me 2 4 1 2\nthem 3 5 2 4\n")
+      == CommandResult { stdout }
+  })
+}
+
+test "once a move has been made, I can't offer to let them go first" with scenarios {
+  stdout = """
+    Line 1: you missed a win.
+    The position is worth 0.
+    It's lost against good play. Make any move, and hope that they slip.
+
+    """
+  with_tool(() => {
+    expect run_game("3 3\n1 1\n2 1\n", "me 3 3 1 2\nthem 2 1 1 0\n") == CommandResult { stdout }
+  })
+}
+
+test "on their turn, I'm told whether they can win, are lost or can't move" with scenarios {
+  with_tool(() => {
+    write_file("game", "# Friday\r\n\r\nme\t4 4  3 03 # as advised\r\n")
+    expect run_command("--game game", input: opening) == CommandResult {
+      stdout: "The position is worth 0.\nIt's their turn, and they're lost. Look worried.\n",
+    }
+
+    expect run_game("2 2\n", "them 2 2 1 0\nme 0 0 1 2\n") == CommandResult {
+      stdout: "Line 1: they missed a win.\nThe position is worth 0.\nThey have no move left. Their round.\n",
+    }
+
+    expect run_game("2 2\n1 3\n", "me 1 3 0 0\n", "--limit 1") == CommandResult {
+      stdout: "The position is worth 3.\nIt's their turn, and they can win. Keep them talking.\n",
+    }
+  })
+}
+
+test "a foul is all that's printed" with scenarios {
+  with_tool(() => {
+    expect run_game(opening, "# Friday\nme 4 4 3 3\n\nthem 1 4 3 1\nme 2 2 2 1\n")
+      == CommandResult {
+        exit_code: 4,
+        stdout: "Foul on line 4, by them: row 3, column 4 was face down.\n",
+      }
+
+    expect run_game("2 2\n", "me 2 2 1 0\nthem 1 2 0 1\nme 1 1 1 0\n")
+      == CommandResult { exit_code: 4, stdout: "Foul on line 3, by you: that's no rectangle.\n" }
+  })
+}
+
+test "a bad board is reported before a bad record, and both before a foul" with scenarios {
+  moves = "me 4 4 4 3\nthem 3 4 0 0\n# I forgot to write mine down\nthem 1 2 0 0\n"
+  with_tool(() => {
+    expect run_game(opening, moves)
+      == refusal("record line 4: that's a second move running by the same side")
+    expect run_game(opening, "me 4 4 4 3\n4 4\n")
+      == refusal("record line 2: expected me or them and two opposite corners, such as me 4 4 3 3")
+    expect run_command("--game missing board") == refusal("\"missing\": no such file or folder")
+
+    bad_board = refusal("line 2: that mat is already listed")
+    expect run_game("1 1\n1 1\n", moves) == bad_board
+    expect run_command("--game missing board") == bad_board
+  })
+}
+
+test "a record with no moves only adds the line for the record" with scenarios {
+  (board, options, last_line) = each(
+    (opening, "", "For the record: me 4 4 3 3\n"),
+    (opening, "--limit 3", ""),
+    ("2 2\n1 3\n", "", ""),
+    ("0 9\n", "", ""),
+  )
+  with_tool(() => {
+    plain = run_command(options, input: board)
+    expect run_game(board, "# nothing yet\n", options)
+      == CommandResult { ..plain, stdout: plain.stdout + last_line }
+  })
+}
+
+test "after some moves, I may still reach the limit or have no move left" with scenarios {
+  with_tool(() => {
+    limited = run_command("--limit 3", input: opening)
+    expect limited.exit_code == 1
+    expect run_game("{opening}1 4\n", "them 1 4 0 0\n", "--limit 3") == limited
+    expect run_game("1 1\n", "them 1 1 0 0\n") == run_command("", input: "")
+  })
+}
+
+test "a game on a large file is followed as it is on a pipe, and neither file is written"
+    with scenarios {
+  moves = "them 4 4 3 3\nme 3 4 1 1\n{each("", "them 3 3 0 0", "them 4 3 0 0")}"
+  with_tool(() => {
+    text = large_board("4 3\n")
+    write_file("game", moves)
+    expect run_command("--game game large") == run_command("--game game", input: text)
+    expect scenarios.read_file("large") == text and scenarios.read_file("game") == moves
+  })
+}
+
+test "a record that changes while it's read is refused, and never mixed" with scenarios {
+  before = "me 4 4 3 3\n# {"x".repeat(5000)}\n{each("them 1 2 0 0\n", "them 1")}"
+  after = each("{before} 2 0 0\n", "them 9 9 0 0\n", before.replace("3 3", "2 2"))
+  with_tool(() => {
+    (old_outcome, new_outcome) = (run_game(opening, before), run_game(opening, after))
+    var outcomes = List<CommandResult>()
+    while run_during_rewrite(before, after, outcomes.size + 1, "game", "--game game board")
+        is some(outcome) {
+      outcomes.push(outcome)
+    }
+
+    // It's rewritten before it's read, while it's read, and then too late to matter.
+    outcomes.dedup()
+    expect outcomes
+      == [new_outcome, refusal("\"game\": it has changed since it was read"), old_outcome]
+  })
+}
+
+test "a board that changes during a game is refused, ahead of a bad record or a foul"
+    with scenarios {
+  before = "4 4\n# {"x".repeat(each(5000, min_survey_bytes))}\n1 2\n"
+  (after, moves) = (before.replace("4 4", "5 5"), each("them 4 4 3 3", "them 5 5 3 3", "them"))
+  with_tool(() => {
+    write_file("game", moves)
+
+    // The first two operations open the board and see how large it is.
+    var operation = 3
+    while run_during_rewrite(before, after, operation, command: "--game game board")
+        is some(outcome) {
       expect outcome == refusal(changed_message)
       operation += 1
     }

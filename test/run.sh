@@ -35,8 +35,20 @@ expect_text out 'row 3, column 3: turn it face up'
 expect_exit 0 pipe
 expect_text out 'row 3, column 3: turn it face up'
 
+# A record may be a slow pipe too, or standard input.
+{ echo 'me 4 4 3 3'; sleep 0.2; echo 'them 4 4 3 3'; } > pipe &
+expect_exit 4 --game pipe board
+expect_text out 'Foul on line 2, by them: row 4, column 4 was face down.'
+
+echo 'me 4 4 3 3' | expect_exit 0 --game /dev/stdin board
+expect_text out "they're lost"
+
+expect_exit 2 --game . board
+expect_text err 'folder'
+
 expect_exit 2 missing
 expect_text err 'no such file or folder'
 
 expect_exit 0 --help
 expect_text out usage
+expect_text out '--game RECORD'
