@@ -435,25 +435,15 @@ fn Source.first_mat(self, wanted: Wanted, struck: Set<Mat>) -> Mat? {
     if succeeds and @fits(contents) { is_first(result, face_up_in(contents), wanted) }
   }
 
-  var reader = BlockReader.new()
-  for block in 0..@layout.block_count() {
-    invariant every contents: List<u8> {
-      if @fits(contents) {
-        is_first(none, @layout.mats_in(contents, range_list(0, block)), wanted)
-      }
+  // It's nearly always in the first block, so the batches start with that alone, and then double.
+  var done: Size = 0
+  while done < @layout.block_count() {
+    batch = List.filled_by(min(done + 1, @layout.block_count() - done), i => done + i)
+    for found in cores.map(batch, block => @first_in_block(block, wanted, struck)) {
+      if found is not none { return found }
     }
 
-    found = first_in(@read_again(edit reader, block), wanted, struck)
-    prove every contents: List<u8> {
-      if @fits(contents) {
-        is_first(found, @layout.mats_in(contents, range_list(0, block + 1)), wanted)
-          and (found is none or is_first(found, face_up_in(contents), wanted))
-      }
-    } by {
-      first_in_next_block(@layout, contents, block, found, wanted)
-    }
-
-    if found is not none { return found }
+    done += batch.size
   }
 
   prove every contents: List<u8> {
@@ -465,6 +455,11 @@ fn Source.first_mat(self, wanted: Wanted, struck: Set<Mat>) -> Mat? {
   }
 
   none
+}
+
+fn Source.first_in_block(self, block: Int, wanted: Wanted, struck: Set<Mat>) -> Mat? {
+  var reader = BlockReader.new()
+  first_in(@read_again(edit reader, block), wanted, struck)
 }
 
 fn first_in(mats: [Mat], wanted: Wanted, struck: Set<Mat>) -> Mat? {

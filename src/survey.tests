@@ -67,6 +67,11 @@ test "the suitable mat, or the only one that can move, may be the last" {
   expect_same_as_plain("{edge}{each("", "5 5", "2 2\n1 3")}", fair_key, 32)
 }
 
+test "the first suitable mat is found in any block, ahead of those in the next" {
+  edge = List.filled_by(each(0..40), i => "0 {i}\n").join("")
+  expect_same_as_plain("{edge}1 5\n1 6\n1 4\n", fair_key, 4)
+}
+
 test "a board that fills several segments is surveyed" {
   expect_same_as_plain(samples.scattered_lines(120_000), fair_key, default_block_size)
 }
