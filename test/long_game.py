@@ -1,0 +1,75 @@
+#!/usr/bin/env python3
+# Follows ten thousand moves on a file of ten million mats, and compares that with editing the file.
+import os
+import pathlib
+import random
+import resource
+import subprocess
+
+MATS = 10_000_000
+MOVES = 10_000
+
+# A game has to take under a second, which is about twenty times what the board alone takes. The
+# bound is a ratio, since `stet test` runs a development build that's far slower at both.
+MAX_SLOWDOWN = 6
+
+
+def run(*arguments):
+    done = subprocess.run([os.environ["PROGRAM"], *arguments], capture_output=True, text=True)
+    assert done.stderr == "", done
+    return done.returncode, done.stdout
+
+
+def follow(moves):
+    pathlib.Path("game").write_text("".join(f"{move}\n" for move in moves))
+    return run("--game", "game", "board")
+
+
+def cpu_seconds(*arguments):
+    before = resource.getrusage(resource.RUSAGE_CHILDREN)
+    run(*arguments)
+    after = resource.getrusage(resource.RUSAGE_CHILDREN)
+    return after.ru_utime + after.ru_stime - before.ru_utime - before.ru_stime
+
+
+def lines_of(mats):
+    return "".join(f"{row} {column}\n" for row, column in mats)
+
+
+# The game turns the first of every thousand mats, so it needs something from each block of the file.
+rng = random.Random(1)
+movable = []
+with open("board", "w") as board, open("edited", "w") as edited:
+    for _ in range(MATS // 1000):
+        first, *rest = [(rng.getrandbits(32), rng.getrandbits(32)) for _ in range(1000)]
+        untouched = lines_of(rest)
+        board.write(lines_of([first]) + untouched)
+        edited.write(untouched)
+        movable.append(first)
+
+moves, added = [], []
+for i, (row, column) in enumerate(rng.sample(movable, MOVES)):
+    near_row, near_column = rng.randrange(row), rng.randrange(column)
+    moves.append(f"{('me', 'them')[i % 2]} {near_row} {column} {row} {near_column}")
+    added += [(row, near_column), (near_row, column), (near_row, near_column)]
+with open("edited", "a") as edited:
+    edited.write(lines_of(added))
+
+# A random move has no real chance of leaving zero.
+missed = "".join(f"Line {i + 1}: {('you', 'they')[i % 2]} missed a win.\n" for i in range(MOVES))
+code, report = follow(moves)
+answer, _, advice = report.rstrip("\n").partition("For the record: ")
+assert (code, answer) == (0, missed + run("edited")[1]), report[-500:]
+
+alone, with_game = cpu_seconds("board"), cpu_seconds("--game", "game", "board")
+assert with_game < MAX_SLOWDOWN * alone, (alone, with_game)
+
+lost = "The position is worth 0.\nIt's their turn, and they're lost. Look worried.\n"
+assert follow([*moves, advice]) == (0, missed + lost)
+
+_, _, column, row, _ = moves[0].split()
+foul = f"Foul on line {MOVES + 2}, by them: row {row}, column {column} was face down.\n"
+assert follow([*moves, advice, f"them {row} {column} 0 0"]) == (4, foul)
+
+os.remove("board")
+os.remove("edited")
