@@ -1,6 +1,8 @@
 // The moves of a game so far, and the text that they're read from.
+part proofs/record
+
 import ./board { Mat, Problem, parse_coordinate }
-import ./listing { byte_order_mark }
+import ./listing { byte_order_mark, coordinate, without_mark, words_on }
 import ./search { Move }
 
 pub type Side = me | them
@@ -10,12 +12,73 @@ pub data Entry { line_number: Int, side: Side, move: Move }
 
 pub data BadEntry { line_number: Int, problem: Problem }
 
-// Fails with the first bad line.
+pub spec fn lines_of(contents: [u8]) -> List<List<u8>> { without_mark(contents).parts('\n') }
+
+// Every line is good, and the sides take turns.
+pub spec fn is_record(lines: [List<u8>]) -> Bool {
+  line = lines.last() else return true
+  earlier = lines[..lines.size - 1]
+  is_record(earlier) and is_good_line(line) and every entry in entries_on(line, lines.size) {
+    if entries_in(earlier).last() is some(previous) { previous.side != entry.side }
+  }
+}
+
+pub spec fn is_first_bad_line(lines: [List<u8>], line_number: Int) -> Bool {
+  1 <= line_number <= lines.size
+    and is_record(lines[..line_number - 1])
+    and not is_record(lines[..line_number])
+}
+
+// The moves that a record lists, in order.
+pub spec fn entries_in(lines: [List<u8>]) -> [Entry] {
+  line = lines.last() else return []
+  entries_in(lines[..lines.size - 1]) + entries_on(line, lines.size)
+}
+
+// A good line has a move or nothing, and as on a board, no CR with text on both sides.
+spec fn is_good_line(line: [u8]) -> Bool {
+  not line.trim().has('\r') and (words_on(line).size == 0 or move_on(line) is not none)
+}
+
+spec fn entries_on(line: [u8], line_number: Int) -> List<Entry> {
+  // The range is only there because a proof's numbers have no limit.
+  if move_on(line) is some((side, move)) and 0 <= line_number <= Int.max_value() {
+    [Entry { line_number, side, move }]
+  } else {
+    []
+  }
+}
+
+spec fn move_on(line: [u8]) -> (Side, Move)? {
+  opaque
+  words = words_on(line)
+  if words.size != 5 or (words[0] != "me".bytes and words[0] != "them".bytes) { return none }
+
+  (a, b) = (try coordinate(words[1]), try coordinate(words[2]))
+  (c, d) = (try coordinate(words[3]), try coordinate(words[4]))
+  (near_row, far_row) = if a < c { (a, c) } else { (c, a) }
+  (near_column, far_column) = if b < d { (b, d) } else { (d, b) }
+  far = Mat { row: far_row, column: far_column }
+  near = Mat { row: near_row, column: near_column }
+  (if words[0] == "me".bytes { Side.me } else { Side.them }, Move { far, near })
+}
+
 pub fn parse(contents: [u8]) -> List<Entry> {
+  spec lines = lines_of(contents)
+  claim succeeds == is_record(lines)
+  claim if succeeds { result == entries_in(lines) }
+  claim if fails BadEntry { line_number, .. } { is_first_bad_line(lines, line_number) }
+
   text = contents.strip_prefix(byte_order_mark) else contents
   var entries = List<Entry>(), line_number = 0
   for line in text.split('\n') {
+    invariant 0 <= line_number <= lines.size, _rest.remaining() == lines[line_number..]
+    invariant is_record(lines[..line_number]), entries == entries_in(lines[..line_number])
+
     line_number += 1
+    proof bad_start_is_bad(lines, line_number)
+    prove lines[..line_number][..line_number - 1] == lines[..line_number - 1]
+    prove line == lines[line_number - 1]
     parsed = parse_line(line, line_number) catch problem { fail BadEntry { line_number, problem } }
     entry = parsed else continue
     if entries.last()?.side == entry.side { fail BadEntry { line_number, problem: :out_of_turn } }
@@ -27,6 +90,12 @@ pub fn parse(contents: [u8]) -> List<Entry> {
 
 // Reads one line of a record: a side and two opposite corners, or nothing. A # begins a comment.
 fn parse_line(line: [u8], line_number: Int) -> Entry? {
+  proved require line_number >= 1
+  claim succeeds == is_good_line(line)
+  claim if succeeds {
+    entries_on(line, line_number) == if result is some(entry) { [entry] } else { [] }
+  }
+
   if line.trim().has('\r') { fail Problem.bad_ending }
 
   words = line[..line.find_or_end('#')].words().list()
