@@ -22,6 +22,11 @@ pub fn Move.corners(self) -> [Mat; 4] {
   ]
 }
 
+// What the four corners are worth together.
+pub fn Move.worth_change(self) -> u32 {
+  nimber.multiply(@far.row ^ @near.row, @far.column ^ @near.column)
+}
+
 pub type Verdict =
   | play(Move)
   | lost
@@ -77,18 +82,18 @@ pub spec fn wins(face_up: [Mat], move: Move) -> Bool {
   is_legal(face_up, move) and worth_of(after(face_up, move)) == 0
 }
 
-spec fn is_legal(face_up: [Mat], move: Move) -> Bool {
+pub spec fn is_legal(face_up: [Mat], move: Move) -> Bool {
   face_up.has(move.far) and move.near.row < move.far.row and move.near.column < move.far.column
 }
 
 // The mats that are face up once the move is made.
-spec fn after(face_up: [Mat], move: Move) -> [Mat] {
+pub spec fn after(face_up: [Mat], move: Move) -> [Mat] {
   far_row_turned =
     turn(turn(face_up, move.far.row, move.far.column), move.far.row, move.near.column)
   turn(turn(far_row_turned, move.near.row, move.far.column), move.near.row, move.near.column)
 }
 
-spec fn turn(face_up: [Mat], row: u32, column: u32) -> [Mat] {
+pub spec fn turn(face_up: [Mat], row: u32, column: u32) -> [Mat] {
   mat = Mat { row, column }
   if face_up.find_where(other => other == mat) is some(at) {
     face_up.without(at)

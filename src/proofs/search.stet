@@ -80,7 +80,7 @@ proof fn wins_if_it_cancels(face_up: [Mat], move: Move) {
   )
 }
 
-proof fn move_changes_worth(face_up: [Mat], move: Move) {
+pub proof fn move_changes_worth(face_up: [Mat], move: Move) {
   spec change = nimber.product(move.far.row ^ move.near.row, move.far.column ^ move.near.column)
   claim worth_of(after(face_up, move)) == worth_of(face_up) ^ change
 
