@@ -44,29 +44,34 @@ pub fn Answer.for_board(board: Board, limit: Limit) -> Answer {
 
 pub fn Answer.for_survey(survey: Survey, limit: Limit, edits: Edits = Edits {}) -> Answer {
   claim every contents: List<u8> {
-    if succeeds and survey.is_still_of(contents) { result.is_right(face_up_in(contents), limit) }
+    if succeeds and survey.is_still_of(contents) and edits.fit(face_up_in(contents)) {
+      result.is_right(edits.after(face_up_in(contents)), limit)
+    }
   }
 
   summary = survey.summary(edits)
   verdict = search.advise(summary, limit)
   prove every contents: List<u8> {
-    if survey.is_still_of(contents) { verdict.is_right(face_up_in(contents), limit) }
+    if survey.is_still_of(contents) and edits.fit(face_up_in(contents)) {
+      verdict.is_right(edits.after(face_up_in(contents)), limit)
+    }
   } by {
-    search.verdict_is_right(verdict, summary, face_up_in(contents), limit)
+    search.verdict_is_right(verdict, summary, edits.after(face_up_in(contents)), limit)
   }
 
   corners = verdict.corners()
   var face_up_corners = List<Mat>()
   for i, corner in corners {
     invariant every contents: List<u8> {
-      if survey.is_still_of(contents) {
+      if survey.is_still_of(contents) and edits.fit(face_up_in(contents)) {
         every mat: Mat {
-          face_up_corners.has(mat) == (corners[..i].has(mat) and face_up_in(contents).has(mat))
+          face_up_corners.has(mat)
+            == (corners[..i].has(mat) and edits.after(face_up_in(contents)).has(mat))
         }
       }
     }
 
-    is_face_up = if edits.struck.has(corner) { edits.added.has(corner) } else { survey.has(corner) }
+    is_face_up = edits.added.has(corner) or (not edits.struck.has(corner) and survey.has(corner))
     if is_face_up { face_up_corners.push(corner) }
   }
 

@@ -8,7 +8,7 @@ import cores
 import io
 import ./blocks { BlockReader, BlockSize, Layout, blocks_make_up_file }
 import ./board { Mat, Problem, Summary, worth_of }
-import ./edits { Edits }
+import ./edits { Edits, without }
 import ./fingerprints {
   Collector, Crowded, Entry, Hash, Key, Shard, bucket_of, entries_for, entries_of, hash_of,
   hash_with, print_of, prints_in,
@@ -58,7 +58,9 @@ pub fn Survey.of(file: io.File, key: Key, block_size: BlockSize = default_block_
 
 pub fn Survey.summary(self, edits: Edits = Edits {}) -> Summary {
   claim every contents: List<u8> {
-    if succeeds and @is_still_of(contents) { result.describes(face_up_in(contents)) }
+    if succeeds and @is_still_of(contents) and edits.fit(face_up_in(contents)) {
+      result.describes(edits.after(face_up_in(contents)))
+    }
   }
 
   worth = @worth ^ edits.worth_change
@@ -73,19 +75,66 @@ pub fn Survey.summary(self, edits: Edits = Edits {}) -> Summary {
 }
 
 fn Survey.first_mat(self, wanted: Wanted, edits: Edits) -> Mat? {
-  @source.first_mat(wanted, edits.struck) else first_in(edits.added, wanted, Set())
+  claim if succeeds and result is some(mat) { is_wanted(mat, wanted) }
+  claim every contents: List<u8> {
+    if succeeds and @is_still_of(contents) {
+      is_first(result, edits.after(face_up_in(contents)), wanted)
+    }
+  }
+
+  proof filter_all(edits.added, mat => not Set<Mat>().has(mat))
+  found = @source.first_mat(wanted, edits.struck) else first_in(edits.added, wanted, Set())
+  prove every contents: List<u8> {
+    if @is_still_of(contents) { is_first(found, edits.after(face_up_in(contents)), wanted) }
+  } by {
+    first_of_both(without(face_up_in(contents), edits.struck), edits.added, found, wanted)
+  }
+
+  found
 }
 
 // Returns those of these mats that are listed. It reads the whole file again, on all cores, which
 // is far quicker than asking `has` about thousands of them.
 pub fn Survey.among(self, mats: Set<Mat>) -> Set<Mat> {
+  claim every contents: List<u8> {
+    if succeeds and @is_still_of(contents) {
+      every mat: Mat {
+        result.has(mat) == (mats.has(mat) and face_up_in(contents).has(mat))
+      }
+    }
+  }
+
   if mats.is_empty() { return Set() }
 
-  blocks = List.filled_by(@source.layout.block_count(), block => block)
-  Set.of(cores.map(blocks, block => @source.among(block, mats)).flatten())
+  finds = @source.among_blocks(List.filled_by(@source.layout.block_count(), block => block), mats)
+  found = finds.flatten()
+  prove found == finds.flat_map(each => each)
+  prove every contents: List<u8> {
+    if @is_still_of(contents) { found == face_up_in(contents).filter(mat => mats.has(mat)) }
+  } by {
+    finds_join(@source.layout, contents, finds, mats)
+    blocks_make_up_file(@source.layout, contents)
+  }
+
+  Set.of(found)
 }
 
-fn Source.among(self, block: Int, mats: Set<Mat>) -> List<Mat> {
+fn Source.among_blocks(self, blocks: [Int], mats: Set<Mat>) -> List<List<Mat>> {
+  claim if succeeds { result.size == blocks.size }
+  claim every contents: List<u8> {
+    if succeeds and @fits(contents) {
+      every i, found in result { are_among(found, @layout, contents, blocks[i], mats) }
+    }
+  }
+
+  cores.map(blocks, block => @among_block(block, mats))
+}
+
+fn Source.among_block(self, block: Int, mats: Set<Mat>) -> List<Mat> {
+  claim every contents: List<u8> {
+    if succeeds and @fits(contents) { are_among(result, @layout, contents, block, mats) }
+  }
+
   var reader = BlockReader.new()
   @read_again(edit reader, block).filter(mat => mats.has(mat))
 }
@@ -431,15 +480,40 @@ fn Wanted.accepts(self, mat: Mat) -> Bool {
 }
 
 fn Source.first_mat(self, wanted: Wanted, struck: Set<Mat>) -> Mat? {
+  claim if succeeds and result is some(mat) { is_wanted(mat, wanted) }
   claim every contents: List<u8> {
-    if succeeds and @fits(contents) { is_first(result, face_up_in(contents), wanted) }
+    if succeeds and @fits(contents) {
+      is_first(result, without(face_up_in(contents), struck), wanted)
+    }
   }
 
   // It's nearly always in the first block, so the batches start with that alone, and then double.
   var done: Size = 0
   while done < @layout.block_count() {
+    invariant done <= @layout.block_count()
+    invariant every contents: List<u8> {
+      if @fits(contents) { none_before(@layout, contents, done, wanted, struck) }
+    }
+
     batch = List.filled_by(min(done + 1, @layout.block_count() - done), i => done + i)
-    for found in cores.map(batch, block => @first_in_block(block, wanted, struck)) {
+    finds = @first_in_blocks(batch, wanted, struck)
+    for i, found in finds {
+      invariant every contents: List<u8> {
+        if @fits(contents) { none_before(@layout, contents, done + i, wanted, struck) }
+      }
+
+      prove every contents: List<u8> {
+        if @fits(contents) {
+          if found is none {
+            none_before(@layout, contents, done + i + 1, wanted, struck)
+          } else {
+            is_first(found, without(face_up_in(contents), struck), wanted)
+          }
+        }
+      } by {
+        first_in_next_block(@layout, contents, done + i, found, wanted, struck)
+      }
+
       if found is not none { return found }
     }
 
@@ -457,15 +531,44 @@ fn Source.first_mat(self, wanted: Wanted, struck: Set<Mat>) -> Mat? {
   none
 }
 
+fn Source.first_in_blocks(self, blocks: [Int], wanted: Wanted, struck: Set<Mat>) -> List<Mat?> {
+  claim if succeeds { result.size == blocks.size }
+  claim if succeeds {
+    every found in result {
+      if found is some(mat) { is_wanted(mat, wanted) }
+    }
+  }
+
+  claim every contents: List<u8> {
+    if succeeds and @fits(contents) {
+      every i, found in result {
+        is_first(found, without(block_mats(@layout, contents, blocks[i]), struck), wanted)
+      }
+    }
+  }
+
+  cores.map(blocks, block => @first_in_block(block, wanted, struck))
+}
+
 fn Source.first_in_block(self, block: Int, wanted: Wanted, struck: Set<Mat>) -> Mat? {
+  claim if succeeds and result is some(mat) { is_wanted(mat, wanted) }
+  claim every contents: List<u8> {
+    if succeeds and @fits(contents) {
+      is_first(result, without(block_mats(@layout, contents, block), struck), wanted)
+    }
+  }
+
   var reader = BlockReader.new()
   first_in(@read_again(edit reader, block), wanted, struck)
 }
 
 fn first_in(mats: [Mat], wanted: Wanted, struck: Set<Mat>) -> Mat? {
-  claim is_first(result, mats, wanted)
+  claim is_first(result, without(mats, struck), wanted)
 
-  for mat in mats {
+  for i, mat in mats {
+    invariant is_first(none, without(mats[..i], struck), wanted)
+
+    proof first_is_next(mats, i, wanted, struck)
     if wanted.accepts(mat) and not struck.has(mat) { return mat }
   }
 

@@ -199,26 +199,91 @@ proof fn first_of_both(first: [Mat], second: [Mat], found: Mat?, wanted: Wanted)
   }
 }
 
+proof fn first_is_next(mats: [Mat], at: Int, wanted: Wanted, struck: Set<Mat>) {
+  require 0 <= at < mats.size, is_first(none, without(mats[..at], struck), wanted)
+  claim if is_wanted(mats[at], wanted) and not struck.has(mats[at]) {
+    is_first(mats[at], without(mats, struck), wanted)
+  } else {
+    is_first(none, without(mats[..at + 1], struck), wanted)
+  }
+
+  (earlier, own) = (without(mats[..at], struck), without([mats[at]], struck))
+  prove mats[..at + 1] == mats[..at] + [mats[at]]
+  prove without(mats[..at + 1], struck) == earlier + own
+  prove mats == mats[..at + 1] + mats[at + 1..]
+  prove without(mats, struck) == earlier + own + without(mats[at + 1..], struck)
+  first_of_both(earlier, own, mats[at], wanted)
+  first_of_both(earlier, own, none, wanted)
+  first_of_both(earlier + own, without(mats[at + 1..], struck), mats[at], wanted)
+}
+
+spec fn none_before(
+  layout: Layout,
+  contents: [u8],
+  block: Int,
+  wanted: Wanted,
+  struck: Set<Mat>,
+) -> Bool {
+  is_first(none, without(layout.mats_in(contents, range_list(0, block)), struck), wanted)
+}
+
 proof fn first_in_next_block(
   layout: Layout,
   contents: [u8],
   block: Int,
   found: Mat?,
   wanted: Wanted,
+  struck: Set<Mat>,
 ) {
   require contents.size == layout.file_size, 0 <= block < layout.block_count()
 
-  spec (earlier, done) = (
-    layout.mats_in(contents, range_list(0, block)),
-    layout.mats_in(contents, range_list(0, block + 1)),
-  )
+  spec own = without(block_mats(layout, contents, block), struck)
 
-  require is_first(none, earlier, wanted),
-    is_first(found, block_mats(layout, contents, block), wanted)
+  require none_before(layout, contents, block, wanted, struck), is_first(found, own, wanted)
 
-  claim is_first(found, done, wanted),
-    found is none or is_first(found, face_up_in(contents), wanted)
+  claim if found is none {
+    none_before(layout, contents, block + 1, wanted, struck)
+  } else {
+    is_first(found, without(face_up_in(contents), struck), wanted)
+  }
 
   next_block(layout, contents, block)
-  first_of_both(earlier, block_mats(layout, contents, block), found, wanted)
+  earlier = without(layout.mats_in(contents, range_list(0, block)), struck)
+  done = layout.mats_in(contents, range_list(0, block + 1))
+  rest = face_up_in(contents)[done.size..]
+  prove without(done, struck) == earlier + own
+  prove face_up_in(contents) == done + rest
+  prove without(face_up_in(contents), struck) == earlier + own + without(rest, struck)
+  first_of_both(earlier, own, found, wanted)
+  first_of_both(earlier + own, without(rest, struck), found, wanted)
+}
+
+spec fn are_among(
+  found: [Mat],
+  layout: Layout,
+  contents: [u8],
+  block: Int,
+  mats: Set<Mat>,
+) -> Bool {
+  opaque
+  found == block_mats(layout, contents, block).filter(mat => mats.has(mat))
+}
+
+proof fn finds_join(layout: Layout, contents: [u8], finds: [List<Mat>], mats: Set<Mat>) {
+  require every block, found in finds { are_among(found, layout, contents, block, mats) }
+
+  decreases finds.size
+  claim finds.flat_map(found => found)
+    == layout.mats_in(contents, range_list(0, finds.size)).filter(mat => mats.has(mat))
+
+  if finds.last() is some(last) {
+    block = finds.size - 1
+    finds_join(layout, contents, finds[..block], mats)
+    prove finds == finds[..block] + [last]
+    prove range_list(0, block + 1) == range_list(0, block) + [block]
+    earlier = layout.mats_in(contents, range_list(0, block))
+    prove layout.mats_in(contents, range_list(0, block + 1))
+      == earlier + block_mats(layout, contents, block)
+    filter_join(earlier, block_mats(layout, contents, block), mat => mats.has(mat))
+  }
 }
