@@ -26,6 +26,12 @@ pub spec fn Edits.fit(self, start: [Mat]) -> Bool {
     and worth_of(@after(start)) == worth_of(start) ^ @worth_change
 }
 
+pub proof fn none_change_nothing(start: [Mat]) {
+  claim Edits {}.fit(start), Edits {}.after(start) == start
+
+  filter_all(start, mat => not Set<Mat>().has(mat))
+}
+
 // The list of mats, once it's edited for one turn after another.
 pub spec fn turn_all(start: [Mat], turned: [Mat]) -> [Mat] {
   decreases turned.size

@@ -1,9 +1,10 @@
 // All that the player is told of a game, from its starting position and its record.
 import ./answer { Answer }
-import ./board { Summary }
+import ./board { Mat, Summary }
+import ./listing { face_up_in, is_board }
 import ./record { Entry }
-import ./referee
-import ./search { Limit }
+import ./referee { are_legal, is_first_foul, missed_wins_in, table_after }
+import ./search { Limit, Move, is_legal, wins }
 import ./start { Start }
 
 pub type Report =
@@ -12,9 +13,81 @@ pub type Report =
   | their_turn(missed_wins: List<Entry>, summary: Summary)
   | my_turn(missed_wins: List<Entry>, answer: Answer, has_begun: Bool)
 
+// What a report has to say of a game.
+pub spec fn Report.is_right(self, start: [Mat], entries: [Entry], limit: Limit) -> Bool {
+  table = table_after(start, entries)
+  is_their_turn = entries.size > 0 and entries[entries.size - 1].side == :me
+  match self {
+    :no_record(_) => false
+    :foul(entry) => is_first_foul(start, entries, entry)
+    :their_turn(missed_wins, summary) => are_legal(start, entries, entries.size)
+      and missed_wins == missed_wins_in(start, entries)
+      and is_their_turn
+      and summary.describes(table)
+    :my_turn(missed_wins, answer, has_begun) => are_legal(start, entries, entries.size)
+      and missed_wins == missed_wins_in(start, entries)
+      and not is_their_turn
+      and answer.is_right(table, limit)
+      and has_begun == (entries.size > 0)
+  }
+}
+
+// I'm never told that they're lost or can't move when they can, or the other way round.
+pub proof fn their_chances_are_true(report: Report, start: [Mat], entries: [Entry], limit: Limit) {
+  require report.is_right(start, entries, limit)
+
+  spec table = table_after(start, entries)
+  claim if report is :their_turn(_, summary) {
+    (summary.worth != 0) == (any move: Move { wins(table, move) })
+      and summary.can_move == (any move: Move { is_legal(table, move) })
+  }
+
+  if report is :their_turn(_, summary) { search.summary_gives_chances(summary, table) }
+}
+
+// If I make the move that I'm offered and write it down, it's neither a foul nor a missed win.
+pub proof fn advice_is_safe(
+  report: Report,
+  start: [Mat],
+  entries: [Entry],
+  limit: Limit,
+  next: Entry,
+) {
+  require report.is_right(start, entries, limit)
+  require report is :my_turn(_, answer, _) and answer.verdict == :play(next.move)
+  claim every entry: Entry { not is_first_foul(start, entries + [next], entry) }
+  claim missed_wins_in(start, entries + [next]) == missed_wins_in(start, entries)
+
+  longer = entries + [next]
+  prove longer[..entries.size] == entries
+  prove wins(table_after(start, entries), next.move)
+  prove referee.was_legal(start, longer, entries.size)
+  prove every at in 0..entries.size { referee.was_legal(start, longer, at) } by {
+    prove longer[..at] == entries[..at]
+    prove referee.was_legal(start, entries, at)
+  }
+}
+
 pub fn follow(take start: Start, entries: [Entry], limit: Limit) -> Report {
+  claim every contents: List<u8> {
+    if succeeds and is_board(contents) and (old start).is_of(contents) {
+      result.is_right(face_up_in(contents), entries, limit)
+    }
+  }
+
   first_up = start.among(Set.of(referee.turned_by(entries)))
-  match referee.replay(entries, first_up, start.worth()) {
+  first_worth = start.worth()
+  ruling = referee.replay(entries, first_up, first_worth)
+  prove every contents: List<u8> {
+    if is_board(contents) and start.is_of(contents) {
+      ruling.is_right(face_up_in(contents), entries)
+    }
+  } by {
+    listing.has_few_mats(listing.without_mark(contents))
+    prove referee.is_view_of(face_up_in(contents), entries, first_up, first_worth)
+  }
+
+  match ruling {
     :foul(entry) => :foul(entry)
     :fair(missed_wins, edits) => if entries.last()?.side == :me {
       :their_turn(missed_wins, start.summary(edits))

@@ -8,12 +8,13 @@ import cli
 import cores
 import io
 import system
+import ./edits { Edits }
 import ./fingerprints { Key }
 import ./game { Report }
 import ./lines { BadLine }
 import ./listing { face_up_in, is_board }
 import ./patter
-import ./record { BadEntry, Entry }
+import ./record { BadEntry, Entry, entries_in, is_first_bad_line, is_record, lines_of }
 import ./search { Limit }
 import ./start { Start }
 import ./survey { Declined, Survey }
@@ -44,19 +45,42 @@ const exit_foul = 4
 // A smaller file is read before the cores could be started.
 const min_survey_bytes = 512 << 10
 
-// Whether every read of the input so far has agreed with these contents. So they're what it holds,
+// Whether every read of the board so far has agreed with these contents. So they're what it holds,
 // unless another program changed it meanwhile.
-spec fn input_is(contents: [u8]) -> Bool {
-  (every io.open returned file { io.holds(file.name, contents) })
-    and (every io.open_stdin returned opened {
+spec fn board_is(path: Path?, contents: [u8]) -> Bool {
+  if path is some(named) {
+    io.holds(named.display(), contents)
+  } else {
+    piped_is(contents) and every io.open_stdin returned opened {
       if opened is some(file) { io.holds(file.name, contents) }
-    })
-    and (every io.stdin returned input { io.holds(input.name, contents) })
+    }
+  }
 }
 
-spec fn answers(report: Report, contents: [u8], limit: Limit) -> Bool {
+spec fn piped_is(contents: [u8]) -> Bool {
+  every io.stdin returned input { io.holds(input.name, contents) }
+}
+
+// Likewise for the record, if there is one.
+spec fn record_is(record_path: Path?, moves: [u8]) -> Bool {
+  if record_path is some(named) { io.holds(named.display(), moves) }
+}
+
+spec fn answers(
+  report: Report,
+  contents: [u8],
+  has_record: Bool,
+  moves: [u8],
+  limit: Limit,
+) -> Bool {
+  opaque
+  (mats, jotted) = (face_up_in(contents), lines_of(moves))
   is_board(contents)
-    and if report is :no_record(answer) { answer.is_right(face_up_in(contents), limit) }
+    and if has_record {
+      is_record(jotted) and report.is_right(mats, entries_in(jotted), limit)
+    } else {
+      report is :no_record(answer) and answer.is_right(mats, limit)
+    }
 }
 
 fn report_for(path: Path?, record_path: Path?, limit: Limit) -> Report {
@@ -67,18 +91,24 @@ fn report_for(path: Path?, record_path: Path?, limit: Limit) -> Report {
 
   claim if path is not none { io.open_stdin never called and io.stdin never called }
 
-  // A second reader would miss what the first took. Then `input_is` would be false, and the claims
-  // that depend on it would say nothing.
+  // A second reader would miss what the first took. Then `board_is` or `record_is` would be false,
+  // and the claims that depend on them would say nothing.
   claim io.open.calls.size + io.open_stdin.calls.size <= 1 + Int(record_path is not none)
   claim io.stdin.calls.size + io.File.reader.calls.size <= 1
+  claim io.File.read_all.calls.size <= Int(record_path is not none)
 
-  // Only a good board is answered, and only a bad one is said to have a bad line.
+  // Only a good board and a good record are answered, and only a bad one is said to have a bad
+  // line. The board comes first.
   claim every contents: List<u8> {
-    if input_is(contents) {
-      if succeeds {
-        answers(result, contents, limit)
-      } else {
-        fails io.Error or not is_board(contents)
+    every moves: List<u8> {
+      if board_is(path, contents) and record_is(record_path, moves) {
+        if succeeds {
+          answers(result, contents, record_path is not none, moves, limit)
+        } else if fails BadEntry { line_number, .. } {
+          is_board(contents) and is_first_bad_line(lines_of(moves), line_number)
+        } else {
+          fails io.Error or not is_board(contents)
+        }
       }
     }
   }
@@ -99,11 +129,45 @@ fn report_for(path: Path?, record_path: Path?, limit: Limit) -> Report {
 }
 
 fn report_on(take start: Start, record_path: Path?, limit: Limit) -> Report {
+  claim every contents: List<u8> {
+    every moves: List<u8> {
+      if succeeds
+          and is_board(contents)
+          and (old start).is_of(contents)
+          and record_is(record_path, moves) {
+        answers(result, contents, record_path is not none, moves, limit)
+      }
+    }
+  }
+
+  claim every moves: List<u8> {
+    if record_is(record_path, moves) and fails BadEntry { line_number, .. } {
+      is_first_bad_line(lines_of(moves), line_number)
+    }
+  }
+
+  prove every contents: List<u8> {
+    Edits {}.fit(face_up_in(contents))
+      and Edits {}.after(face_up_in(contents)) == face_up_in(contents)
+  } by {
+    edits.none_change_nothing(face_up_in(contents))
+  }
+
   path = record_path else return :no_record(start.answer(limit))
   game.follow(start, read_record(path), limit)
 }
 
 fn read_record(path: Path) -> List<Entry> {
+  claim every moves: List<u8> {
+    if io.holds(path.display(), moves) {
+      if succeeds {
+        is_record(lines_of(moves)) and result == entries_in(lines_of(moves))
+      } else if fails BadEntry { line_number, .. } {
+        is_first_bad_line(lines_of(moves), line_number)
+      }
+    }
+  }
+
   file = io.open(path)
   before = version.of_file(file)
   contents = file.read_all()
@@ -127,7 +191,7 @@ fn changed(opened: io.File?) -> io.Error {
 
 fn read_start(opened: io.File?, before: Version?) -> Start {
   claim every contents: List<u8> {
-    if (if opened is some(file) { io.holds(file.name, contents) } else { input_is(contents) }) {
+    if (if opened is some(file) { io.holds(file.name, contents) } else { piped_is(contents) }) {
       if succeeds {
         is_board(contents) and result.is_of(contents)
       } else {
@@ -168,12 +232,16 @@ fn main() -> u8 {
       and record_path?.display() == options.game?.path().display()
   }
 
-  // What's printed is the right answer for the board that was read.
+  // What's printed is the right answer for the board and the record that were read.
   claim before io.write_stdout(text) {
-    last report_for(_, _, limit) returned report
+    last report_for(path, record_path, limit) returned report
       and patter.says(text, report, limit)
       and every contents: List<u8> {
-        if input_is(contents) { answers(report, contents, limit) }
+        every moves: List<u8> {
+          if board_is(path, contents) and record_is(record_path, moves) {
+            answers(report, contents, record_path is not none, moves, limit)
+          }
+        }
       }
   }
 

@@ -104,3 +104,19 @@ pub proof fn blank_lines(text: [u8]) {
 
   if text.size > 0 { blank_lines(text[1..]) }
 }
+
+// So a board's mats fit in a List, as claims that begin `every start: List<Mat>` need them to.
+pub proof fn has_few_mats(text: [u8]) {
+  decreases text.size
+  claim mats_in(text).size <= text.size
+
+  if text.find('\n') is some(at) {
+    splits_around(text, at)
+    has_few_mats(text[..at])
+    has_few_mats(text[at + 1..])
+  } else if text.size == 0 {
+    empty_text(text)
+  } else {
+    one_line(text)
+  }
+}

@@ -32,6 +32,22 @@ pub proof fn verdict_is_right(verdict: Verdict, summary: Summary, face_up: [Mat]
   }
 }
 
+pub proof fn summary_gives_chances(summary: Summary, face_up: [Mat]) {
+  require summary.describes(face_up)
+  claim (summary.worth != 0) == any move: Move { wins(face_up, move) }
+  claim summary.can_move == any move: Move { is_legal(face_up, move) }
+
+  if summary.worth == 0 {
+    verdict_is_right(:lost, summary, face_up, 1)
+  } else if summary.suitable is some(far) {
+    wins_if_it_cancels(face_up, Move { far, near: winning_corner(far, summary.worth) })
+  }
+
+  if face_up.find_where(mat => mat.row > 0 and mat.column > 0) is some(at) {
+    prove is_legal(face_up, Move { far: face_up[at], near: Mat { row: 0, column: 0 } })
+  }
+}
+
 // Whether these are a rectangle's far and near corners, and its four mats have this worth together.
 spec fn cancels(far: Mat, near: Mat, worth: u32) -> Bool {
   near.row < far.row
