@@ -57,12 +57,9 @@ pub fn Edits.of(turned: [Mat], face_up: Set<Mat>, worth_change: u32) -> Edits {
     invariant every other: Mat { struck.has(other) == turned[at..].has(other) }
     invariant added.reversed() == last_turns(turned[at..], face_up)
 
-    prove turned[at..][1..] == turned[at + 1..]
-    prove (added + [mat]).reversed() == [mat] + added.reversed()
     if struck.add(mat) and face_up.has(mat) { added.push(mat) }
   }
 
-  prove turned[0..] == turned
   prove every start: List<Mat> {
     end = turn_all(start, turned)
     if has_no_repeat(start) and (every mat in turned { face_up.has(mat) == end.has(mat) }) {
@@ -70,7 +67,6 @@ pub fn Edits.of(turned: [Mat], face_up: Set<Mat>, worth_change: u32) -> Edits {
     }
   } by {
     turns_are_edits(start, turned, face_up)
-    filter_same(start, mat => not struck.has(mat), mat => not turned.has(mat))
   }
 
   Edits { struck, added: added.reversed(), worth_change }

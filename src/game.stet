@@ -60,10 +60,7 @@ pub proof fn advice_is_safe(
 
   longer = entries + [next]
   prove longer[..entries.size] == entries
-  prove wins(table_after(start, entries), next.move)
-  prove referee.was_legal(start, longer, entries.size)
   prove every at in 0..entries.size { referee.was_legal(start, longer, at) } by {
-    prove longer[..at] == entries[..at]
     prove referee.was_legal(start, entries, at)
   }
 }
@@ -84,7 +81,6 @@ pub fn follow(take start: Start, entries: [Entry], limit: Limit) -> Report {
     }
   } by {
     listing.has_few_mats(listing.without_mark(contents))
-    prove referee.is_view_of(face_up_in(contents), entries, first_up, first_worth)
   }
 
   match ruling {

@@ -77,8 +77,6 @@ pub fn parse(contents: [u8]) -> List<Entry> {
 
     line_number += 1
     proof bad_start_is_bad(lines, line_number)
-    prove lines[..line_number][..line_number - 1] == lines[..line_number - 1]
-    prove line == lines[line_number - 1]
     parsed = parse_line(line, line_number) catch problem { fail BadEntry { line_number, problem } }
     entry = parsed else continue
     if entries.last()?.side == entry.side { fail BadEntry { line_number, problem: :out_of_turn } }

@@ -130,13 +130,8 @@ pub fn replay(entries: [Entry], first_up: Set<Mat>, first_worth: u32) -> Ruling 
       Ruling.fair(missed_wins, made).is_right(start, entries)
     }
   } by {
-    prove entries[..entries.size] == entries
     moves_are_turns(start, entries)
     xor.cancels(first_worth, worth)
-    unfold is_view_of(start, entries, first_up, first_worth)
-    unfold has_replayed(start, entries, entries.size, face_up, worth, missed_wins)
-    unfold is_view_of(table_after(start, entries), entries, face_up, worth)
-    prove made.after(start) == table_after(start, entries)
   }
 
   :fair(missed_wins, made)

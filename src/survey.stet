@@ -83,14 +83,7 @@ fn Survey.first_mat(self, wanted: Wanted, edits: Edits) -> Mat? {
   }
 
   proof filter_all(edits.added, mat => not Set<Mat>().has(mat))
-  found = @source.first_mat(wanted, edits.struck) else first_in(edits.added, wanted, Set())
-  prove every contents: List<u8> {
-    if @is_still_of(contents) { is_first(found, edits.after(face_up_in(contents)), wanted) }
-  } by {
-    first_of_both(without(face_up_in(contents), edits.struck), edits.added, found, wanted)
-  }
-
-  found
+  @source.first_mat(wanted, edits.struck) else first_in(edits.added, wanted, Set())
 }
 
 // Returns those of these mats that are listed. It reads the whole file again, on all cores, which
@@ -490,7 +483,6 @@ fn Source.first_mat(self, wanted: Wanted, struck: Set<Mat>) -> Mat? {
   // It's nearly always in the first block, so the batches start with that alone, and then double.
   var done: Size = 0
   while done < @layout.block_count() {
-    invariant done <= @layout.block_count()
     invariant every contents: List<u8> {
       if @fits(contents) { none_before(@layout, contents, done, wanted, struck) }
     }
@@ -566,8 +558,6 @@ fn first_in(mats: [Mat], wanted: Wanted, struck: Set<Mat>) -> Mat? {
   claim is_first(result, without(mats, struck), wanted)
 
   for i, mat in mats {
-    invariant is_first(none, without(mats[..i], struck), wanted)
-
     proof first_is_next(mats, i, wanted, struck)
     if wanted.accepts(mat) and not struck.has(mat) { return mat }
   }

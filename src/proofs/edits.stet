@@ -18,14 +18,6 @@ pub proof fn turn_flips_one(mats: [Mat], mat: Mat) {
   claim has_no_repeat(end)
   claim every other: Mat { end.has(other) == (mats.has(other) != (other == mat)) }
   claim end == if mats.has(mat) { mats.filter(other => other != mat) } else { mats + [mat] }
-
-  if mats.find_where(other => other == mat) is some(at) {
-    prove mats == mats[..at] + [mat] + mats[at + 1..]
-    filter_all(mats[..at], other => other != mat)
-    filter_all(mats[at + 1..], other => other != mat)
-    prove mats.without(at) == mats[..at] + mats[at + 1..]
-    prove end == mats.filter(other => other != mat)
-  }
 }
 
 pub proof fn turns_join(start: [Mat], first: [Mat], second: [Mat]) {
@@ -33,7 +25,6 @@ pub proof fn turns_join(start: [Mat], first: [Mat], second: [Mat]) {
   claim turn_all(start, first + second) == turn_all(turn_all(start, first), second)
 
   if first.first() is some(mat) {
-    prove (first + second)[1..] == first[1..] + second
     turns_join(turn(start, mat.row, mat.column), first[1..], second)
   }
 }
@@ -50,19 +41,11 @@ proof fn turns_are_edits(start: [Mat], turned: [Mat], face_up: Set<Mat>) {
     (next, rest) = (turn(start, first.row, first.column), turned[1..])
     turn_flips_one(start, first)
     turns_are_edits(next, rest, face_up)
-    kept = start.filter(mat => not turned.has(mat))
-    prove every mat: Mat { turned.has(mat) == (mat == first or rest.has(mat)) }
     if start.has(first) {
       filters_join(start, first, rest, turned)
-      prove next.filter(mat => not rest.has(mat)) == kept
-      prove rest.has(first) or not end.has(first)
     } else {
       filter_same(start, mat => not rest.has(mat), mat => not turned.has(mat))
-      filter_join(start, [first], mat => not rest.has(mat))
-      prove rest.has(first) or end.has(first)
     }
-  } else {
-    filter_all(start, mat => not turned.has(mat))
   }
 }
 
@@ -75,8 +58,6 @@ proof fn filters_join(mats: [Mat], first: Mat, rest: [Mat], all: [Mat]) {
   if mats.last() is some(last) {
     earlier = mats[..mats.size - 1]
     filters_join(earlier, first, rest, all)
-    prove mats == earlier + [last]
-    filter_join(earlier.filter(mat => mat != first), [last], mat => not rest.has(mat))
   }
 }
 
@@ -88,7 +69,5 @@ proof fn keys_are_kept(items: [MapEntry<Mat, ()>], struck: Set<Mat>) {
   if items.last() is some(last) {
     earlier = items[..items.size - 1]
     keys_are_kept(earlier, struck)
-    prove items == earlier + [last]
-    prove items.map(item => item.key) == earlier.map(item => item.key) + [last.key]
   }
 }

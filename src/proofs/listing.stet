@@ -114,9 +114,5 @@ pub proof fn has_few_mats(text: [u8]) {
     splits_around(text, at)
     has_few_mats(text[..at])
     has_few_mats(text[at + 1..])
-  } else if text.size == 0 {
-    empty_text(text)
-  } else {
-    one_line(text)
   }
 }

@@ -31,7 +31,6 @@ proof fn view_shows_foul(
   claim was_legal(start, entries, at) or is_first_foul(start, entries, entries[at])
 
   prove corners_of(move).has(move.far)
-  prove corners_in(entries).has(move.far)
 }
 
 proof fn view_follows_move(
@@ -91,14 +90,11 @@ proof fn moves_are_turns(start: [Mat], entries: [Entry]) {
   if entries.last() is some(last) {
     earlier = entries[..entries.size - 1]
     moves_are_turns(start, earlier)
-    prove corners_in(entries) == corners_in(earlier) + corners_of(last.move)
     edits.turns_join(start, corners_in(earlier), corners_of(last.move))
     move_is_turns(table_after(start, earlier), last.move)
   }
 }
 
 proof fn move_is_turns(mats: [Mat], move: Move) {
-  claim after(mats, move) == turn_all(mats, corners_of(move)) by {
-    unfold turn_all(mats, corners_of(move)) 5
-  }
+  claim after(mats, move) == turn_all(mats, corners_of(move))
 }

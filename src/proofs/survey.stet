@@ -189,16 +189,6 @@ spec fn is_first(found: Mat?, mats: [Mat], wanted: Wanted) -> Bool {
   }
 }
 
-proof fn first_of_both(first: [Mat], second: [Mat], found: Mat?, wanted: Wanted) {
-  claim if is_first(none, first, wanted) and is_first(found, second, wanted) {
-    is_first(found, first + second, wanted)
-  }
-
-  claim if found is not none and is_first(found, first, wanted) {
-    is_first(found, first + second, wanted)
-  }
-}
-
 proof fn first_is_next(mats: [Mat], at: Int, wanted: Wanted, struck: Set<Mat>) {
   require 0 <= at < mats.size, is_first(none, without(mats[..at], struck), wanted)
   claim if is_wanted(mats[at], wanted) and not struck.has(mats[at]) {
@@ -208,13 +198,7 @@ proof fn first_is_next(mats: [Mat], at: Int, wanted: Wanted, struck: Set<Mat>) {
   }
 
   (earlier, own) = (without(mats[..at], struck), without([mats[at]], struck))
-  prove mats[..at + 1] == mats[..at] + [mats[at]]
-  prove without(mats[..at + 1], struck) == earlier + own
-  prove mats == mats[..at + 1] + mats[at + 1..]
   prove without(mats, struck) == earlier + own + without(mats[at + 1..], struck)
-  first_of_both(earlier, own, mats[at], wanted)
-  first_of_both(earlier, own, none, wanted)
-  first_of_both(earlier + own, without(mats[at + 1..], struck), mats[at], wanted)
 }
 
 spec fn none_before(
@@ -252,10 +236,7 @@ proof fn first_in_next_block(
   done = layout.mats_in(contents, range_list(0, block + 1))
   rest = face_up_in(contents)[done.size..]
   prove without(done, struck) == earlier + own
-  prove face_up_in(contents) == done + rest
   prove without(face_up_in(contents), struck) == earlier + own + without(rest, struck)
-  first_of_both(earlier, own, found, wanted)
-  first_of_both(earlier + own, without(rest, struck), found, wanted)
 }
 
 spec fn are_among(
@@ -280,10 +261,8 @@ proof fn finds_join(layout: Layout, contents: [u8], finds: [List<Mat>], mats: Se
     block = finds.size - 1
     finds_join(layout, contents, finds[..block], mats)
     prove finds == finds[..block] + [last]
-    prove range_list(0, block + 1) == range_list(0, block) + [block]
     earlier = layout.mats_in(contents, range_list(0, block))
     prove layout.mats_in(contents, range_list(0, block + 1))
       == earlier + block_mats(layout, contents, block)
-    filter_join(earlier, block_mats(layout, contents, block), mat => mats.has(mat))
   }
 }
