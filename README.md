@@ -13,7 +13,7 @@ Build it with `stet build -o hustler`, and then:
       row 3, column 3: turn it face up
     That leaves them a position worth 0. Try not to smile.
 
-`hustler [--limit TRIES] [FILE]` reads the board from FILE, or else from standard input. Each line is one face-up mat's `ROW COLUMN`, both from 0 to 4294967295. Blank lines are skipped, `#` begins a comment, and a mat that's listed twice is an error. Lines end with LF or CR LF, and a CR in the middle of one is an error too.
+`hustler [--game RECORD] [--limit TRIES] [FILE]` reads the board from FILE, or else from standard input. Each line is one face-up mat's `ROW COLUMN`, both from 0 to 4294967295. Blank lines are skipped, `#` begins a comment, and a mat that's listed twice is an error. Lines end with LF or CR LF, and a CR in the middle of one is an error too.
 
 Ten million scattered mats in a file, whether it's named or given as `< FILE`, take about 0.03 seconds and 48 MB on four cores with AVX-512. Through a pipe they take about 1.5 seconds and 300 MB, as they do if the file's last line is wrong.
 
@@ -21,11 +21,36 @@ The search stops after 33,554,432 tries, or as many as `--limit` gives. By an ar
 
 | Exit code | Meaning |
 |-|-|
-| 0 | Here's a winning move, or the position is lost |
+| 0 | Here's a winning move, the position is lost, or it's their turn |
 | 1 | The search reached its limit |
-| 2 | The board or an option is wrong, the board can't be read, or its file changed while it was read |
+| 2 | The board, the record or an option is wrong, or a file can't be read or changed while it was read |
 | 3 | The answer couldn't be written |
+| 4 | A recorded move was a foul |
 | 101, 102 | Stet's own codes: a crash or `--help` text that couldn't be written, and too little memory |
+
+## Following a game
+With `--game RECORD`, the board is the starting position, and RECORD is a file of the moves made since. Neither is written to.
+
+    $ printf '4 4\n1 2\n3 4\n12 1\n' > board
+    $ printf 'me 4 4 3 3\nthem 1 3 4 2\n' > game
+    $ ./hustler --game game board
+    The position is worth 5.
+    Bet them the next round, look unsure, and turn these four:
+      row 12, column 1: turn it face down
+      row 12, column 0: turn it face up
+      row 9, column 1: turn it face up
+      row 9, column 0: turn it face up
+    That leaves them a position worth 0. Try not to smile.
+    For the record: me 12 1 9 0
+
+A move is `me` or `them`, then the row and column of two opposite corners, along either diagonal and in either order. Either side may start. Numbers, comments, blank lines and line endings are as on a board. A line that isn't a move, or a second move running by one side, is refused with its line number. A bad board is reported before a bad record, and both before any foul.
+
+- **A foul** is a move whose corners share a row or a column, or whose far corner was face down. The first one ends the game, and is all that's printed, as in `Foul on line 4, by them: row 3, column 4 was face down.`
+- **Missed wins** are otherwise listed first, as in `Line 2: they missed a win.` They're the moves before and after which the worth wasn't zero.
+- **If the last move was yours,** there's no search. You're told the worth, and whether they can win, are lost or have no move left.
+- **Otherwise** you get the usual answer, as if you had edited the board for each move: striking out a mat that's turned face down, and adding one that's turned face up at the end. A move that's offered comes with its line for the record.
+
+Ten thousand moves on a file of ten million mats take about 0.1 seconds on four cores, or 0.6 if its lines have comments or CR LF.
 
 ## How it works
 A mat is worth the nim product of its coordinates, and a position the XOR of its mats. Only a position worth zero is lost. src/nimber.stet multiplies and divides by halving words down to a table of bytes. src/search.stet picks a mat, tries rows for the opposite corner, and divides to find the column.
@@ -38,8 +63,10 @@ A pipe, or a file under 512 KB, is read line by line into a set (src/lines.stet)
 
 Either way, the search gets a summary: the worth, and a suitable mat. src/answer.stet adds its verdict and which corners are face up, and src/patter.stet puts that into words.
 
+For a game, src/record.stet parses the moves, and src/start.stet finds which of the mats that they turn start face up, which takes a survey one more pass. src/referee.stet plays the moves on just those mats, and sums them up as the *edits* in src/edits.stet: mats to strike out, and mats to add. src/game.stet then asks for the edited board's answer.
+
 ## How sure is it?
-The claims on `main` and `answer_for` in src/main.stet tie what's printed to the bytes of the input. src/listing.stet says what those bytes mean, and `Verdict.is_right` in src/search.stet what good advice is. The lemmas are in src/proofs/.
+The claims on `main` and `report_for` in src/main.stet tie what's printed to the bytes of the input. src/listing.stet and src/record.stet say what those bytes mean, `Verdict.is_right` in src/search.stet what good advice is, and `Report.is_right` in src/game.stet what has to be said of a game. The lemmas are in src/proofs/.
 
 **Proved of the arithmetic,** for all 32-bit words:
 - A product matches the textbook definition: it's the least number that isn't one of its options. It also commutes, and distributes over XOR.
@@ -55,8 +82,15 @@ The claims on `main` and `answer_for` in src/main.stet tie what's printed to the
 - The text has those numbers, each in its place. Once it's written, the exit code is 1 if the limit was reached, and otherwise 0. A board that's refused gives 2, and an answer that can't be written gives 3.
 - The search and the vector parser always end, and the search never crashes.
 
+**Proved of a game,** for a board and a record of any size:
+- The moves are exactly those that RECORD lists. Only a good board and a good record get an answer or a foul. A record is only said to have a bad line if the board is good, and that's its first bad line.
+- A foul is called just when a recorded move was illegal when it was made, and it's the first such move. It's given with its line, its side and the right reason, and the exit code is 4.
+- With no foul, exactly the missed wins are listed, in order, and it's their turn just when the last move was yours.
+- On your turn, all that's proved above of the worth, the advice and each "face up" or "face down" holds for the board as edited move by move. The line for the record has the move that's offered, and that move would be neither a foul nor a missed win.
+- On their turn, the worth is right, "they can win" is said just when some move leaves zero, and "no move left" just when no move is legal.
+
 **Where those proofs stop:**
-- They assume that the input doesn't change while it's read. A file is refused if its size or times change, which is only tested. That can miss a write through a memory mapping, or within one tick of the disk's clock. A board that's cut off before it's read, or by a pipe's writer dying, looks complete.
+- They assume that the input doesn't change while it's read. A file is refused if its size or times change, which is only tested. That can miss a write through a memory mapping, or within one tick of the disk's clock. A board or a record that's cut off before it's read, or by a pipe's writer dying, looks complete.
 - They take Stet's library on trust: its file reads, its parsing of options, digits and words, and `cores.map`.
 - They're about runs that finish. Outside the search, a few `panic` calls on the program's own bookkeeping are only tested never to be reached. No number can overflow, apart from counters, and no index can be out of range.
 
@@ -65,9 +99,9 @@ The claims on `main` and `answer_for` in src/main.stet tie what's printed to the
 **Only tested:**
 - The default limit is enough, on generated boards of every scale, on a million mats, and on a board that needs over 8 million tries.
 - A survey accepts an ordinary file, and the vector code an ordinary line. If either gave up, the answer would be the same, but slower.
-- A good board that can be read isn't refused as unreadable or changed.
-- A refusal names the first bad line and its problem.
+- A good board or record that can be read isn't refused as unreadable or changed.
+- A board's refusal names its first bad line, and comes ahead of a record that can't be read. A refusal's message has that line's number and its problem.
 - The wording of the patter, since the claims share some of its sentences with the code.
 - Leaving zero is how to win: the advice agrees with perfect play in all 65,536 positions of a 4 by 4 grid.
 
-The tests also compare each part with a plain version, and the whole on ten million mats. slow/every_divisor.stet tries all 4,294,967,295 divisors on the built code.
+The tests also compare each part with a plain version, and the whole on ten million mats, with and without ten thousand moves. slow/every_divisor.stet tries all 4,294,967,295 divisors on the built code.
