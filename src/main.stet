@@ -14,7 +14,7 @@ import ./game { Report }
 import ./lines { BadLine }
 import ./listing { face_up_in, is_board }
 import ./patter
-import ./record { BadEntry, Entry, entries_in, is_first_bad_line, is_record, lines_of }
+import ./record { BadEntry, Step, is_first_bad_line, is_record, lines_of, steps_in }
 import ./search { Limit }
 import ./start { Start }
 import ./survey { Declined, Survey }
@@ -77,7 +77,7 @@ spec fn answers(
   (mats, jotted) = (face_up_in(contents), lines_of(moves))
   is_board(contents)
     and if has_record {
-      is_record(jotted) and report.is_right(mats, entries_in(jotted), limit)
+      is_record(jotted) and report.is_right(mats, steps_in(jotted), limit)
     } else {
       report is :no_record(answer) and answer.is_right(mats, limit)
     }
@@ -157,11 +157,11 @@ fn report_on(take start: Start, record_path: Path?, limit: Limit) -> Report {
   game.follow(start, read_record(path), limit)
 }
 
-fn read_record(path: Path) -> List<Entry> {
+fn read_record(path: Path) -> List<Step> {
   claim every moves: List<u8> {
     if io.holds(path.display(), moves) {
       if succeeds {
-        is_record(lines_of(moves)) and result == entries_in(lines_of(moves))
+        is_record(lines_of(moves)) and result == steps_in(lines_of(moves))
       } else if fails BadEntry { line_number, .. } {
         is_first_bad_line(lines_of(moves), line_number)
       }

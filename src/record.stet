@@ -10,6 +10,9 @@ pub type Side = me | them
 // A move as it was written down, which may not be a legal one.
 pub data Entry { line_number: Int, side: Side, move: Move }
 
+// An undo takes back the latest move that still stands.
+pub type Step = move(Entry) | undo
+
 pub data BadEntry { line_number: Int, problem: Problem }
 
 pub spec fn lines_of(contents: [u8]) -> List<List<u8>> { without_mark(contents).parts('\n') }
@@ -18,8 +21,15 @@ pub spec fn lines_of(contents: [u8]) -> List<List<u8>> { without_mark(contents).
 pub spec fn is_record(lines: [List<u8>]) -> Bool {
   line = lines.last() else return true
   earlier = lines[..lines.size - 1]
-  is_record(earlier) and is_good_line(line) and every entry in entries_on(line, lines.size) {
-    if entries_in(earlier).last() is some(previous) { previous.side != entry.side }
+  is_record(earlier) and is_good_line(line) and every step in steps_on(line, lines.size) {
+    may_follow(step, standing_in(steps_in(earlier)))
+  }
+}
+
+spec fn may_follow(step: Step, standing: [Entry]) -> Bool {
+  match step {
+    :move(entry) => standing.size == 0 or standing[standing.size - 1].side != entry.side
+    :undo => standing.size > 0
   }
 }
 
@@ -29,10 +39,20 @@ pub spec fn is_first_bad_line(lines: [List<u8>], line_number: Int) -> Bool {
     and not is_record(lines[..line_number])
 }
 
-// The moves that a record lists, in order.
-pub spec fn entries_in(lines: [List<u8>]) -> [Entry] {
+// The steps that a record lists, in order.
+pub spec fn steps_in(lines: [List<u8>]) -> [Step] {
   line = lines.last() else return []
-  entries_in(lines[..lines.size - 1]) + entries_on(line, lines.size)
+  steps_in(lines[..lines.size - 1]) + steps_on(line, lines.size)
+}
+
+// The moves that haven't been taken back, in order.
+pub spec fn standing_in(steps: [Step]) -> [Entry] {
+  step = steps.last() else return []
+  earlier = standing_in(steps[..steps.size - 1])
+  match step {
+    :move(entry) => earlier + [entry]
+    :undo => if earlier.size == 0 { [] } else { earlier[..earlier.size - 1] }
+  }
 }
 
 // A good line has a move or nothing, and as on a board, no CR with text on both sides.
@@ -40,10 +60,10 @@ spec fn is_good_line(line: [u8]) -> Bool {
   not line.trim().has('\r') and (words_on(line).size == 0 or move_on(line) is not none)
 }
 
-spec fn entries_on(line: [u8], line_number: Int) -> List<Entry> {
+spec fn steps_on(line: [u8], line_number: Int) -> List<Step> {
   // The range is only there because a proof's numbers have no limit.
   if move_on(line) is some((side, move)) and 0 <= line_number <= Int.max_value() {
-    [Entry { line_number, side, move }]
+    [Step.move(Entry { line_number, side, move })]
   } else {
     []
   }
@@ -63,27 +83,29 @@ spec fn move_on(line: [u8]) -> (Side, Move)? {
   (if words[0] == "me".bytes { Side.me } else { Side.them }, Move { far, near })
 }
 
-pub fn parse(contents: [u8]) -> List<Entry> {
+pub fn parse(contents: [u8]) -> List<Step> {
   spec lines = lines_of(contents)
   claim succeeds == is_record(lines)
-  claim if succeeds { result == entries_in(lines) }
+  claim if succeeds { result == steps_in(lines) }
   claim if fails BadEntry { line_number, .. } { is_first_bad_line(lines, line_number) }
 
   text = contents.strip_prefix(byte_order_mark) else contents
-  var entries = List<Entry>(), line_number = 0
+  var steps = List<Step>(), last_side: Side? = none, line_number = 0
   for line in text.split('\n') {
     invariant 0 <= line_number <= lines.size, _rest.remaining() == lines[line_number..]
-    invariant is_record(lines[..line_number]), entries == entries_in(lines[..line_number])
+    invariant is_record(lines[..line_number]), steps == steps_in(lines[..line_number])
+    invariant last_side == standing_in(steps).last()?.side
 
     line_number += 1
     proof bad_start_is_bad(lines, line_number)
     parsed = parse_line(line, line_number) catch problem { fail BadEntry { line_number, problem } }
     entry = parsed else continue
-    if entries.last()?.side == entry.side { fail BadEntry { line_number, problem: :out_of_turn } }
-    entries.push(entry)
+    if last_side == entry.side { fail BadEntry { line_number, problem: :out_of_turn } }
+    last_side = entry.side
+    steps.push(:move(entry))
   }
 
-  entries
+  steps
 }
 
 // Reads one line of a record: a side and two opposite corners, or nothing. A # begins a comment.
@@ -91,7 +113,7 @@ fn parse_line(line: [u8], line_number: Int) -> Entry? {
   proved require line_number >= 1
   claim succeeds == is_good_line(line)
   claim if succeeds {
-    entries_on(line, line_number) == if result is some(entry) { [entry] } else { [] }
+    steps_on(line, line_number) == if result is some(entry) { [Step.move(entry)] } else { [] }
   }
 
   if line.trim().has('\r') { fail Problem.bad_ending }

@@ -3,19 +3,19 @@ const square = Move { far: Mat { row: 4, column: 4 }, near: Mat { row: 3, column
 test "a move is a side, and the ends of either diagonal in either order" {
   corners = each("4 4 3 3", "3 3 4 4", "3 4 4 3", "4 3 3 4")
   side = each(Side.all)
-  expect parse("{side.name} {corners}") == [Entry { line_number: 1, side, move: square }]
+  expect parse("{side.name} {corners}") == [:move(Entry { line_number: 1, side, move: square })]
 }
 
 test "rows come before columns, and go up to 32 bits" {
   move = Move { far: Mat { row: 7, column: 4_294_967_295 }, near: Mat { row: 0, column: 2 } }
-  expect parse("me 0 4294967295 7 2") == [Entry { line_number: 1, side: :me, move }]
+  expect parse("me 0 4294967295 7 2") == [:move(Entry { line_number: 1, side: :me, move })]
 }
 
 test "the text is laid out as a board's is, and every line counts" {
   text = "\u{feff}# Friday\r\n\r\n me\t4 4  3 03 # as advised\r\n \nthem 4 4 3 3#{each("", "\n")}"
   expect parse(text) == [
-    Entry { line_number: 3, side: :me, move: square },
-    Entry { line_number: 5, side: :them, move: square },
+    :move(Entry { line_number: 3, side: :me, move: square }),
+    :move(Entry { line_number: 5, side: :them, move: square }),
   ]
 }
 

@@ -6,12 +6,12 @@ import ./edits { Edits, turn_all }
 import ./listing { has_no_repeat }
 import ./nimber
 import ./proofs/xor
-import ./record { Entry }
+import ./record { Entry, Side, Step, standing_in }
 import ./search { Move, after, is_legal, turn }
 
 pub type Ruling =
-  | foul(Entry)  // The first illegal move.
-  | fair(missed_wins: List<Entry>, edits: Edits)
+  | foul(Entry)  // The first illegal move. It ends the game, so it's too late to take it back.
+  | fair(missed_wins: List<Entry>, edits: Edits, last_side: Side?)  // Of the moves that stand.
 
 // The face-up mats after these moves, listed as if the board had been edited for each.
 pub spec fn table_after(start: [Mat], entries: [Entry]) -> [Mat] {
@@ -19,18 +19,21 @@ pub spec fn table_after(start: [Mat], entries: [Entry]) -> [Mat] {
   after(table_after(start, entries[..entries.size - 1]), last.move)
 }
 
-pub spec fn was_legal(start: [Mat], entries: [Entry], at: Int) -> Bool {
+pub spec fn was_legal(start: [Mat], steps: [Step], at: Int) -> Bool {
   opaque
-  0 <= at < entries.size and is_legal(table_after(start, entries[..at]), entries[at].move)
+  0 <= at < steps.size
+    and if steps[at] is :move(entry) {
+      is_legal(table_after(start, standing_in(steps[..at])), entry.move)
+    }
 }
 
-pub spec fn are_legal(start: [Mat], entries: [Entry], count: Int) -> Bool {
-  every at in 0..count { was_legal(start, entries, at) }
+pub spec fn are_legal(start: [Mat], steps: [Step], count: Int) -> Bool {
+  every at in 0..count { was_legal(start, steps, at) }
 }
 
-pub spec fn is_first_foul(start: [Mat], entries: [Entry], foul: Entry) -> Bool {
-  any at, entry in entries {
-    entry == foul and are_legal(start, entries, at) and not was_legal(start, entries, at)
+pub spec fn is_first_foul(start: [Mat], steps: [Step], foul: Entry) -> Bool {
+  any at, step in steps {
+    step == :move(foul) and are_legal(start, steps, at) and not was_legal(start, steps, at)
   }
 }
 
@@ -43,22 +46,27 @@ pub spec fn missed_wins_in(start: [Mat], entries: [Entry]) -> [Entry] {
   missed_wins_in(start, earlier) + if is_missed { [last] } else { [] }
 }
 
-pub spec fn Ruling.is_right(self, start: [Mat], entries: [Entry]) -> Bool {
+pub spec fn Ruling.is_right(self, start: [Mat], steps: [Step]) -> Bool {
+  standing = standing_in(steps)
   match self {
-    :foul(entry) => is_first_foul(start, entries, entry)
-    :fair(missed_wins, edits) => are_legal(start, entries, entries.size)
-      and missed_wins == missed_wins_in(start, entries)
+    :foul(entry) => is_first_foul(start, steps, entry)
+    :fair(missed_wins, edits, last_side) => are_legal(start, steps, steps.size)
+      and missed_wins == missed_wins_in(start, standing)
       and edits.fit(start)
-      and edits.after(start) == table_after(start, entries)
+      and edits.after(start) == table_after(start, standing)
+      and last_side == standing.last()?.side
   }
 }
 
-// Whether a position has this worth, and these face-up mats among those that the moves turn.
-pub spec fn is_view_of(mats: [Mat], entries: [Entry], face_up: Set<Mat>, worth: u32) -> Bool {
+// Whether a position has these face-up mats, among those that the steps turn.
+pub spec fn is_view_of(mats: [Mat], steps: [Step], face_up: Set<Mat>) -> Bool {
   opaque
   has_no_repeat(mats)
-    and worth == worth_of(mats)
-    and every mat in corners_in(entries) { face_up.has(mat) == mats.has(mat) }
+    and every mat in corners_in(moves_in(steps)) { face_up.has(mat) == mats.has(mat) }
+}
+
+pub spec fn moves_in(steps: [Step]) -> [Entry] {
+  steps.filter_map(step => if step is :move(entry) { some(entry) } else { none })
 }
 
 pub spec fn corners_in(entries: [Entry]) -> [Mat] {
@@ -70,69 +78,62 @@ spec fn corners_of(move: Move) -> List<Mat> {
   [far, Mat { ..far, column: near.column }, Mat { ..far, row: near.row }, near]
 }
 
-pub fn turned_by(entries: [Entry]) -> List<Mat> {
+// The mats of every move, even one that's taken back, since it may have been a foul.
+pub fn mats_needed(steps: [Step]) -> List<Mat> {
+  claim result == corners_in(moves_in(steps))
+
+  turned_by(steps.filter_map(step => if step is :move(entry) { some(entry) } else { none }))
+}
+
+fn turned_by(entries: [Entry]) -> List<Mat> {
   claim result == corners_in(entries)
 
   entries.flat_map(entry => copy entry.move.corners()[..])
 }
 
-// `first_up` has to have each mat that the moves turn, if it starts face up.
-pub fn replay(entries: [Entry], first_up: Set<Mat>, first_worth: u32) -> Ruling {
+// `first_up` has to have each of the `mats_needed`, if it starts face up.
+pub fn replay(steps: [Step], first_up: Set<Mat>, first_worth: u32) -> Ruling {
   claim every start: List<Mat> {
-    if is_view_of(start, entries, first_up, first_worth) { result.is_right(start, entries) }
+    if is_view_of(start, steps, first_up) and first_worth == worth_of(start) {
+      result.is_right(start, steps)
+    }
   }
 
-  var face_up = copy first_up, worth = first_worth, missed_wins = List<Entry>()
-  for at, entry in entries {
-    invariant every start: List<Mat> {
-      if is_view_of(start, entries, first_up, first_worth) {
-        has_replayed(start, entries, at, face_up, worth, missed_wins)
+  var face_up = copy first_up, standing = List<Entry>()
+  for step in steps {
+    match step {
+      :move(entry) => {
+        if not (entry.move.is_rectangle() and face_up.has(entry.move.far)) { return :foul(entry) }
+        standing.push(entry)
+        turn_corners(edit face_up, entry.move)
+      }
+      :undo => {
+        entry = standing.pop() else panic("a record only takes back a move that stands")
+        turn_corners(edit face_up, entry.move)
       }
     }
+  }
 
-    move = entry.move
-    is_fair = move.is_rectangle() and face_up.has(move.far)
-    prove every start: List<Mat> {
-      if is_view_of(start, entries, first_up, first_worth) {
-        is_fair or is_first_foul(start, entries, entry)
-      }
-    } by {
-      view_shows_foul(start, entries, at, face_up, worth, missed_wins)
-    }
+  // The moves that were taken back play no part from here on, so they can't cost a mat its place.
+  (missed_wins, worth) = follow_worth(standing, first_worth)
+  made = Edits.of(turned_by(standing), face_up, first_worth ^ worth)
+  :fair(missed_wins, made, standing.last()?.side)
+}
 
-    if not is_fair { return :foul(entry) }
+fn turn_corners(edit face_up: Set<Mat>, move: Move) {
+  for mat in move.corners() {
+    if not face_up.swap_remove(mat) { face_up.add(mat) }
+  }
+}
 
-    spec (was_up, was_missed) = (face_up, missed_wins)
+// Returns the missed wins among these moves, and the worth after them.
+fn follow_worth(entries: [Entry], first_worth: u32) -> (List<Entry>, u32) {
+  var worth = first_worth, missed_wins = List<Entry>()
+  for entry in entries {
     worth_before = worth
-    for mat in move.corners() {
-      if not face_up.swap_remove(mat) { face_up.add(mat) }
-    }
-
-    worth ^= move.worth_change()
+    worth ^= entry.move.worth_change()
     if worth_before != 0 and worth != 0 { missed_wins.push(entry) }
-
-    prove every mat: Mat {
-      face_up.has(mat) == (was_up.has(mat) != corners_of(move).has(mat))
-    }
-
-    prove every start: List<Mat> {
-      if is_view_of(start, entries, first_up, first_worth) {
-        has_replayed(start, entries, at + 1, face_up, worth, missed_wins)
-      }
-    } by {
-      view_follows_move(start, entries, at, was_up, worth_before, was_missed, face_up)
-    }
   }
 
-  made = Edits.of(turned_by(entries), face_up, first_worth ^ worth)
-  prove every start: List<Mat> {
-    if is_view_of(start, entries, first_up, first_worth) {
-      Ruling.fair(missed_wins, made).is_right(start, entries)
-    }
-  } by {
-    moves_are_turns(start, entries)
-    xor.cancels(first_worth, worth)
-  }
-
-  :fair(missed_wins, made)
+  (missed_wins, worth)
 }

@@ -33,13 +33,14 @@ test "the first foul is the one that's called" {
 test "a win is missed by a move that neither starts from zero nor leaves it" {
   // The worths are 7, 4, 0 and 2.
   moves = "them 1 6 0 5\nme 1 5 0 1\nthem 1 3 0 1"
-  :fair(missed_wins, _) = ruling_on("1 6\n1 3\n2 1", moves) else panic("the moves are legal")
+  :fair(missed_wins, _, _) = ruling_on("1 6\n1 3\n2 1", moves) else panic("the moves are legal")
   expect missed_wins.map(entry => entry.line_number) == [1]
 }
 
 test "a mat that's turned down and up again goes to the end of the list" {
   start = "1 1\n9 9\n2 2\n0 1\n3 3"
-  :fair(_, edits) = ruling_on(start, "me 2 2 1 1\nthem 3 3 1 1") else panic("the moves are legal")
+  :fair(_, edits, _) =
+    ruling_on(start, "me 2 2 1 1\nthem 3 3 1 1") else panic("the moves are legal")
   board = edits.applied_to(board_of(start))
   expect board.face_up.keys() == board_of("9 9\n0 1\n2 1\n1 2\n3 1\n1 3\n1 1").face_up.keys()
   expect board.worth() == board_of(start).worth() ^ edits.worth_change
