@@ -118,6 +118,8 @@ pub table Problem | message: LogLine {
   repeated        | "that mat is already listed"
   not_a_move      | "expected me or them and two opposite corners, such as me 4 4 3 3"
   out_of_turn     | "that's a second move running by the same side"
+  undo_not_alone  | "undo has to be the only word on its line"
+  nothing_to_undo | "there's no move to take back"
 }
 
 pub fn Board.add_line(edit self, line: [u8]) {

@@ -24,9 +24,10 @@ import ./version { Version }
 // "ROW COLUMN" on each line, counting from 0. With no FILE, they're read from standard input.
 //
 // With --game, that's the starting position, and RECORD has the moves made since. Each is a line
-// with "me" or "them" and two opposite corners, such as "them 4 4 3 3". The first illegal move is
-// called a foul, with exit code 4. Otherwise any missed wins are listed, and the answer is for the
-// table as it now stands.
+// with "me" or "them" and two opposite corners, such as "them 4 4 3 3". A line with just "undo"
+// takes back the latest move that still stands. The first illegal move is called a foul, with exit
+// code 4, even if an undo follows it. Otherwise any missed wins are listed, and the answer is for
+// the table as it now stands.
 data Options {
   file: cli.File?,
   game: cli.File?,                      // follow the moves in this file

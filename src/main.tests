@@ -305,6 +305,107 @@ test "after some moves, I may still reach the limit or have no move left" with s
   })
 }
 
+test "once every move is taken back, I get the answer for a record with no moves" with scenarios {
+  advice = """
+    The position is worth 4.
+    Bet them the next round, look unsure, and turn these four:
+      row 4, column 4: turn it face down
+      row 4, column 3: turn it face up
+      row 3, column 4: turn it face down
+      row 3, column 3: turn it face up
+    That leaves them a position worth 0. Try not to smile.
+    For the record: me 4 4 3 3
+
+    """
+  loss = """
+    The position is worth 0.
+    It's lost against good play. Be generous, and offer to let them go first.
+
+    """
+  with_tool(() => {
+    expect run_game(opening, "me 4 4 3 3\nundo\n") == CommandResult { stdout: advice }
+    expect run_game("2 2\n3 1\n", "them 2 2 1 1\nme 3 1 0 0\nundo\nundo\nme 2 2 0 0\nundo\n")
+      == CommandResult { stdout: loss }
+  })
+}
+
+test "the side whose move is taken back moves again" with scenarios {
+  stdout = """
+    The position is worth 9.
+    Bet them the next round, look unsure, and turn these four:
+      row 4, column 3: turn it face down
+      row 4, column 1: turn it face up
+      row 3, column 3: turn it face down
+      row 3, column 1: turn it face up
+    That leaves them a position worth 0. Try not to smile.
+    For the record: me 4 3 3 1
+
+    """
+  with_tool(() => {
+    expect run_game(opening, "me 4 4 3 3\nthem 1 3 4 2\nundo\n") == CommandResult {
+      stdout: "The position is worth 0.\nIt's their turn, and they're lost. Look worried.\n",
+    }
+
+    write_file(
+      "game",
+      "me 4 4 3 3\r\nthem 1 3 4 2\r\n\r\n\tundo # they thought better of it\r\nthem 12 1 5 0\r\n",
+    )
+    expect run_command("--game game", input: opening) == CommandResult { stdout }
+  })
+}
+
+test "a move that's taken back isn't a missed win, and its mats keep their places" with scenarios {
+  stdout = """
+    Line 1: you missed a win.
+    Line 4: they missed a win.
+    The position is worth 9.
+    Bet them the next round, look unsure, and turn these four:
+      row 3, column 5: turn it face down
+      row 3, column 2: turn it face up
+      row 1, column 5: turn it face up
+      row 1, column 2: turn it face down
+    That leaves them a position worth 0. Try not to smile.
+    For the record: me 3 5 1 2
+
+    """
+  with_tool(() => {
+    expect run_game("2 4\n2 2\n3 5\n4 4\n", "me 2 4 1 2\nthem 3 5 2 4\nundo\nthem 4 4 0 0\n")
+      == CommandResult { stdout }
+  })
+}
+
+test "a bad undo is refused, and so is a move out of turn after a good one" with scenarios {
+  with_tool(() => {
+    expect run_game(opening, "them 4 4 3 3\nundo\nundo\n")
+      == refusal("record line 3: there's no move to take back")
+    expect run_game(opening, "them 4 4 3 3\nundo that\n")
+      == refusal("record line 2: undo has to be the only word on its line")
+    expect run_game(opening, "me 4 4 3 3\nthem 1 3 4 2\nundo\nme 12 1 0 0\n")
+      == refusal("record line 4: that's a second move running by the same side")
+    expect run_game("4 4\nundo\n", "")
+      == refusal("line 2: expected a row and a column, such as 3 5")
+  })
+}
+
+test "an undo doesn't hide a foul, or leave a mat face up for one" with scenarios {
+  with_tool(() => {
+    expect run_game(opening, "them 9 9 0 0\nundo\nthem 4 4 3 3\n") == CommandResult {
+      exit_code: 4,
+      stdout: "Foul on line 1, by them: row 9, column 9 was face down.\n",
+    }
+
+    expect run_game(opening, "me 4 4 4 3\nundo\n")
+      == CommandResult { exit_code: 4, stdout: "Foul on line 1, by you: that's no rectangle.\n" }
+    expect run_game(opening, "me 4 4 3 3\nundo\nthem 3 3 0 0\n") == CommandResult {
+      exit_code: 4,
+      stdout: "Foul on line 3, by them: row 3, column 3 was face down.\n",
+    }
+
+    expect run_game(opening, "them 9 9 0 0\nundo\nundo\n")
+      == refusal("record line 3: there's no move to take back")
+  })
+}
+
 test "a game on a large file is followed as it is on a pipe, and neither file is written"
     with scenarios {
   moves = "them 4 4 3 3\nme 3 4 1 1\n{each("", "them 3 3 0 0", "them 4 3 0 0")}"

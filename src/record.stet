@@ -17,7 +17,7 @@ pub data BadEntry { line_number: Int, problem: Problem }
 
 pub spec fn lines_of(contents: [u8]) -> List<List<u8>> { without_mark(contents).parts('\n') }
 
-// Every line is good, and the sides take turns.
+// Every line is good, the sides take turns, and each undo has a move to take back.
 pub spec fn is_record(lines: [List<u8>]) -> Bool {
   line = lines.last() else return true
   earlier = lines[..lines.size - 1]
@@ -55,12 +55,20 @@ pub spec fn standing_in(steps: [Step]) -> [Entry] {
   }
 }
 
-// A good line has a move or nothing, and as on a board, no CR with text on both sides.
+// A good line has a move, an undo or nothing, and as on a board, no CR with text on both sides.
 spec fn is_good_line(line: [u8]) -> Bool {
-  not line.trim().has('\r') and (words_on(line).size == 0 or move_on(line) is not none)
+  not line.trim().has('\r')
+    and (words_on(line).size == 0 or is_undo(line) or move_on(line) is not none)
+}
+
+spec fn is_undo(line: [u8]) -> Bool {
+  words = words_on(line)
+  words.size == 1 and words[0] == "undo".bytes
 }
 
 spec fn steps_on(line: [u8], line_number: Int) -> List<Step> {
+  if is_undo(line) { return [Step.undo] }
+
   // The range is only there because a proof's numbers have no limit.
   if move_on(line) is some((side, move)) and 0 <= line_number <= Int.max_value() {
     [Step.move(Entry { line_number, side, move })]
@@ -90,42 +98,56 @@ pub fn parse(contents: [u8]) -> List<Step> {
   claim if fails BadEntry { line_number, .. } { is_first_bad_line(lines, line_number) }
 
   text = contents.strip_prefix(byte_order_mark) else contents
-  var steps = List<Step>(), last_side: Side? = none, line_number = 0
+  var steps = List<Step>(), standing_sides = List<Side>(), line_number = 0
   for line in text.split('\n') {
     invariant 0 <= line_number <= lines.size, _rest.remaining() == lines[line_number..]
     invariant is_record(lines[..line_number]), steps == steps_in(lines[..line_number])
-    invariant last_side == standing_in(steps).last()?.side
+    invariant standing_sides == standing_in(steps).map(entry => entry.side)
 
     line_number += 1
     proof bad_start_is_bad(lines, line_number)
     parsed = parse_line(line, line_number) catch problem { fail BadEntry { line_number, problem } }
-    entry = parsed else continue
-    if last_side == entry.side { fail BadEntry { line_number, problem: :out_of_turn } }
-    last_side = entry.side
-    steps.push(:move(entry))
+    step = parsed else continue
+    match step {
+      :move(Entry { side, .. }) => {
+        if standing_sides.last() == side { fail BadEntry { line_number, problem: :out_of_turn } }
+        standing_sides.push(side)
+      }
+      :undo => {
+        if standing_sides.pop() is none { fail BadEntry { line_number, problem: :nothing_to_undo } }
+      }
+    }
+
+    steps.push(step)
   }
 
   steps
 }
 
-// Reads one line of a record: a side and two opposite corners, or nothing. A # begins a comment.
-fn parse_line(line: [u8], line_number: Int) -> Entry? {
+// Reads one line of a record: a side and two opposite corners, an undo, or nothing. A # begins a
+// comment.
+fn parse_line(line: [u8], line_number: Int) -> Step? {
   proved require line_number >= 1
   claim succeeds == is_good_line(line)
   claim if succeeds {
-    steps_on(line, line_number) == if result is some(entry) { [Step.move(entry)] } else { [] }
+    steps_on(line, line_number) == if result is some(step) { [step] } else { [] }
   }
 
   if line.trim().has('\r') { fail Problem.bad_ending }
 
   words = line[..line.find_or_end('#')].words().list()
   if words.is_empty() { return none }
+  if words[0] == "undo" {
+    if words.size > 1 { fail Problem.undo_not_alone }
+    return :undo
+  }
+
   [name, row, column, other_row, other_column] = words else fail Problem.not_a_move
 
   side = parse_side(name)
   one = Mat { row: parse_coordinate(row), column: parse_coordinate(column) }
   other = Mat { row: parse_coordinate(other_row), column: parse_coordinate(other_column) }
-  Entry { line_number, side, move: move_between(one, other) }
+  :move(Entry { line_number, side, move: move_between(one, other) })
 }
 
 fn parse_side(word: [u8]) -> Side {

@@ -48,3 +48,45 @@ test "a second move running by one side is refused" {
     "{first} 4 4 3 3\n{second} 3 3 2 2\n# missed one\n{second} 2 2 1 1\nnonsense"
   ) fails BadEntry { line_number: 4, problem: :out_of_turn }
 }
+
+test "an undo is laid out like any other line" {
+  undo = each("undo", " \tundo ", "undo# sorry", "undo # me 4 4 3 3", "undo\r")
+  expect parse("me 4 4 3 3\n{undo}\nme 4 4 3 3") == [
+    :move(Entry { line_number: 1, side: :me, move: square }),
+    :undo,
+    :move(Entry { line_number: 3, side: :me, move: square }),
+  ]
+}
+
+test "an undo is one word, in lower case" {
+  (line, expected) = each(
+    ("undo 2", Problem.undo_not_alone),
+    ("undo undo", Problem.undo_not_alone),
+    ("undo 4 4 3 3", Problem.undo_not_alone),
+    ("Undo", Problem.not_a_move),
+    ("undone", Problem.not_a_move),
+    ("me undo", Problem.not_a_move),
+    ("undo\rundo", Problem.bad_ending),
+  )
+  expect parse("me 4 4 3 3\n{line}") fails BadEntry { line_number: 2, problem: expected }
+}
+
+test "an undo needs a move that stands" {
+  before = each("\n\n\n", "# me 4 4 3 3\n\n\n", "me 4 4 3 3\nundo\n\n")
+  expect parse("{before}undo\nme 4 4 3 3") fails BadEntry {
+    line_number: 4,
+    problem: :nothing_to_undo,
+  }
+}
+
+test "only moves that stand count towards a second move running" {
+  (first, second) = each(("me", "them"), ("them", "me"))
+  one_stands = "{first} 4 4 3 3\n{second} 3 3 2 2\nundo\n"
+  expect parse("{one_stands}{second} 2 2 1 1").size == 4
+  expect parse("{one_stands}{first} 2 2 1 1\nundo") fails BadEntry {
+    line_number: 4,
+    problem: :out_of_turn,
+  }
+
+  expect parse("{one_stands}undo\n{each(first, second)} 2 2 1 1").size == 5
+}

@@ -52,3 +52,4 @@ expect_text err 'no such file or folder'
 expect_exit 0 --help
 expect_text out usage
 expect_text out '--game RECORD'
+expect_text out '"undo"'
