@@ -1,5 +1,6 @@
 #!/usr/bin/env python3
 # Follows ten thousand moves on a file of ten million mats, and compares that with editing the file.
+# Then it takes thousands of them back, and compares that with never making them.
 import os
 import pathlib
 import random
@@ -70,6 +71,19 @@ assert follow([*moves, advice]) == (0, missed + lost)
 _, _, column, row, _ = moves[0].split()
 foul = f"Foul on line {MOVES + 2}, by them: row {row}, column {column} was face down.\n"
 assert follow([*moves, advice, f"them {row} {column} 0 0"]) == (4, foul)
+
+# Each record has ten thousand lines, and takes back all but this many of its moves.
+for standing, later_lines in [
+    (0, moves[:5000] + ["undo"] * 5000),
+    (2000, moves[2000:6000] + ["undo"] * 4000),
+    (2, [line for move in moves[2::2] for line in (move, "undo")]),
+]:
+    expected = follow(moves[:standing])
+    assert expected[0] == 0 and standing + len(later_lines) == MOVES
+    assert follow(moves[:standing] + later_lines) == expected, standing
+
+    with_undos = cpu_seconds("--game", "game", "board")
+    assert with_undos < MAX_SLOWDOWN * alone, (standing, alone, with_undos)
 
 os.remove("board")
 os.remove("edited")
