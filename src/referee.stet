@@ -100,16 +100,42 @@ pub fn replay(steps: [Step], first_up: Set<Mat>, first_worth: u32) -> Ruling {
   }
 
   var face_up = copy first_up, standing = List<Entry>()
-  for step in steps {
+  for at, step in steps {
+    invariant standing == standing_in(steps[..at])
+    invariant every entry in standing { entry.move.is_rectangle() and steps.has(:move(entry)) }
+    invariant every start: List<Mat> {
+      if is_view_of(start, steps, first_up) { has_replayed(start, steps, at, face_up) }
+    }
+
+    spec was_up = face_up
+    prove steps[..at + 1][..at] == steps[..at]
     match step {
       :move(entry) => {
-        if not (entry.move.is_rectangle() and face_up.has(entry.move.far)) { return :foul(entry) }
+        is_fair = entry.move.is_rectangle() and face_up.has(entry.move.far)
+        prove every start: List<Mat> {
+          if is_view_of(start, steps, first_up) { is_fair or is_first_foul(start, steps, entry) }
+        } by {
+          view_shows_foul(start, steps, at, entry, face_up)
+        }
+
+        if not is_fair { return :foul(entry) }
+
         standing.push(entry)
         turn_corners(edit face_up, entry.move)
+        prove every start: List<Mat> {
+          if is_view_of(start, steps, first_up) { has_replayed(start, steps, at + 1, face_up) }
+        } by {
+          view_follows_move(start, steps, at, entry, was_up, face_up)
+        }
       }
       :undo => {
         entry = standing.pop() else panic("a record only takes back a move that stands")
         turn_corners(edit face_up, entry.move)
+        prove every start: List<Mat> {
+          if is_view_of(start, steps, first_up) { has_replayed(start, steps, at + 1, face_up) }
+        } by {
+          view_follows_undo(start, steps, at, entry, was_up, face_up)
+        }
       }
     }
   }
@@ -117,10 +143,24 @@ pub fn replay(steps: [Step], first_up: Set<Mat>, first_worth: u32) -> Ruling {
   // The moves that were taken back play no part from here on, so they can't cost a mat its place.
   (missed_wins, worth) = follow_worth(standing, first_worth)
   made = Edits.of(turned_by(standing), face_up, first_worth ^ worth)
+  prove every start: List<Mat> {
+    if is_view_of(start, steps, first_up) and first_worth == worth_of(start) {
+      Ruling.fair(missed_wins, made, standing.last()?.side).is_right(start, steps)
+    }
+  } by {
+    prove steps[..steps.size] == steps
+    view_covers_standing(start, steps, face_up)
+    moves_are_turns(start, standing)
+    xor.cancels(first_worth, worth)
+  }
+
   :fair(missed_wins, made, standing.last()?.side)
 }
 
 fn turn_corners(edit face_up: Set<Mat>, move: Move) {
+  proved require move.is_rectangle()
+  claim flips_corners(old face_up, face_up, move)
+
   for mat in move.corners() {
     if not face_up.swap_remove(mat) { face_up.add(mat) }
   }
@@ -128,8 +168,30 @@ fn turn_corners(edit face_up: Set<Mat>, move: Move) {
 
 // Returns the missed wins among these moves, and the worth after them.
 fn follow_worth(entries: [Entry], first_worth: u32) -> (List<Entry>, u32) {
+  claim every start: List<Mat> {
+    if first_worth == worth_of(start) {
+      result.0 == missed_wins_in(start, entries)
+        and result.1 == worth_of(table_after(start, entries))
+    }
+  }
+
   var worth = first_worth, missed_wins = List<Entry>()
-  for entry in entries {
+  for at, entry in entries {
+    invariant every start: List<Mat> {
+      if first_worth == worth_of(start) {
+        missed_wins == missed_wins_in(start, entries[..at])
+          and worth == worth_of(table_after(start, entries[..at]))
+      }
+    }
+
+    prove entries[..at + 1][..at] == entries[..at]
+    prove every start: List<Mat> {
+      worth_of(table_after(start, entries[..at + 1]))
+        == worth_of(table_after(start, entries[..at])) ^ entry.move.worth_change()
+    } by {
+      search.move_changes_worth(table_after(start, entries[..at]), entry.move)
+    }
+
     worth_before = worth
     worth ^= entry.move.worth_change()
     if worth_before != 0 and worth != 0 { missed_wins.push(entry) }

@@ -1,11 +1,117 @@
 // The few mats that the referee keeps stay in step with the whole table.
 part of referee
 
+spec fn has_replayed(start: [Mat], steps: [Step], count: Int, face_up: Set<Mat>) -> Bool {
+  opaque
+  0 <= count <= steps.size
+    and has_no_repeat(start)
+    and are_legal(start, steps, count)
+    and is_view_of(table_after(start, standing_in(steps[..count])), steps, face_up)
+}
+
+spec fn flips_corners(was_up: Set<Mat>, face_up: Set<Mat>, move: Move) -> Bool {
+  every mat: Mat {
+    face_up.has(mat) == (was_up.has(mat) != corners_of(move).has(mat))
+  }
+}
+
+proof fn view_shows_foul(start: [Mat], steps: [Step], at: Int, entry: Entry, face_up: Set<Mat>) {
+  require 0 <= at < steps.size, steps[at] == :move(entry), has_replayed(start, steps, at, face_up)
+  claim was_legal(start, steps, at) == (entry.move.is_rectangle() and face_up.has(entry.move.far))
+  claim was_legal(start, steps, at) or is_first_foul(start, steps, entry)
+
+  corner_is_needed(steps, entry, entry.move.far)
+}
+
+proof fn view_follows_move(
+  start: [Mat],
+  steps: [Step],
+  at: Int,
+  entry: Entry,
+  was_up: Set<Mat>,
+  face_up: Set<Mat>,
+) {
+  require 0 <= at < steps.size, steps[at] == :move(entry), has_replayed(start, steps, at, was_up)
+  require entry.move.is_rectangle(), was_up.has(entry.move.far)
+  require flips_corners(was_up, face_up, entry.move)
+  claim has_replayed(start, steps, at + 1, face_up)
+
+  standing = standing_in(steps[..at])
+  table = table_after(start, standing)
+  view_shows_foul(start, steps, at, entry, was_up)
+  prove steps[..at + 1][..at] == steps[..at]
+  prove standing_in(steps[..at + 1]) == standing + [entry]
+  prove (standing + [entry])[..standing.size] == standing
+  prove table_after(start, standing_in(steps[..at + 1])) == after(table, entry.move)
+  move_flips_corners(table, entry.move)
+  prove is_view_of(after(table, entry.move), steps, face_up)
+}
+
+proof fn view_follows_undo(
+  start: [Mat],
+  steps: [Step],
+  at: Int,
+  entry: Entry,
+  was_up: Set<Mat>,
+  face_up: Set<Mat>,
+) {
+  require 0 <= at < steps.size, steps[at] == :undo, has_replayed(start, steps, at, was_up)
+  require standing_in(steps[..at]).last() == entry, entry.move.is_rectangle()
+  require flips_corners(was_up, face_up, entry.move)
+  claim has_replayed(start, steps, at + 1, face_up)
+
+  standing = standing_in(steps[..at])
+  earlier = standing[..standing.size - 1]
+  table = table_after(start, earlier)
+  prove steps[..at + 1][..at] == steps[..at]
+  prove standing_in(steps[..at + 1]) == earlier
+  prove table_after(start, standing) == after(table, entry.move)
+  table_has_no_repeat(start, earlier)
+  move_flips_corners(table, entry.move)
+  prove is_view_of(table, steps, face_up)
+  prove was_legal(start, steps, at)
+}
+
+proof fn view_covers_standing(start: [Mat], steps: [Step], face_up: Set<Mat>) {
+  spec standing = standing_in(steps)
+
+  require has_replayed(start, steps, steps.size, face_up)
+  require every entry in standing { steps.has(:move(entry)) }
+
+  claim every mat in corners_in(standing) {
+    face_up.has(mat) == table_after(start, standing).has(mat)
+  }
+
+  prove every entry in standing { moves_in(steps).has(entry) }
+  prove every mat in corners_in(standing) { corners_in(moves_in(steps)).has(mat) }
+}
+
+proof fn corner_is_needed(steps: [Step], entry: Entry, mat: Mat) {
+  require steps.has(:move(entry)), corners_of(entry.move).has(mat)
+  claim corners_in(moves_in(steps)).has(mat)
+
+  prove moves_in(steps).has(entry)
+}
+
+proof fn table_has_no_repeat(start: [Mat], entries: [Entry]) {
+  require has_no_repeat(start)
+  decreases entries.size
+  claim has_no_repeat(table_after(start, entries))
+
+  if entries.last() is some(last) {
+    earlier = entries[..entries.size - 1]
+    table_has_no_repeat(start, earlier)
+    move_flips_corners(table_after(start, earlier), last.move)
+  }
+}
+
 proof fn move_flips_corners(mats: [Mat], move: Move) {
-  require has_no_repeat(mats), move.is_rectangle()
+  require has_no_repeat(mats)
   claim has_no_repeat(after(mats, move))
   claim every mat: Mat {
-    after(mats, move).has(mat) == (mats.has(mat) != corners_of(move).has(mat))
+    if move.is_rectangle() {
+      after(mats, move).has(mat) == (mats.has(mat) != corners_of(move).has(mat))
+    }
   }
 
   (far, near) = (move.far, move.near)
