@@ -14,9 +14,16 @@ pub data Answer {
 pub spec fn Answer.is_right(self, face_up: [Mat], limit: Limit) -> Bool {
   @summary.describes(face_up)
     and @verdict.is_right(face_up, limit)
+    and @depends_only_on(face_up, limit)
     and if @verdict is :play(move) {
       @summary.suitable == move.far and agree_at_corners(@face_up_corners, face_up, move)
     }
+}
+
+// Several moves may win, but the same list of mats always gets the same one.
+spec fn Answer.depends_only_on(self, face_up: [Mat], limit: Limit) -> Bool {
+  @verdict == search.advise(@summary, limit)
+    and @face_up_corners == @verdict.corners().filter(mat => face_up.has(mat))
 }
 
 // This names the corners itself, so that a mistake in `Verdict.corners` can't hide one.
@@ -64,10 +71,7 @@ pub fn Answer.for_survey(survey: Survey, limit: Limit, edits: Edits = Edits {}) 
   for i, corner in corners {
     invariant every contents: List<u8> {
       if survey.is_still_of(contents) and edits.fit(face_up_in(contents)) {
-        every mat: Mat {
-          face_up_corners.has(mat)
-            == (corners[..i].has(mat) and edits.after(face_up_in(contents)).has(mat))
-        }
+        face_up_corners == corners[..i].filter(mat => edits.after(face_up_in(contents)).has(mat))
       }
     }
 
