@@ -108,7 +108,6 @@ pub fn replay(steps: [Step], first_up: Set<Mat>, first_worth: u32) -> Ruling {
     }
 
     spec was_up = face_up
-    prove steps[..at + 1][..at] == steps[..at]
     match step {
       :move(entry) => {
         is_fair = entry.move.is_rectangle() and face_up.has(entry.move.far)
@@ -129,6 +128,7 @@ pub fn replay(steps: [Step], first_up: Set<Mat>, first_worth: u32) -> Ruling {
         }
       }
       :undo => {
+        // Turning the same four mats again puts them back.
         entry = standing.pop() else panic("a record only takes back a move that stands")
         turn_corners(edit face_up, entry.move)
         prove every start: List<Mat> {
@@ -148,7 +148,6 @@ pub fn replay(steps: [Step], first_up: Set<Mat>, first_worth: u32) -> Ruling {
       Ruling.fair(missed_wins, made, standing.last()?.side).is_right(start, steps)
     }
   } by {
-    prove steps[..steps.size] == steps
     view_covers_standing(start, steps, face_up)
     moves_are_turns(start, standing)
     xor.cancels(first_worth, worth)
@@ -184,7 +183,6 @@ fn follow_worth(entries: [Entry], first_worth: u32) -> (List<Entry>, u32) {
       }
     }
 
-    prove entries[..at + 1][..at] == entries[..at]
     prove every start: List<Mat> {
       worth_of(table_after(start, entries[..at + 1]))
         == worth_of(table_after(start, entries[..at])) ^ entry.move.worth_change()

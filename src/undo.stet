@@ -25,7 +25,6 @@ pub proof fn cancels_its_move(entry: Entry, between: [Step]) {
   claim cancel_out(steps)
 
   prove every count in 1..steps.size { steps[..count] == [Step.move(entry)] + between[..count - 1] }
-  prove steps[..steps.size] == steps
 }
 
 // Unless a foul is called, I'm told after an undo just what I was told before its move.
@@ -44,6 +43,8 @@ pub proof fn restores_report(
 
   keeps_earlier_moves(steps, later)
   prove standing_in(steps + later) == standing_in(steps)
+
+  // No foul is called in the longer game, so there was none in the shorter one.
   prove every at in 0..steps.size { was_legal(start, steps, at) } by {
     prove was_legal(start, steps + later, at)
     prove (steps + later)[..at] == steps[..at]
@@ -60,12 +61,9 @@ proof fn keeps_earlier_moves(steps: [Step], later: [Step]) {
   claim after.size == before.size + moves_ahead(later), after.size >= before.size
   claim after[..before.size] == before
 
-  prove later[..later.size] == later
   if later.last() is some(last) {
     earlier = later[..later.size - 1]
-    prove every count in 0..=earlier.size { earlier[..count] == later[..count] }
     keeps_earlier_moves(steps, earlier)
     prove (steps + later)[..steps.size + earlier.size] == steps + earlier
-    prove later == earlier + [last]
   }
 }

@@ -39,12 +39,7 @@ proof fn view_follows_move(
   standing = standing_in(steps[..at])
   table = table_after(start, standing)
   view_shows_foul(start, steps, at, entry, was_up)
-  prove steps[..at + 1][..at] == steps[..at]
-  prove standing_in(steps[..at + 1]) == standing + [entry]
-  prove (standing + [entry])[..standing.size] == standing
-  prove table_after(start, standing_in(steps[..at + 1])) == after(table, entry.move)
   move_flips_corners(table, entry.move)
-  prove is_view_of(after(table, entry.move), steps, face_up)
 }
 
 proof fn view_follows_undo(
@@ -63,13 +58,8 @@ proof fn view_follows_undo(
   standing = standing_in(steps[..at])
   earlier = standing[..standing.size - 1]
   table = table_after(start, earlier)
-  prove steps[..at + 1][..at] == steps[..at]
-  prove standing_in(steps[..at + 1]) == earlier
-  prove table_after(start, standing) == after(table, entry.move)
   table_has_no_repeat(start, earlier)
   move_flips_corners(table, entry.move)
-  prove is_view_of(table, steps, face_up)
-  prove was_legal(start, steps, at)
 }
 
 proof fn view_covers_standing(start: [Mat], steps: [Step], face_up: Set<Mat>) {
@@ -82,15 +72,12 @@ proof fn view_covers_standing(start: [Mat], steps: [Step], face_up: Set<Mat>) {
     face_up.has(mat) == table_after(start, standing).has(mat)
   }
 
-  prove every entry in standing { moves_in(steps).has(entry) }
   prove every mat in corners_in(standing) { corners_in(moves_in(steps)).has(mat) }
 }
 
 proof fn corner_is_needed(steps: [Step], entry: Entry, mat: Mat) {
   require steps.has(:move(entry)), corners_of(entry.move).has(mat)
   claim corners_in(moves_in(steps)).has(mat)
-
-  prove moves_in(steps).has(entry)
 }
 
 proof fn table_has_no_repeat(start: [Mat], entries: [Entry]) {
