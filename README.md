@@ -43,14 +43,16 @@ With `--game RECORD`, the board is the starting position, and RECORD is a file o
     That leaves them a position worth 0. Try not to smile.
     For the record: me 12 1 9 0
 
-A move is `me` or `them`, then the row and column of two opposite corners, along either diagonal and in either order. Either side may start. Numbers, comments, blank lines and line endings are as on a board. A line that isn't a move, or a second move running by one side, is refused with its line number. A bad board is reported before a bad record, and both before any foul.
+A move is `me` or `them`, then the row and column of two opposite corners, along either diagonal and in either order. Either side may start. Numbers, comments, blank lines and line endings are as on a board. A line that isn't a move or an `undo`, or a second move running by one side, is refused with its line number. A bad board is reported before a bad record, and both before any foul.
 
-- **A foul** is a move whose corners share a row or a column, or whose far corner was face down. The first one ends the game, and is all that's printed, as in `Foul on line 4, by them: row 3, column 4 was face down.`
+A line with just `undo` takes back the latest move that still stands, whichever side made it, and several in a row go further back. It's then as if that move's line had been rubbed out: its mats have their old places in the list, it isn't a missed win, and the same side is to move again. Once no move stands, either side may start. An `undo` with no move to take back, or with more words after it, is refused.
+
+- **A foul** is a move whose corners share a row or a column, or whose far corner was face down. The first one ends the game, and is all that's printed, as in `Foul on line 4, by them: row 3, column 4 was face down.` An `undo` doesn't take it back.
 - **Missed wins** are otherwise listed first, as in `Line 2: they missed a win.` They're the moves before and after which the worth wasn't zero.
-- **If the last move was yours,** there's no search. You're told the worth, and whether they can win, are lost or have no move left.
-- **Otherwise** you get the usual answer, as if you had edited the board for each move: striking out a mat that's turned face down, and adding one that's turned face up at the end. A move that's offered comes with its line for the record.
+- **If the last move that stands is yours,** there's no search. You're told the worth, and whether they can win, are lost or have no move left.
+- **Otherwise** you get the usual answer, as if you had edited the board for each move that stands: striking out a mat that's turned face down, and adding one that's turned face up at the end. A move that's offered comes with its line for the record.
 
-Ten thousand moves on a file of ten million mats take about 0.1 seconds on four cores, or 0.6 if its lines have comments or CR LF.
+A record of ten thousand lines, with or without undos, on a file of ten million mats takes about 0.1 seconds on four cores, or 0.6 if the board's lines have comments or CR LF.
 
 ## How it works
 A mat is worth the nim product of its coordinates, and a position the XOR of its mats. Only a position worth zero is lost. src/nimber.stet multiplies and divides by halving words down to a table of bytes. src/search.stet picks a mat, tries rows for the opposite corner, and divides to find the column.
@@ -63,10 +65,10 @@ A pipe, or a file under 512 KB, is read line by line into a set (src/lines.stet)
 
 Either way, the search gets a summary: the worth, and a suitable mat. src/answer.stet adds its verdict and which corners are face up, and src/patter.stet puts that into words.
 
-For a game, src/record.stet parses the moves, and src/start.stet finds which of the mats that they turn start face up, which takes a survey one more pass. src/referee.stet plays the moves on just those mats, and sums them up as the *edits* in src/edits.stet: mats to strike out, and mats to add. src/game.stet then asks for the edited board's answer.
+For a game, src/record.stet parses the moves and undos, and src/start.stet finds which of the mats that they turn start face up, which takes a survey one more pass. src/referee.stet plays them on just those mats, and sums up the moves that stand as the *edits* in src/edits.stet: mats to strike out, and mats to add. src/game.stet then asks for the edited board's answer.
 
 ## How sure is it?
-The claims on `main` and `report_for` in src/main.stet tie what's printed to the bytes of the input. src/listing.stet and src/record.stet say what those bytes mean, `Verdict.is_right` in src/search.stet what good advice is, and `Report.is_right` in src/game.stet what has to be said of a game. The lemmas are in src/proofs/.
+The claims on `main` and `report_for` in src/main.stet tie what's printed to the bytes of the input. src/listing.stet and src/record.stet say what those bytes mean, `Verdict.is_right` in src/search.stet what good advice is, and `Report.is_right` in src/game.stet what has to be said of a game. src/undo.stet has what an `undo` promises. The lemmas are in src/proofs/.
 
 **Proved of the arithmetic,** for all 32-bit words:
 - A product matches the textbook definition: it's the least number that isn't one of its options. It also commutes, and distributes over XOR.
@@ -83,11 +85,12 @@ The claims on `main` and `report_for` in src/main.stet tie what's printed to the
 - The search and the vector parser always end, and the search never crashes.
 
 **Proved of a game,** for a board and a record of any size:
-- The moves are exactly those that RECORD lists. Only a good board and a good record get an answer or a foul. A record is only said to have a bad line if the board is good, and that's its first bad line.
-- A foul is called just when a recorded move was illegal when it was made, and it's the first such move. It's given with its line, its side and the right reason, and the exit code is 4.
-- With no foul, exactly the missed wins are listed, in order, and it's their turn just when the last move was yours.
-- On your turn, all that's proved above of the worth, the advice and each "face up" or "face down" holds for the board as edited move by move. The line for the record has the move that's offered, and that move would be neither a foul nor a missed win.
+- The moves and undos are exactly those that RECORD lists. Only a good board and a good record get an answer or a foul. A record is only said to have a bad line if the board is good, and that's its first bad line.
+- A foul is called just when a recorded move was illegal when it was made, and it's the first such move, even if an `undo` follows it. It's given with its line, its side and the right reason, and the exit code is 4.
+- With no foul, exactly the missed wins among the moves that stand are listed, in order, and it's their turn just when the last of those moves is yours.
+- On your turn, all that's proved above of the worth, the advice and each "face up" or "face down" holds for the board as edited for each move that stands. The line for the record has the move that's offered, and that move would be neither a foul nor a missed win.
 - On their turn, the worth is right, "they can win" is said just when some move leaves zero, and "no move left" just when no move is legal.
+- Unless a foul is called, the missed wins, whose turn it is, the worth and the advice straight after an `undo` are just what they were before the move that it took back.
 
 **Where those proofs stop:**
 - They assume that the input doesn't change while it's read. A file is refused if its size or times change, which is only tested. That can miss a write through a memory mapping, or within one tick of the disk's clock. A board or a record that's cut off before it's read, or by a pipe's writer dying, looks complete.
@@ -104,4 +107,4 @@ The claims on `main` and `report_for` in src/main.stet tie what's printed to the
 - The wording of the patter, since the claims share some of its sentences with the code.
 - Leaving zero is how to win: the advice agrees with perfect play in all 65,536 positions of a 4 by 4 grid.
 
-The tests also compare each part with a plain version, and the whole on ten million mats, with and without ten thousand moves. slow/every_divisor.stet tries all 4,294,967,295 divisors on the built code.
+The tests also compare each part with a plain version, and the whole on ten million mats, with and without ten thousand moves, and with thousands of undos. slow/every_divisor.stet tries all 4,294,967,295 divisors on the built code.
