@@ -71,31 +71,31 @@ For a game, src/record.stet parses the moves and undos, and src/start.stet finds
 The claims on `main` and `report_for` in src/main.stet tie what's printed to the bytes of the input. src/listing.stet and src/record.stet say what those bytes mean, `Verdict.is_right` in src/search.stet what good advice is, and `Report.is_right` in src/game.stet what has to be said of a game. src/undo.stet has what an `undo` promises. The lemmas are in src/proofs/.
 
 **Proved of the arithmetic,** for all 32-bit words:
-- A product matches the textbook definition: it's the least number that isn't one of its options. It also commutes, and distributes over XOR.
+- A product matches the textbook definition: a×b is the least number that isn't i×b XOR a×j XOR i×j for any i below a and j below b. It also commutes, and distributes over XOR.
 - Dividing undoes multiplying by anything nonzero.
 
-**Proved of the answer that's printed,** for an input of any size, whether it's surveyed or read line by line:
+**Proved of the answer for a board** of any size, whether it's surveyed or read line by line:
 - The board is read from FILE, or else from standard input, and the limit is the one that was given.
 - Only a good board gets an answer: each line is a mat, a comment or blank, and no mat is listed twice. A good board is never said to have a bad line.
 - The worth is the XOR of the products of exactly the mats that are listed.
-- A move is legal and leaves a position worth zero. It starts from the first suitable mat, and each corner is rightly said to turn face up or face down.
+- A move is legal and leaves a position worth zero. Its far corner is the first listed mat whose own worth has the top bit of the position's, and each corner is rightly said to turn face up or face down.
 - "Lost" is said just when the worth is zero, and then no move leaves zero. "No move left" is said just when every mat is in row 0 or column 0.
-- Any other position gets a winning move, unless the search reaches its limit. That only happens for a mat whose row and column are both above the limit, and which does have a winning move, but none within that many tries.
+- Any other position gets a winning move, unless the search reaches its limit. Then the mat that's named does have a winning move, but none within that many tries, and its row and column are both above the limit. Other mats aren't searched.
 - The text has those numbers, each in its place. Once it's written, the exit code is 1 if the limit was reached, and otherwise 0. A board that's refused gives 2, and an answer that can't be written gives 3.
 - The search and the vector parser always end, and the search never crashes.
 
 **Proved of a game,** for a board and a record of any size:
-- The moves and undos are exactly those that RECORD lists. Only a good board and a good record get an answer or a foul. A record is only said to have a bad line if the board is good, and that's its first bad line.
+- The moves and undos are exactly those that RECORD lists. Only a good board and a good record get an answer or a foul: the sides take turns, and each `undo` has a move to take back. A record is only said to have a bad line if the board is good, and that's its first bad line.
 - A foul is called just when a recorded move was illegal when it was made, and it's the first such move, even if an `undo` follows it. It's given with its line, its side and the right reason, and the exit code is 4.
 - With no foul, exactly the missed wins among the moves that stand are listed, in order, and it's their turn just when the last of those moves is yours.
 - On your turn, all that's proved above of the worth, the advice and each "face up" or "face down" holds for the board as edited for each move that stands. The line for the record has the move that's offered, and that move would be neither a foul nor a missed win.
 - On their turn, the worth is right, "they can win" is said just when some move leaves zero, and "no move left" just when no move is legal.
-- Unless a foul is called, the missed wins, whose turn it is, the worth and the advice straight after an `undo` are just what they were before the move that it took back.
+- Straight after an `undo`, you're told just what you'd have been told before the move that it took back, unless a foul is called.
 
 **Where those proofs stop:**
-- They assume that the input doesn't change while it's read. A file is refused if its size or times change, which is only tested. That can miss a write through a memory mapping, or within one tick of the disk's clock. A board or a record that's cut off before it's read, or by a pipe's writer dying, looks complete.
+- They assume that the input doesn't change while it's read. A file is refused if its size or times change, which is only tested. That can miss a write through a memory mapping, or within one tick of the disk's clock. A board or a record that's cut off before it's read, or by a pipe's writer dying, looks complete. In those cases the advice, or a foul, can be wrong without warning.
 - They take Stet's library on trust: its file reads, its parsing of options, digits and words, and `cores.map`.
-- They're about runs that finish. Outside the search, a few `panic` calls on the program's own bookkeeping are only tested never to be reached. No number can overflow, apart from counters, and no index can be out of range.
+- They're about runs that finish. Outside the search, a few `panic` calls on the program's own bookkeeping are only tested never to be reached. In its own code, no number can overflow, apart from counters, and no index can be out of range.
 
 **Checked on every run:** the cores take each block and each bucket of a survey exactly once. The program would crash sooner than answer otherwise.
 
@@ -104,7 +104,7 @@ The claims on `main` and `report_for` in src/main.stet tie what's printed to the
 - A survey accepts an ordinary file, and the vector code an ordinary line. If either gave up, the answer would be the same, but slower.
 - A good board or record that can be read isn't refused as unreadable or changed.
 - A board's refusal names its first bad line, and comes ahead of a record that can't be read. A refusal's message has that line's number and its problem.
-- The wording of the patter, since the claims share some of its sentences with the code.
+- The words of the fixed sentences, such as "they can win" and "they're lost". The proofs cover which sentence is chosen, but take its words from the code.
 - Leaving zero is how to win: the advice agrees with perfect play in all 65,536 positions of a 4 by 4 grid.
 
 The tests also compare each part with a plain version, and the whole on ten million mats, with and without ten thousand moves, and with thousands of undos. slow/every_divisor.stet tries all 4,294,967,295 divisors on the built code.
