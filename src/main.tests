@@ -44,7 +44,7 @@ test "a position worth zero is lost, and no move is offered" with scenarios {
 }
 
 test "the game is over when only mats in row 0 or column 0 are face up" with scenarios {
-  input = each("", "0 0\n0 9\n9 0\n")
+  input = each("# all face down\n", "\n", "\u{feff}", "0 0\n0 9\n9 0\n")
   stdout = "The position is worth 0.\nIt's lost, with no move left to make. Your round.\n"
   with_tool(() => {
     expect run_command("", input: input) == CommandResult { stdout }
@@ -282,6 +282,24 @@ test "a bad board is reported before a bad record, and both before a foul" with 
   })
 }
 
+test "a board with no bytes is refused, whatever the record" with scenarios {
+  moves = each("", "them 12 1 0 0\n", "undo\n")
+  empty = refusal("the board is empty (if no mat is face up, give it a blank line)")
+  with_tool(() => {
+    expect run_game("", moves) == empty
+    for command in ["", "board", "--game game", "--game missing board"] {
+      expect run_command(command, input: "") == empty
+    }
+  })
+}
+
+test "a blank line is a table with no mat face up, so a move on it is a foul" with scenarios {
+  stdout = "Foul on line 1, by them: row 12, column 1 was face down.\n"
+  with_tool(() => {
+    expect run_game("\n", "them 12 1 0 0\n") == CommandResult { exit_code: 4, stdout }
+  })
+}
+
 test "a record with no moves only adds the line for the record" with scenarios {
   (board, options, last_line) = each(
     (opening, "", "For the record: me 4 4 3 3\n"),
@@ -301,7 +319,7 @@ test "after some moves, I may still reach the limit or have no move left" with s
     limited = run_command("--limit 3", input: opening)
     expect limited.exit_code == 1
     expect run_game("{opening}1 4\n", "them 1 4 0 0\n", "--limit 3") == limited
-    expect run_game("1 1\n", "them 1 1 0 0\n") == run_command("", input: "")
+    expect run_game("1 1\n", "them 1 1 0 0\n") == run_command("", input: "\n")
   })
 }
 

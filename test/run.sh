@@ -49,6 +49,22 @@ expect_text err 'folder'
 expect_exit 2 missing
 expect_text err 'no such file or folder'
 
+# A board with no bytes left to read is refused, however it's given.
+expect_empty() {
+  expect_exit 2 "$@"
+  expect_text err 'hustler: the board is empty'
+  [ ! -s out ]
+}
+
+: > nothing
+expect_empty nothing
+expect_empty < nothing
+expect_empty < /dev/null
+: | expect_empty
+: > pipe &
+expect_empty pipe
+{ cat > /dev/null; expect_empty; } < board
+
 expect_exit 0 --help
 expect_text out usage
 expect_text out '--game RECORD'
