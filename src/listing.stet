@@ -5,9 +5,9 @@ import ./board { Mat }
 
 pub const byte_order_mark: [u8; 3] = [0xef, 0xbb, 0xbf]
 
-// Every line is good, and no mat is listed twice.
+// Something arrived, every line is good, and no mat is listed twice.
 pub spec fn is_board(contents: [u8]) -> Bool {
-  is_good_text(without_mark(contents)) and has_no_repeat(face_up_in(contents))
+  contents.size > 0 and is_good_text(without_mark(contents)) and has_no_repeat(face_up_in(contents))
 }
 
 // The mats that a board lists, in order.
