@@ -1,7 +1,7 @@
 # Notes
 
 ## Open questions
-- Should `undo` be able to take back a foul? The ticket that added `undo` doesn't mention fouls, so rule 8 holds as it did: a foul ends the game, and is called even if an `undo` follows it. To forgive one, rub its line out.
+None.
 
 ## Rules that must always hold
 1. Products match the slow textbook definition on small numbers.
@@ -11,13 +11,14 @@
 5. Every move that I'm offered leaves a position worth zero.
 6. I'm told that I've lost only if the position is worth zero. If the search reaches its limit, it says so.
 7. If it's my turn and there's a winning move, I'm offered one unless the search reaches its limit, and each corner is rightly said to turn face up or face down.
-8. A foul is called just when a recorded move was illegal when it was made, and it's the first such move. That includes a move that was later taken back.
+8. A foul is called just when a recorded move was illegal when it was made, and it's the first such move. That includes a move that's followed by an `undo`, which doesn't take back a foul.
 9. The worth, the advice and each "face up" or "face down" are right for the table as it is after all the recorded moves that still stand.
 10. Any worth or advice that I'm given straight after an `undo` is just what I'd have been given before the move that it took back.
+11. I'm never given a worth, advice or a foul for a board with no bytes.
 
 ## Other rules
 - Coordinates start at 0. So a mat in row 0 or column 0 is worth nothing, and can't be a move's far corner.
-- Neither a board nor a record has a count or a closing line. So one that's empty or cut off, even inside its last number, may be answered as it stands.
+- Neither a board nor a record has a count or a closing line. So a board that's cut off after its first byte, or a record that's cut off anywhere, may be answered as it stands, even inside its last number.
 - The move comes from the first listed mat whose own worth has the top bit of the position's worth, so the order of the lines can change which winning move is offered. No other mat is searched if that one reaches the limit.
 - After recorded moves, the mats are listed as if the board had been edited move by move: one that's turned face down is struck out, and one that's turned face up is added at the end, in the order in which a move's corners are printed. So a mat that's turned down and up again loses its place, unless that's by an `undo`.
 - One try is one row for the opposite corner, counting up from 0. If the mat's column is less than its row, the search tries columns instead.

@@ -15,6 +15,8 @@ Build it with `stet build -o hustler`, and then:
 
 `hustler [--game RECORD] [--limit TRIES] [FILE]` reads the board from FILE, or else from standard input. Each line is one face-up mat's `ROW COLUMN`, both from 0 to 4294967295. Blank lines are skipped, `#` begins a comment, and a mat that's listed twice is an error. Lines end with LF or CR LF, and a CR in the middle of one is an error too.
 
+A board with no bytes at all is refused as empty, since it probably never arrived. For a table with no mat face up, give a blank line or a comment. A board that's cut off any later than that still can't be noticed.
+
 Ten million scattered mats in a file, whether it's named or given as `< FILE`, take about 0.03 seconds and 48 MB on four cores with AVX-512. Through a pipe they take about 1.5 seconds and 300 MB, as they do if the file's last line is wrong.
 
 The search stops after 33,554,432 tries, or as many as `--limit` gives. By an argument in src/search.stet, which no machine has checked, that default is always enough.
@@ -23,7 +25,7 @@ The search stops after 33,554,432 tries, or as many as `--limit` gives. By an ar
 |-|-|
 | 0 | Here's a winning move, the position is lost, or it's their turn |
 | 1 | The search reached its limit |
-| 2 | The board, the record or an option is wrong, or a file can't be read or changed while it was read |
+| 2 | The board is empty or wrong, the record or an option is wrong, or a file can't be read or changed while it was read |
 | 3 | The answer couldn't be written |
 | 4 | A recorded move was a foul |
 | 101, 102 | Stet's own codes: a crash or `--help` text that couldn't be written, and too little memory |
@@ -43,7 +45,7 @@ With `--game RECORD`, the board is the starting position, and RECORD is a file o
     That leaves them a position worth 0. Try not to smile.
     For the record: me 12 1 9 0
 
-A move is `me` or `them`, then the row and column of two opposite corners, along either diagonal and in either order. Either side may start. Numbers, comments, blank lines and line endings are as on a board. A line that isn't a move or an `undo`, or a second move running by one side, is refused with its line number. A bad board is reported before a bad record, and both before any foul.
+A move is `me` or `them`, then the row and column of two opposite corners, along either diagonal and in either order. Either side may start, and an empty record is a game with no moves. Numbers, comments, blank lines and line endings are as on a board. A line that isn't a move or an `undo`, or a second move running by one side, is refused with its line number. A bad board is reported before a bad record, and both before any foul.
 
 A line with just `undo` takes back the latest move that still stands, whichever side made it, and several in a row go further back. It's then as if that move's line had been rubbed out: its mats have their old places in the list, it isn't a missed win, and the same side is to move again. Once no move stands, either side may start. An `undo` with no move to take back, or with more words after it, is refused.
 
@@ -76,7 +78,7 @@ The claims on `main` and `report_for` in src/main.stet tie what's printed to the
 
 **Proved of the answer for a board** of any size, whether it's surveyed or read line by line:
 - The board is read from FILE, or else from standard input, and the limit is the one that was given.
-- Only a good board gets an answer: each line is a mat, a comment or blank, and no mat is listed twice. A good board is never said to have a bad line.
+- Only a good board gets an answer: it has at least one byte, each line is a mat, a comment or blank, and no mat is listed twice. A good board is never said to be empty or to have a bad line.
 - The worth is the XOR of the products of exactly the mats that are listed.
 - A move is legal and leaves a position worth zero. Its far corner is the first listed mat whose own worth has the top bit of the position's, and each corner is rightly said to turn face up or face down.
 - "Lost" is said just when the worth is zero, and then no move leaves zero. "No move left" is said just when every mat is in row 0 or column 0.
@@ -93,7 +95,7 @@ The claims on `main` and `report_for` in src/main.stet tie what's printed to the
 - Straight after an `undo`, you're told just what you'd have been told before the move that it took back, unless a foul is called.
 
 **Where those proofs stop:**
-- They assume that the input doesn't change while it's read. A file is refused if its size or times change, which is only tested. That can miss a write through a memory mapping, or within one tick of the disk's clock. A board or a record that's cut off before it's read, or by a pipe's writer dying, looks complete. In those cases the advice, or a foul, can be wrong without warning.
+- They assume that the input doesn't change while it's read. A file is refused if its size or times change, which is only tested. That can miss a write through a memory mapping, or within one tick of the disk's clock. A board that's cut off after its first byte, as by a pipe's writer dying, looks complete, and so does a record that's cut off anywhere. In those cases the advice, or a foul, can be wrong without warning.
 - They take Stet's library on trust: its file reads, its parsing of options, digits and words, and `cores.map`.
 - They're about runs that finish. Outside the search, a few `panic` calls on the program's own bookkeeping are only tested never to be reached. In its own code, no number can overflow, apart from counters, and no index can be out of range.
 

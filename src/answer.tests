@@ -11,7 +11,7 @@ fn survey_answer(text: [u8], limit: Limit) -> Answer {
 }
 
 fn expect_same_both_ways(mats: Set<Mat>, limit: Limit) {
-  text = mats.map(mat => "{mat.row} {mat.column}\n").join("")
+  text = samples.board_of(mats.keys())
   expect survey_answer(text, limit) == Answer.for_board(Board { face_up: mats }, limit)
 }
 
@@ -52,7 +52,7 @@ test "a survey with edits gets the same answer as a board that's edited" (
     worth_change ^= mat.worth()
   }
 
-  Fs.files["board"] = start.map(mat => "{mat.row} {mat.column}\n").join("").into_bytes()
+  Fs.files["board"] = samples.board_of(start.keys()).into_bytes()
   file = io.open("board")
   edits = Edits.of(turned, board.face_up, worth_change)
   expect Answer.for_survey(Survey.of(file, fair_key, 8), limit, edits)

@@ -95,7 +95,7 @@ test "a game is reported as if the board were edited by hand, however it's read"
   expected = follow_by_hand(mats.keys(), steps, limit)
   expect follow(:listed(Board { face_up: mats }), steps, limit) == expected
 
-  Fs.files["board"] = mats.map(mat => "{mat.row} {mat.column}\n").join("").into_bytes()
+  Fs.files["board"] = samples.board_of(mats.keys()).into_bytes()
   file = io.open("board")
   expect follow(:surveyed(Survey.of(file, fair_key, 16)), steps, limit) == expected
 }

@@ -10,6 +10,9 @@ import ./listing {
 
 pub data BadLine { line_number: Int, problem: Problem }
 
+// There were no bytes at all, as when the program that should have written them failed.
+pub type EmptyBoard {}
+
 // This doesn't use `each_line`, since a proof can't tie that to what the input holds.
 pub fn read_board(take input: io.Reader) -> Board {
   proved require input.position() == 0, input.end == system.no_limit
@@ -40,7 +43,10 @@ pub fn read_board(take input: io.Reader) -> Board {
 
     spec from = input.position()
     size = buffer_line(edit input)
-    if size == 0 { return board }
+    if size == 0 {
+      if input.position() == 0 { fail EmptyBoard {} }
+      return board
+    }
 
     line_number += 1
     line = without_ending(input.buffered()[..size], input.position() == 0)

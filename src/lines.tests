@@ -4,7 +4,7 @@ import ./samples
 with Fs, Disk, FileInfo, FileControl = FakeDisk.new()
 with Stdin = system.FakeStdin.new("")
 
-type Outcome = read(List<board.Mat>) | refused(BadLine)
+type Outcome = read(List<board.Mat>) | refused(BadLine) | empty
 
 fn by_std_lines() -> Outcome {
   var board = Board {}, line_number = 0
@@ -15,12 +15,19 @@ fn by_std_lines() -> Outcome {
     return :refused(BadLine { line_number, problem })
   }
 
-  :read(board.face_up.keys())
+  if io.read("board").is_empty() { :empty } else { :read(board.face_up.keys()) }
 }
 
 fn outcome_of(text: [u8]) -> Outcome {
   Fs.files["board"] = copy text
-  board = read_board(io.reader("board")) catch BadLine(bad) { return :refused(bad) }
+  board = read_board(io.reader("board")) catch e {
+    return match e {
+      BadLine(bad) => :refused(bad)
+      EmptyBoard(_) => :empty
+      io.Error(error) => fail error
+    }
+  }
+
   :read(board.face_up.keys())
 }
 
@@ -43,7 +50,7 @@ test "however its lines end, a board is read in full or refused" {
   if ending != "\r" {
     expect outcome == outcome_of("{first}\n{second}")
   } else if first == "" or second == "" {
-    expect outcome == outcome_of("{first}{second}")
+    expect outcome == outcome_of("{first}{second}\n")
   } else {
     expect outcome is :refused(BadLine { line_number: 1, .. })
   }

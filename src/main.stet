@@ -11,7 +11,7 @@ import system
 import ./edits { Edits }
 import ./fingerprints { Key }
 import ./game { Report }
-import ./lines { BadLine }
+import ./lines { BadLine, EmptyBoard }
 import ./listing { face_up_in, is_board }
 import ./patter
 import ./record { BadEntry, Step, is_first_bad_line, is_record, lines_of, steps_in }
@@ -98,8 +98,8 @@ fn report_for(path: Path?, record_path: Path?, limit: Limit) -> Report {
   claim io.stdin.calls.size + io.File.reader.calls.size <= 1
   claim io.File.read_all.calls.size <= Int(record_path is not none)
 
-  // Only a good board and a good record are answered, and only a bad one is said to have a bad
-  // line. The board comes first.
+  // Only a good board and a good record are answered, and only a bad one is said to be empty or
+  // to have a bad line. The board comes first.
   claim every contents: List<u8> {
     every moves: List<u8> {
       if board_is(path, contents) and record_is(record_path, moves) {
@@ -265,6 +265,10 @@ fn main() -> u8 {
   options = cli.read<Options>("hustler") catch e { return cli.report(e) }
   report = report_for(options.file?.path(), options.game?.path(), options.limit) catch e {
     return match e {
+      EmptyBoard(_) => io.report(
+        exit_bad_input,
+        "hustler: the board is empty (if no mat is face up, give it a blank line)",
+      )
       BadLine(bad) =>
         io.report(exit_bad_input, "hustler: line {bad.line_number}: {bad.problem.message}")
       BadEntry(bad) =>

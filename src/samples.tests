@@ -8,6 +8,11 @@ pub const fair_key = Key { first: 0x9e37_79b9_7f4a_7c15, second: 0xd6e8_feb8_665
 
 pub fn coordinates_of(mats: [Mat]) -> List<u32> { mats.flat_map(mat => [mat.row, mat.column]) }
 
+// The comment keeps it from being empty, if there are no mats.
+pub fn board_of(mats: [Mat]) -> Text {
+  "{mats.map(mat => "{mat.row} {mat.column}\n").join("")}# end"
+}
+
 // Returns simple lines, for that many different mats.
 pub fn scattered_lines(count: Int) -> Text {
   var text = ""

@@ -19,7 +19,7 @@ import ./tally { Tally }
 
 // A survey only vouches for a good board, in a file that stays as it is. Any other has to be read
 // line by line, which is also what finds its first mistake.
-pub type Declined = bad_line | repeated | crowded | changed
+pub type Declined = empty | bad_line | repeated | crowded | changed
 
 // Larger blocks are a little quicker to read once, but slower to read again.
 pub const default_block_size = 64 << 10
@@ -51,6 +51,8 @@ pub fn Survey.of(file: io.File, key: Key, block_size: BlockSize = default_block_
 
   stat = file.stat()
   source = Source { file, stat, layout: Layout { file_size: file.size(), block_size }, key }
+  if source.layout.file_size == 0 { fail Declined.empty }
+
   (worth, shards) = source.read_all()
   source.check_buckets(shards)
   Survey { source, worth, shards }

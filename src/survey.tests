@@ -20,6 +20,11 @@ fn plain_board(file: io.File) -> Board? {
 
 fn expect_same_as_plain(text: [u8], key: Key, block_size: BlockSize) {
   file = open(text)
+  if text.is_empty() {
+    expect Survey.of(file, key, block_size) fails Declined.empty
+    return
+  }
+
   board = plain_board(file) else {
     expect Survey.of(file, key, block_size) fails Declined(:bad_line | :repeated)
     return
