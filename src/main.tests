@@ -300,6 +300,29 @@ test "a blank line is a table with no mat face up, so a move on it is a foul" wi
   })
 }
 
+test "a second --game is refused before anything is read, however it's written" with scenarios {
+  (first, second) = (each("--game early", "--game=early"), each("--game late", "--game=early"))
+  board = each("board", "missing", "")
+  with_tool(() => {
+    write_file("early", "me 4 4 3 3\n")
+    write_file("late", "them 1 3 4 2\n")
+    for command in ["{first} {second} {board}", "{first} {board} --limit 9 {second}"] {
+      outcome = run_command(command, input: "")
+      expect outcome.exit_code == 2 and outcome.stdout == ""
+      expect outcome.stderr.starts_with("hustler: --game can only be given once")
+    }
+  })
+}
+
+test "the last --limit is the one that counts" with scenarios {
+  with_tool(() => {
+    plain = run_game(opening, "")
+    expect plain.exit_code == 0
+    expect run_command("--limit 1 --game game --limit 100 board") == plain
+    expect run_command("--limit 100 --game game --limit 1 board").exit_code == 1
+  })
+}
+
 test "a record with no moves only adds the line for the record" with scenarios {
   (board, options, last_line) = each(
     (opening, "", "For the record: me 4 4 3 3\n"),
