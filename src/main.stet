@@ -30,12 +30,12 @@ import ./version { Version }
 // the table as it now stands.
 data Options {
   file: cli.File?,
-  game: cli.File?,                      // follow the moves in this file
+  games: List<cli.File>,                // follow the moves in this file
   limit: Limit = search.default_limit,  // stop searching after this many tries
 }
 
 Options is cli.Cli {
-  file as "FILE", game as "--game RECORD", limit as "--limit TRIES"
+  file as "FILE", games as "--game RECORD", limit as "--limit TRIES"
 }
 
 const exit_limit_reached = 1
@@ -225,12 +225,13 @@ fn main() -> u8 {
   claim never uses Stdout except [io.write_stdout, cli.read, cli.report]
   claim never uses Stdin except [io.open_stdin, io.stdin, lines.read_board]
 
-  // It asks about the files and the limit that are on the command line.
+  // It asks about the files and the limit that are on the command line, and leaves no record out.
   claim before report_for(path, record_path, limit) {
     last cli.read<Options> returned options
       and limit == options.limit
       and path?.display() == options.file?.path().display()
-      and record_path?.display() == options.game?.path().display()
+      and options.games.size == Int(record_path is not none)
+      and every named in options.games { record_path?.display() == named.path().display() }
   }
 
   // What's printed is the right answer for the board and the record that were read.
@@ -263,7 +264,7 @@ fn main() -> u8 {
   claim if io.write_stdout failed _ { result == 3 }
 
   options = cli.read<Options>("hustler") catch e { return cli.report(e) }
-  report = report_for(options.file?.path(), options.game?.path(), options.limit) catch e {
+  report = report_for(options.file?.path(), options.games.last()?.path(), options.limit) catch e {
     return match e {
       EmptyBoard(_) => io.report(
         exit_bad_input,
