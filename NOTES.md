@@ -14,7 +14,7 @@ None.
 8. A foul is called just when a recorded move was illegal when it was made, and it's the first such move. That includes a move that's followed by an `undo`, which doesn't take back a foul.
 9. The worth, the advice and each "face up" or "face down" are right for the table as it is after all the recorded moves that still stand.
 10. Any worth or advice that I'm given straight after an `undo` is just what I'd have been given before the move that it took back.
-11. I'm never given a worth, advice or a foul for a board with no bytes.
+11. I'm never given a worth, advice or a foul for a board with no bytes, or when a record that I named was left unread.
 
 ## Other rules
 - Coordinates start at 0. So a mat in row 0 or column 0 is worth nothing, and can't be a move's far corner.

@@ -31,7 +31,7 @@ The search stops after 33,554,432 tries, or as many as `--limit` gives. By an ar
 | 101, 102 | Stet's own codes: a crash or `--help` text that couldn't be written, and too little memory |
 
 ## Following a game
-With `--game RECORD`, the board is the starting position, and RECORD is a file of the moves made since. Neither is written to.
+With `--game RECORD`, the board is the starting position, and RECORD is a file of the moves made since. Neither is written to. A second `--game` is refused before anything is read, whereas the last `--limit` wins.
 
     $ printf '4 4\n1 2\n3 4\n12 1\n' > board
     $ printf 'me 4 4 3 3\nthem 1 3 4 2\n' > game
@@ -87,7 +87,7 @@ The claims on `main` and `report_for` in src/main.stet tie what's printed to the
 - The search and the vector parser always end, and the search never crashes.
 
 **Proved of a game,** for a board and a record of any size:
-- The moves and undos are exactly those that RECORD lists. Only a good board and a good record get an answer or a foul: the sides take turns, and each `undo` has a move to take back. A record is only said to have a bad line if the board is good, and that's its first bad line.
+- No record that's named is left out, and the moves and undos are exactly those that RECORD lists. Only a good board and a good record get an answer or a foul: the sides take turns, and each `undo` has a move to take back. A record is only said to have a bad line if the board is good, and that's its first bad line.
 - A foul is called just when a recorded move was illegal when it was made, and it's the first such move, even if an `undo` follows it. It's given with its line, its side and the right reason, and the exit code is 4.
 - With no foul, exactly the missed wins among the moves that stand are listed, in order, and it's their turn just when the last of those moves is yours.
 - On your turn, all that's proved above of the worth, the advice and each "face up" or "face down" holds for the board as edited for each move that stands. The line for the record has the move that's offered, and that move would be neither a foul nor a missed win.

@@ -30,9 +30,12 @@ import ./version { Version }
 // the table as it now stands.
 data Options {
   file: cli.File?,
-  games: List<cli.File>,                // follow the moves in this file
+  games: Records,                       // follow the moves in this file
   limit: Limit = search.default_limit,  // stop searching after this many tries
 }
+
+// This is a list so that a second --game is seen. Otherwise it would replace the first.
+type Records = List<cli.File> where it.size <= 1, "can only be given once"
 
 Options is cli.Cli {
   file as "FILE", games as "--game RECORD", limit as "--limit TRIES"
@@ -220,9 +223,16 @@ fn try_survey(file: io.File) -> Survey? {
   Survey.of(file, Key.random()) catch Declined(_) { none }
 }
 
+// std/cli says of any option that's a list that it can be repeated, whatever its `where` allows.
+fn print_help(help: [LogLine]) -> u8 {
+  for line in help { Console.print("{line}".trim_suffix(" (can be repeated)")) }
+  0
+}
+
 fn main() -> u8 {
   claim never uses files except [files.read]
-  claim never uses Stdout except [io.write_stdout, cli.read, cli.report]
+  claim never uses Stdout except [io.write_stdout, cli.read, cli.report, print_help]
+  claim if print_help called { report_for never called }
   claim never uses Stdin except [io.open_stdin, io.stdin, lines.read_board]
 
   // It asks about the files and the limit that are on the command line, and leaves no record out.
@@ -263,8 +273,11 @@ fn main() -> u8 {
   claim if report_for failed _ { result == 2 }
   claim if io.write_stdout failed _ { result == 3 }
 
-  options = cli.read<Options>("hustler") catch e { return cli.report(e) }
-  report = report_for(options.file?.path(), options.games.last()?.path(), options.limit) catch e {
+  options = cli.read<Options>("hustler", prints_help: false) catch e {
+    return if e.reason is :help { print_help(e.help) } else { cli.report(e) }
+  }
+
+  report = report_for(options.file?.path(), options.games.first()?.path(), options.limit) catch e {
     return match e {
       EmptyBoard(_) => io.report(
         exit_bad_input,

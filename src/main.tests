@@ -307,10 +307,17 @@ test "a second --game is refused before anything is read, however it's written" 
     write_file("early", "me 4 4 3 3\n")
     write_file("late", "them 1 3 4 2\n")
     for command in ["{first} {second} {board}", "{first} {board} --limit 9 {second}"] {
-      outcome = run_command(command, input: "")
-      expect outcome.exit_code == 2 and outcome.stdout == ""
-      expect outcome.stderr.starts_with("hustler: --game can only be given once")
+      expect run_command(command, input: "")
+        == refusal("--game: can only be given once (see --help)")
     }
+  })
+}
+
+test "the help doesn't offer a second --game" with scenarios {
+  with_tool(() => {
+    help = run_command("--help")
+    expect help.exit_code == 0 and help.stderr == ""
+    expect help.stdout.lines().has("  --game RECORD  follow the moves in this file")
   })
 }
 
