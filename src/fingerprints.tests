@@ -1,3 +1,4 @@
+import codec
 import ./plain
 import ./samples { fair_key }
 
@@ -49,4 +50,21 @@ test "every mat is found in its own block, when blocks are cut between segments"
 test "one mat that's listed over and over is given up on" {
   expect collect(fair_key, [List.filled(bucket_room, mat_number(1))]).segments.size == 1
   expect collect(fair_key, [List.filled(bucket_room + 1, mat_number(1))]) fails Crowded {}
+}
+
+fn key_from(random_bytes: [u8]) -> Key {
+  Random.bytes.answer_next(copy random_bytes)
+  Key.random()
+}
+
+// By chance, about 45 of ten million mats share a hash. This looks at one bucket in 256.
+test "ten million mats along a row seldom share a hash, with a key that once made millions do so" {
+  key = key_from(codec.from_hex("17361726103cee9a118bcb50a44d20e3") else panic("that's hex"))
+  var seen = Set<Hash>(), shared = 0
+  for column in 1..=10_000_000 {
+    hash = key.hash(Mat { row: 0, column: u32(column) })
+    if bucket_of(hash) == 0 and not seen.add(hash) { shared += 1 }
+  }
+
+  expect shared <= 3
 }
