@@ -1,4 +1,5 @@
 import codec
+import sim
 import ./plain
 import ./samples { fair_key }
 
@@ -67,4 +68,36 @@ test "ten million mats along a row seldom share a hash, with a key that once mad
   }
 
   expect shared <= 3
+}
+
+// Half of these are powers of two, which leave a coordinate's low bits the same in every mat.
+fn any_gap(most_bits: Int) -> Int {
+  sim.one_of([1 << Sim.below(most_bits + 1), 1 + Sim.below(1 << most_bits)])
+}
+
+// A row, a column, a diagonal or a grid, with even gaps.
+fn any_pattern(count: Int) -> List<Mat> {
+  (first_row, first_column) = (Sim.below(1 << 31), Sim.below(1 << 31))
+  (row_gap, column_gap, width) = (any_gap(15), any_gap(15), any_gap(15))
+  shape = Sim.below(5)
+  List.filled_by(count, i => {
+    (down, across) = [(0, i), (i, 0), (i, i), (i, count - i), (i / width, i % width)][shape]
+    Mat { row: u32(first_row + down * row_gap), column: u32(first_column + across * column_gap) }
+  })
+}
+
+// A survey is slow if a bucket fills early, or if more mats share a hash or a part of one than
+// chance would have it. Of 32,768 mats, about 512 would share any 20 bits with an earlier one.
+test "every key spreads every regular pattern as chance would" (random_bytes: [u8; 16]) {
+  (key, mats) = (key_from(random_bytes), any_pattern(1 << 15))
+  expect collect(key, [mats]).segments.size == 1
+
+  for shift in [0, 10, 20] {
+    var is_seen = List.filled(1 << 20, false), shared = 0
+    for mat in mats {
+      shared += Int(replace(edit is_seen[(key.hash(mat) >> shift) & 0xf_ffff], true))
+    }
+
+    expect shared < 700
+  }
 }
