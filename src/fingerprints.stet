@@ -23,12 +23,19 @@ pub data Key { first: u64, second: u64 }
 
 pub fn Key.random() -> Key {
   bytes = Random.bytes(16)
-  Key { first: bytes.load_le64(0) | 1, second: bytes.load_le64(8) | 1 }
+  Key { first: bytes.load_le64(0), second: bytes.load_le64(8) | 1 }
 }
 
 pub inline fn Key.hash(self, mat: Mat) -> Hash {
-  mixed = (u64(mat.row) | u64(mat.column) << 32) *% @first
-  ((mixed ^ (mixed >> 32)) *% @second) >> 24
+  (scramble((u64(mat.row) | u64(mat.column) << 32) ^ @first) *% @second) >> 24
+}
+
+// This is SplitMix64's mixer, which takes different words to different words. Its factors are
+// fixed, since a random one now and then lines up with the gaps between evenly spaced mats.
+inline fn scramble(word: u64) -> u64 {
+  once = (word ^ (word >> 30)) *% 0xbf58_476d_1ce4_e5b9
+  twice = (once ^ (once >> 27)) *% 0x94d0_49bb_1331_11eb
+  twice ^ (twice >> 31)
 }
 
 pub spec fn hash_of(key: Key, mat: Mat) -> Hash {
