@@ -1,6 +1,7 @@
 import io
 import system { FakeDisk }
 import ./samples { fair_key }
+import ./survey { Declined }
 
 with Fs, Disk, FileInfo, FileControl = FakeDisk.new()
 
@@ -57,4 +58,15 @@ test "a survey with edits gets the same answer as a board that's edited" (
   edits = Edits.of(turned, board.face_up, worth_change)
   expect Answer.for_survey(Survey.of(file, fair_key, 8), limit, edits)
     == Answer.for_board(board, limit)
+}
+
+// Like a write through a memory mapping, this leaves the file's size and times as they were.
+fn rewrite_unnoticed(text: Str) { Fs.files["board"] = copy text.bytes }
+
+test "a far corner that the survey didn't find face up isn't offered" {
+  Fs.files["board"] = copy "4 4\n1 2\n3 4\n12 1\n".bytes
+  file = io.open("board")
+  survey = Survey.of(file, fair_key)
+  rewrite_unnoticed("5 5\n1 2\n3 4\n12 1\n")
+  expect Answer.for_survey(survey, 100) fails Declined.changed
 }
