@@ -5,11 +5,13 @@ import ./listing { face_up_in }
 import ./search { Limit, Move, Verdict }
 import ./survey { Survey }
 
-pub data Answer {
-  summary: Summary,
-  verdict: Verdict,
-  face_up_corners: List<Mat>,  // Those of the move's four mats that are face up before it.
+pub type Answer {
+  pub readonly summary: Summary,
+  pub readonly verdict: Verdict,
+  pub readonly face_up_corners: List<Mat>,  // Those of the move's four mats that start face up.
 }
+  // Unlike `is_right`, this holds even if the board's file changed while it was read.
+  claim if @verdict is :play(move) { @face_up_corners.has(move.far) }
 
 pub spec fn Answer.is_right(self, face_up: [Mat], limit: Limit) -> Bool {
   @summary.describes(face_up)
