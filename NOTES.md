@@ -15,6 +15,7 @@ None.
 9. The worth, the advice and each "face up" or "face down" are right for the table as it is after all the recorded moves that still stand.
 10. Any worth or advice that I'm given straight after an `undo` is just what I'd have been given before the move that it took back.
 11. I'm never given a worth, advice or a foul for a board with no bytes, or when a record that I named was left unread.
+12. I'm never told to turn a move's far corner face up, even if the board changed while it was read.
 
 ## Other rules
 - Coordinates start at 0. So a mat in row 0 or column 0 is worth nothing, and can't be a move's far corner.

@@ -94,8 +94,10 @@ The claims on `main` and `report_for` in src/main.stet tie what's printed to the
 - On their turn, the worth is right, "they can win" is said just when some move leaves zero, and "no move left" just when no move is legal.
 - Straight after an `undo`, you're told just what you'd have been told before the move that it took back, unless a foul is called.
 
+**Proved even if the board changes while it's read:** you're never told to turn a move's far corner face up. If it's found face down, the board is refused as changed.
+
 **Where those proofs stop:**
-- They assume that the input doesn't change while it's read. A file is refused if its size or times change, which is only tested. That can miss a write through a memory mapping, or within one tick of the disk's clock. A board that's cut off after its first byte, as by a pipe's writer dying, looks complete, and so does a record that's cut off anywhere. In those cases the advice, or a foul, can be wrong without warning.
+- Apart from that last one, they assume that the input doesn't change while it's read. A file is refused if its size or times change, which is only tested. That can miss a write through a memory mapping, or within one tick of the disk's clock. A board that's cut off after its first byte, as by a pipe's writer dying, looks complete, and so does a record that's cut off anywhere. In those cases the advice, or a foul, can be wrong without warning.
 - They take Stet's library on trust: its file reads, its parsing of options, digits and words, and `cores.map`.
 - They're about runs that finish. Outside the search, a few `panic` calls on the program's own bookkeeping are only tested never to be reached. In its own code, no number can overflow, apart from counters, and no index can be out of range.
 

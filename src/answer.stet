@@ -3,7 +3,7 @@ import ./board { Board, Mat, Summary }
 import ./edits { Edits }
 import ./listing { face_up_in }
 import ./search { Limit, Move, Verdict }
-import ./survey { Survey }
+import ./survey { Declined, Survey }
 
 pub type Answer {
   pub readonly summary: Summary,
@@ -80,6 +80,10 @@ pub fn Answer.for_survey(survey: Survey, limit: Limit, edits: Edits = Edits {}) 
     is_face_up = edits.added.has(corner) or (not edits.struck.has(corner) and survey.has(corner))
     if is_face_up { face_up_corners.push(corner) }
   }
+
+  // The far corner was read from the file just now. If the survey doesn't have it, the file has
+  // changed, even if its times haven't.
+  if verdict is :play(move) and not face_up_corners.has(move.far) { fail Declined.changed }
 
   Answer { summary, verdict, face_up_corners }
 }

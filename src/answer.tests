@@ -1,7 +1,6 @@
 import io
 import system { FakeDisk }
 import ./samples { fair_key }
-import ./survey { Declined }
 
 with Fs, Disk, FileInfo, FileControl = FakeDisk.new()
 
