@@ -46,3 +46,6 @@ fn product_of_powers(i: Int, j: Int) -> u32 {
 
 // Generated numbers lean toward small ones, so this spreads them over all 32 bits.
 pub fn scatter(seed: u32) -> u32 { (seed *% 0x9e37_79b9).rotate_left(13) }
+
+// Takes different numbers to different numbers, and leaves no pattern in them.
+pub fn shuffle(seed: u32) -> u32 { scatter(scatter(scatter(seed))) }

@@ -41,3 +41,20 @@ test "it finds repeats that are side by side or in different segments" {
   for i in 0..1000 { mats[100 * i + 1] = mats[100 * i] }
   expect_same_as_plain(fair_key, mats)
 }
+
+fn repeats_among(prints: [u32]) -> List<u32> {
+  runs = prints.chunks(200).map(chunk => Run { prints: chunk })
+  var finder = Finder.new(), found = List<u32>()
+  finder.start(runs)
+  for index in 0..runs.size { found.extend(finder.add(runs, index)) }
+  found
+}
+
+// The largest is from a board of two billion mats. If the work for each print grew with its bucket,
+// this would run out of time.
+test "it finds just the repeats in a bucket of any size" {
+  var prints = List.filled_by(each(1000, 70_000, 300_000, 8_000_000), i => plain.shuffle(u32(i)))
+  repeated = List.filled_by(100, i => prints[i * (prints.size / 100)])
+  prints.extend(repeated)
+  expect repeats_among(prints).sorted() == repeated.sorted()
+}

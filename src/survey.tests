@@ -122,3 +122,14 @@ test "a survey's reads all agree with the file's contents" {
   text = samples.scattered_lines(10)
   expect survey_holding(open(text), text)
 }
+
+// With a short hash, a small board has as many mats that share one as a board of billions has.
+fn key_with_bits(bits: Int) -> Key { Key { ..fair_key, second: fair_key.second <<% (64 - bits) } }
+
+test "however many mats share a hash, the file is only read a few times over" {
+  (text, block_size) = (samples.scattered_lines(30_000), 128)
+  file = open(text)
+  _ = Survey.of(file, key_with_bits(each(14, 17, 20, 40)), block_size)
+  block_count = text.size / block_size
+  expect block_count <= Disk.read_at_yielding.calls.size < 4 * block_count
+}
