@@ -1,7 +1,8 @@
 // Finds the hashes that more than one mat has, a bucket at a time.
 //
 // A bucket's prints go through a Bloom filter that fits in the cache. The few that it may have seen
-// before are then compared with all the earlier ones.
+// before are then compared with all the earlier ones. That takes time as the square of their
+// number, so a large bucket is split into parts first.
 part proofs/repeats
 
 import ./fingerprints { Run, bucket_room, has_print, prefetch_all, prints_of }
@@ -11,7 +12,7 @@ pub type Finder {
   filter: List<u64> = [0, 0],
   word_bits: Int = 1,
   masks: [u64; bucket_room] = [0; bucket_room],
-  pub readonly seen: ProofOnly<List<u32>> = proof_only([]),
+  seen: ProofOnly<List<u32>> = proof_only([]),
 } where 1 <= word_bits <= 26 and filter.size == 1 << word_bits
   claim remembers(@filter, @word_bits, @seen)
 
@@ -24,8 +25,84 @@ pub spec fn has_new_repeats(repeats: [u32], before: [u32], after: [u32]) -> Bool
 
 pub fn Finder.new() -> Finder { Finder {} }
 
-// Starts on a bucket, whose runs then have to be added in order.
-pub fn Finder.start(edit self, runs: [Run]) {
+// A bucket with fewer prints than this isn't split, and a part has from half as many up to this.
+const part_size = 1 << 16
+
+// Returns each of a bucket's prints that's equal to an earlier one.
+pub fn Finder.repeats_in(edit self, runs: [Run]) -> List<u32> {
+  claim has_new_repeats(result, [], prints_of(runs))
+
+  part_bits = u32(runs.sum(run => run.prints.size) / part_size).bit_width()
+  if part_bits == 0 { return @search(runs) }
+
+  var repeats = List<u32>()
+  for i, part in split(runs, part_bits) {
+    invariant every print: u32 {
+      prints_of(runs).count_of(print) < 2 or part_of(print, part_bits) >= i or repeats.has(print)
+    }
+
+    repeats.extend(@search(runs_in(part)))
+  }
+
+  repeats
+}
+
+// The product keeps a part's prints from having bits in common, which would weaken the filter.
+inline fn part_of(print: u32, part_bits: Int) -> Int {
+  Int(u64(print *% 0x9e37_79b9) >> (32 - part_bits))
+}
+
+fn split(runs: [Run], part_bits: Int) -> List<List<u32>> {
+  require 1 <= part_bits <= 32
+  claim are_parts(result, part_bits, prints_of(runs))
+
+  var parts = List.filled(1 << part_bits, List<u32>())
+  for edit part in parts { part.reserve_exact(part_size) }
+  for i, run in runs {
+    invariant are_parts(parts, part_bits, prints_of(runs[..i]))
+
+    if runs.get(i + 2) is some(later) { prefetch_all(later.prints) }
+    for j, print in run.prints {
+      invariant are_parts(parts, part_bits, prints_of(runs[..i]) + run.prints[..j])
+
+      parts[part_of(print, part_bits)].push(print)
+    }
+  }
+
+  parts
+}
+
+fn runs_in(prints: [u32]) -> List<Run> {
+  claim prints_of(result) == prints
+
+  var runs = List<Run>(), at: Size = 0
+  while at < prints.size {
+    invariant at <= prints.size, prints_of(runs) == prints[..at]
+
+    end = min(at + bucket_room, prints.size)
+    runs.push(Run { prints: prints[at..end] })
+    at = end
+  }
+
+  runs
+}
+
+fn Finder.search(edit self, runs: [Run]) -> List<u32> {
+  claim has_new_repeats(result, [], prints_of(runs))
+
+  @start(runs)
+  var repeats = List<u32>()
+  for index in 0..runs.size {
+    invariant @seen == prints_of(runs[..index]), has_new_repeats(repeats, [], @seen)
+
+    repeats.extend(@add(runs, index))
+  }
+
+  repeats
+}
+
+// The runs then have to be added in order.
+fn Finder.start(edit self, runs: [Run]) {
   claim @seen.is_empty()
 
   // There's about one word for each print.
@@ -36,8 +113,8 @@ pub fn Finder.start(edit self, runs: [Run]) {
   self = Finder { filter, word_bits }
 }
 
-// Returns each of this run's prints that's equal to an earlier one in the bucket.
-pub fn Finder.add(edit self, runs: [Run], index: Size) -> List<u32> {
+// Returns each of this run's prints that's equal to an earlier one.
+fn Finder.add(edit self, runs: [Run], index: Size) -> List<u32> {
   require index < runs.size
   proved require @seen == prints_of(runs[..index])
   claim @seen == prints_of(runs[..index + 1])

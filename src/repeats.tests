@@ -18,10 +18,7 @@ fn expect_same_as_plain(key: Key, mats: [Mat]) {
   var finder = Finder.new(), found = List<Hash>()
   for bucket in 0..bucket_count {
     runs = fingerprints.runs_of(shards, u8(bucket))
-    finder.start(runs)
-    for index in 0..runs.size {
-      for print in finder.add(runs, index) { found.push(fingerprints.hash_with(u8(bucket), print)) }
-    }
+    for print in finder.repeats_in(runs) { found.push(fingerprints.hash_with(u8(bucket), print)) }
   }
 
   expect found.sorted() == expected.sorted()
@@ -43,11 +40,8 @@ test "it finds repeats that are side by side or in different segments" {
 }
 
 fn repeats_among(prints: [u32]) -> List<u32> {
-  runs = prints.chunks(200).map(chunk => Run { prints: chunk })
-  var finder = Finder.new(), found = List<u32>()
-  finder.start(runs)
-  for index in 0..runs.size { found.extend(finder.add(runs, index)) }
-  found
+  var finder = Finder.new()
+  finder.repeats_in(prints.chunks(200).map(chunk => Run { prints: chunk }))
 }
 
 // The largest is from a board of two billion mats. If the work for each print grew with its bucket,

@@ -396,36 +396,21 @@ fn Source.check_bucket(
     }
   }
 
-  runs = fingerprints.runs_of(shards, bucket)
-  finder.start(runs)
-  spec var settled: List<u32> = []
-  for index in 0..runs.size {
-    invariant finder.seen == fingerprints.prints_of(runs[..index]),
-      has_new_repeats(settled, [], finder.seen)
+  prints = finder.repeats_in(fingerprints.runs_of(shards, bucket))
+  for i, print in prints {
     invariant every contents: List<u8> {
       if @is_indexed_by(shards, contents) {
-        prints_are_clear(@key, face_up_in(contents), bucket, settled)
+        prints_are_clear(@key, face_up_in(contents), bucket, prints[..i])
       }
     }
 
-    prints = finder.add(runs, index)
-    for i, print in prints {
-      invariant every contents: List<u8> {
-        if @is_indexed_by(shards, contents) {
-          prints_are_clear(@key, face_up_in(contents), bucket, settled + prints[..i])
-        }
-      }
-
-      @check_hash(edit reader, shards, hash_with(bucket, print))
-    }
-
-    spec settled = settled + prints
+    @check_hash(edit reader, shards, hash_with(bucket, print))
   }
 
   prove every contents: List<u8> {
     if @is_indexed_by(shards, contents) { bucket_is_clear(@key, face_up_in(contents), bucket) }
   } by {
-    repeats_cover_bucket(@key, @layout, contents, entries_of(shards), bucket, settled)
+    repeats_cover_bucket(@key, @layout, contents, entries_of(shards), bucket, prints)
   }
 }
 
