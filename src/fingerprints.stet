@@ -367,7 +367,7 @@ inline fn append_runs(
   starts
 }
 
-simd fn hash_all(key: Key, coordinates: [u32], edit hashes: [Hash]) {
+pub simd fn hash_all(key: Key, coordinates: [u32], edit hashes: [Hash]) {
   require hashes.size == coordinates.size / 2
   claim every i, mat in paired(coordinates) { hashes[i] == hash_of(key, mat) }
 
@@ -385,7 +385,7 @@ simd fn hash_all(key: Key, coordinates: [u32], edit hashes: [Hash]) {
   for i in at..hashes.size { hashes[i] = key.hash(mat_at(coordinates, i)) }
 }
 
-inline fn mat_at(coordinates: [u32], i: Size) -> Mat {
+pub inline fn mat_at(coordinates: [u32], i: Size) -> Mat {
   claim i < coordinates.size / 2 and result == paired(coordinates)[i]
 
   Mat { row: coordinates[2 * i], column: coordinates[2 * i + 1] }

@@ -105,8 +105,7 @@ fn Finder.search(edit self, runs: [Run]) -> List<u32> {
 fn Finder.start(edit self, runs: [Run]) {
   claim @seen.is_empty()
 
-  // There's about one word for each print.
-  word_bits = u64(runs.sum(run => run.prints.size) * 2 / 3).bit_width().clamp(1, 26)
+  word_bits = word_bits_for(runs.sum(run => run.prints.size))
   var filter = replace(edit self, Finder {}).filter
   filter.clear()
   filter.grow_to(1 << word_bits, 0)
@@ -148,6 +147,32 @@ inline fn is_in_runs(runs: [Run], print: u32) -> Bool {
 
   runs.any(run => has_print(run.prints, print))
 }
+
+// A filter for a fixed list of prints. It passes all of them, and seldom any other.
+pub type Sieve { filter: List<u64>, word_bits: Int }
+  where 1 <= word_bits <= 26 and filter.size == 1 << word_bits
+
+pub fn Sieve.of(prints: [u32]) -> Sieve {
+  claim every print in prints { result.passes(print) }
+
+  word_bits = word_bits_for(prints.size)
+  var filter = List.filled(1 << word_bits, u64(0))
+  for i, print in prints {
+    invariant filter.size == 1 << word_bits, remembers(filter, word_bits, prints[..i])
+
+    filter[print >> (32 - word_bits)] |= mask_of(print)
+  }
+
+  Sieve { filter, word_bits }
+}
+
+pub inline fn Sieve.passes(self, print: u32) -> Bool {
+  word = @filter[print >> (32 - @word_bits)]
+  word | mask_of(print) == word
+}
+
+// A filter has about one word for each print.
+fn word_bits_for(print_count: Int) -> Int { u64(print_count * 2 / 3).bit_width().clamp(1, 26) }
 
 // A print's top bits choose a word of the filter, and its low bits place three pairs of bits there.
 inline fn mask_of(print: u64) -> u64 {

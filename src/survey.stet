@@ -14,7 +14,7 @@ import ./fingerprints {
   hash_with, print_of, prints_in,
 }
 import ./listing { face_up_in }
-import ./repeats { Finder, has_new_repeats }
+import ./repeats { Finder, Sieve, has_new_repeats }
 import ./tally { Tally }
 
 // A survey only vouches for a good board, in a file that stays as it is. Any other has to be read
@@ -101,37 +101,62 @@ pub fn Survey.among(self, mats: Set<Mat>) -> Set<Mat> {
 
   if mats.is_empty() { return Set() }
 
-  finds = @source.among_blocks(List.filled_by(@source.layout.block_count(), block => block), mats)
+  prints = mats.keys().map(mat => print_of(@source.key.hash(mat)))
+  Set.of(@source.sift(Sieve.of(prints)).filter(mat => mats.has(mat)))
+}
+
+// Reads the whole file again, and returns the mats whose prints pass the sieve.
+fn Source.sift(self, sieve: Sieve) -> List<Mat> {
+  claim every contents: List<u8> {
+    if succeeds and @fits(contents) { result == sifted(face_up_in(contents), @key, sieve) }
+  }
+
+  finds = @sift_blocks(List.filled_by(@layout.block_count(), block => block), sieve)
   found = finds.flatten()
   prove found == finds.flat_map(each => each)
   prove every contents: List<u8> {
-    if @is_still_of(contents) { found == face_up_in(contents).filter(mat => mats.has(mat)) }
+    if @fits(contents) { found == sifted(face_up_in(contents), @key, sieve) }
   } by {
-    finds_join(@source.layout, contents, finds, mats)
-    blocks_make_up_file(@source.layout, contents)
+    finds_join(@key, @layout, contents, finds, sieve)
+    blocks_make_up_file(@layout, contents)
   }
 
-  Set.of(found)
+  found
 }
 
-fn Source.among_blocks(self, blocks: [Int], mats: Set<Mat>) -> List<List<Mat>> {
+fn Source.sift_blocks(self, blocks: [Int], sieve: Sieve) -> List<List<Mat>> {
   claim if succeeds { result.size == blocks.size }
   claim every contents: List<u8> {
     if succeeds and @fits(contents) {
-      every i, found in result { are_among(found, @layout, contents, blocks[i], mats) }
+      every i, found in result { are_sifted(found, @key, @layout, contents, blocks[i], sieve) }
     }
   }
 
-  cores.map(blocks, block => @among_block(block, mats))
+  cores.map(blocks, block => @sift_block(block, sieve))
 }
 
-fn Source.among_block(self, block: Int, mats: Set<Mat>) -> List<Mat> {
+fn Source.sift_block(self, block: Int, sieve: Sieve) -> List<Mat> {
   claim every contents: List<u8> {
-    if succeeds and @fits(contents) { are_among(result, @layout, contents, block, mats) }
+    if succeeds and @fits(contents) { are_sifted(result, @key, @layout, contents, block, sieve) }
   }
 
   var reader = BlockReader.new()
-  @read_again(edit reader, block).filter(mat => mats.has(mat))
+  @load_again(edit reader, block)
+  sift_mats(reader.coordinates(), @key, sieve)
+}
+
+fn sift_mats(coordinates: [u32], key: Key, sieve: Sieve) -> List<Mat> {
+  claim result == sifted(board.paired(coordinates), key, sieve)
+
+  var hashes = List.filled(coordinates.size / 2, u64(0)), found = List<Mat>()
+  fingerprints.hash_all(key, coordinates, edit hashes)
+  for i, hash in hashes {
+    invariant found == sifted(board.paired(coordinates)[..i], key, sieve)
+
+    if sieve.passes(print_of(hash)) { found.push(fingerprints.mat_at(coordinates, i)) }
+  }
+
+  found
 }
 
 pub fn Survey.has(self, mat: Mat) -> Bool {
@@ -558,7 +583,16 @@ fn Source.read_again(self, edit reader: BlockReader, block: Int) -> List<Mat> {
     if succeeds and @fits(contents) { result == block_mats(@layout, contents, block) }
   }
 
+  @load_again(edit reader, block)
+  board.mats_of(reader.coordinates())
+}
+
+fn Source.load_again(self, edit reader: BlockReader, block: Int) {
+  claim if succeeds { 0 <= block < @layout.block_count() }
+  claim every contents: List<u8> {
+    if succeeds and @fits(contents) { reader.mats() == block_mats(@layout, contents, block) }
+  }
+
   reader.read(@file, @layout, block) catch Problem(_) { fail Declined.changed }
   if @file.stat() != @stat { fail Declined.changed }
-  board.mats_of(reader.coordinates())
 }

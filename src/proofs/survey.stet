@@ -239,27 +239,32 @@ proof fn first_in_next_block(
   prove without(face_up_in(contents), struck) == earlier + own + without(rest, struck)
 }
 
-spec fn are_among(
+spec fn sifted(mats: [Mat], key: Key, sieve: Sieve) -> [Mat] {
+  mats.filter(mat => sieve.passes(print_of(hash_of(key, mat))))
+}
+
+spec fn are_sifted(
   found: [Mat],
+  key: Key,
   layout: Layout,
   contents: [u8],
   block: Int,
-  mats: Set<Mat>,
+  sieve: Sieve,
 ) -> Bool {
   opaque
-  found == block_mats(layout, contents, block).filter(mat => mats.has(mat))
+  found == sifted(block_mats(layout, contents, block), key, sieve)
 }
 
-proof fn finds_join(layout: Layout, contents: [u8], finds: [List<Mat>], mats: Set<Mat>) {
-  require every block, found in finds { are_among(found, layout, contents, block, mats) }
+proof fn finds_join(key: Key, layout: Layout, contents: [u8], finds: [List<Mat>], sieve: Sieve) {
+  require every block, found in finds { are_sifted(found, key, layout, contents, block, sieve) }
 
   decreases finds.size
   claim finds.flat_map(found => found)
-    == layout.mats_in(contents, range_list(0, finds.size)).filter(mat => mats.has(mat))
+    == sifted(layout.mats_in(contents, range_list(0, finds.size)), key, sieve)
 
   if finds.last() is some(last) {
     block = finds.size - 1
-    finds_join(layout, contents, finds[..block], mats)
+    finds_join(key, layout, contents, finds[..block], sieve)
     prove finds == finds[..block] + [last]
     earlier = layout.mats_in(contents, range_list(0, block))
     prove layout.mats_in(contents, range_list(0, block + 1))
