@@ -372,41 +372,48 @@ fn Source.check_buckets(self, shards: [Shard]) {
     if succeeds and @is_indexed_by(shards, contents) { listing.has_no_repeat(face_up_in(contents)) }
   }
 
-  buckets = @check_shares(shards).flatten()
-  check_turns(buckets, fingerprints.bucket_count)
+  findings = @check_shares(shards).flatten()
+  check_turns(findings.map(finding => Int(finding.bucket)), fingerprints.bucket_count)
+  @check_suspects(findings.flat_map(finding => finding.suspects))
   prove every contents: List<u8> {
     if @is_indexed_by(shards, contents) { listing.has_no_repeat(face_up_in(contents)) }
   } by {
-    buckets_cover_mats(@key, face_up_in(contents), buckets)
+    findings_cover_mats(@key, face_up_in(contents), findings)
   }
 }
 
-fn Source.check_shares(self, shards: [Shard]) -> List<List<Int>> {
+// No mat in this bucket is repeated, unless its print is one of the suspects.
+type Finding { bucket: u8, suspects: List<u32> }
+
+fn Source.check_shares(self, shards: [Shard]) -> List<List<Finding>> {
   claim every contents: List<u8> {
     if succeeds and @is_indexed_by(shards, contents) {
-      every buckets in result { are_clear(@key, face_up_in(contents), buckets) }
+      every findings in result { are_true(findings, @key, face_up_in(contents)) }
     }
   }
 
   with Turns = TurnCounter {} { return cores.map(workers(), _ => @check_share(shards)) }
 }
 
-// Returns the buckets that this core took.
-fn Source.check_share(self, shards: [Shard]) -> List<Int> {
+// Returns a finding for each bucket that this core took.
+fn Source.check_share(self, shards: [Shard]) -> List<Finding> {
   claim every contents: List<u8> {
     if succeeds and @is_indexed_by(shards, contents) {
-      are_clear(@key, face_up_in(contents), result)
+      are_true(result, @key, face_up_in(contents))
     }
   }
 
-  var finder = Finder.new(), reader = BlockReader.new(), buckets = List<Int>()
+  var finder = Finder.new(), reader = BlockReader.new(), findings = List<Finding>()
   while u8.of(Turns.next()) is some(bucket) {
-    @check_bucket(edit finder, edit reader, shards, bucket)
-    buckets.push(bucket)
+    findings.push(@check_bucket(edit finder, edit reader, shards, bucket))
   }
 
-  buckets
+  findings
 }
+
+// Looking up one hash takes a scan of its bucket, and chance matches grow as the square of the
+// board. With more than this in each bucket, it's quicker to read the whole file again.
+const max_lookups = 16
 
 fn Source.check_bucket(
   self,
@@ -414,15 +421,15 @@ fn Source.check_bucket(
   edit reader: BlockReader,
   shards: [Shard],
   bucket: u8,
-) {
+) -> Finding {
   claim every contents: List<u8> {
-    if succeeds and @is_indexed_by(shards, contents) {
-      bucket_is_clear(@key, face_up_in(contents), bucket)
-    }
+    if succeeds and @is_indexed_by(shards, contents) { result.is_true(@key, face_up_in(contents)) }
   }
 
+  // One is looked up even then, so that a board that's full of repeats is declined at once.
   prints = finder.repeats_in(fingerprints.runs_of(shards, bucket))
-  for i, print in prints {
+  lookups = if prints.size <= max_lookups { prints.size } else { 1 }
+  for i, print in prints[..lookups] {
     invariant every contents: List<u8> {
       if @is_indexed_by(shards, contents) {
         prints_are_clear(@key, face_up_in(contents), bucket, prints[..i])
@@ -432,10 +439,37 @@ fn Source.check_bucket(
     @check_hash(edit reader, shards, hash_with(bucket, print))
   }
 
+  finding = Finding { bucket, suspects: copy prints[lookups..] }
   prove every contents: List<u8> {
-    if @is_indexed_by(shards, contents) { bucket_is_clear(@key, face_up_in(contents), bucket) }
+    if @is_indexed_by(shards, contents) { finding.is_true(@key, face_up_in(contents)) }
   } by {
-    repeats_cover_bucket(@key, @layout, contents, entries_of(shards), bucket, prints)
+    repeats_cover_bucket(@key, @layout, contents, entries_of(shards), prints[..lookups], finding)
+  }
+
+  finding
+}
+
+// Fails if a mat with one of these prints is repeated.
+fn Source.check_suspects(self, suspects: [u32]) {
+  claim every contents: List<u8> {
+    if succeeds and @fits(contents) { suspects_are_clear(@key, face_up_in(contents), suspects) }
+  }
+
+  if suspects.is_empty() { return }
+
+  sieve = Sieve.of(suspects)
+  mats = @sift(sieve)
+  var seen = Set<Mat>()
+  for i, mat in mats {
+    invariant every other: Mat { mats[..i].count_of(other) <= Int(seen.has(other)) }
+
+    if not seen.add(mat) { fail Declined.repeated }
+  }
+
+  prove every contents: List<u8> {
+    if @fits(contents) { suspects_are_clear(@key, face_up_in(contents), suspects) }
+  } by {
+    sieve_clears_suspects(@key, face_up_in(contents), sieve, suspects)
   }
 }
 

@@ -133,3 +133,15 @@ test "however many mats share a hash, the file is only read a few times over" {
   block_count = text.size / block_size
   expect block_count <= Disk.read_at_yielding.calls.size < 4 * block_count
 }
+
+test "a repeat is found among any number of chance matches" {
+  text = samples.scattered_lines(30_000)
+  file = open("{text}{text.lines()[each(0, 12_345, 29_999)]}")
+  expect Survey.of(file, key_with_bits(each(14, 17)), 1024) fails Declined.repeated
+}
+
+test "a board that's listed twice over is declined without being read again" {
+  (text, block_size) = (samples.scattered_lines(30_000).repeat(2), 128)
+  expect Survey.of(open(text), fair_key, block_size) fails Declined.repeated
+  expect Disk.read_at_yielding.calls.size < text.size / block_size + 100
+}

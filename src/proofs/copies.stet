@@ -55,7 +55,7 @@ proof fn owners_have_every_copy(
   copies_grow(layout, contents, blocks, layout.block_count(), mat)
 }
 
-// A hash is *clear* if no mat that has it is listed twice, and likewise a print or a bucket.
+// A hash is *clear* if no mat that has it is listed twice, and likewise a print.
 spec fn hash_is_clear(key: Key, mats: [Mat], hash: Hash) -> Bool {
   opaque
   every mat: Mat {
@@ -67,15 +67,23 @@ spec fn prints_are_clear(key: Key, mats: [Mat], bucket: u8, prints: [u32]) -> Bo
   every print in prints { hash_is_clear(key, mats, hash_with(bucket, print)) }
 }
 
-spec fn bucket_is_clear(key: Key, mats: [Mat], bucket: Int) -> Bool {
+spec fn suspects_are_clear(key: Key, mats: [Mat], suspects: [u32]) -> Bool {
   opaque
   every mat: Mat {
-    if bucket_of(hash_of(key, mat)) == bucket { mats.count_of(mat) <= 1 }
+    if suspects.has(print_of(hash_of(key, mat))) { mats.count_of(mat) <= 1 }
   }
 }
 
-spec fn are_clear(key: Key, mats: [Mat], buckets: [Int]) -> Bool {
-  every bucket in buckets { bucket_is_clear(key, mats, bucket) }
+spec fn Finding.is_true(self, key: Key, mats: [Mat]) -> Bool {
+  opaque
+  every mat: Mat {
+    hash = hash_of(key, mat)
+    if bucket_of(hash) == @bucket and not @suspects.has(print_of(hash)) { mats.count_of(mat) <= 1 }
+  }
+}
+
+spec fn are_true(findings: [Finding], key: Key, mats: [Mat]) -> Bool {
+  every finding in findings { finding.is_true(key, mats) }
 }
 
 spec fn were_seen_once(key: Key, mats: [Mat], hash: Hash, seen: Set<Mat>) -> Bool {
@@ -110,30 +118,57 @@ proof fn repeats_cover_bucket(
   layout: Layout,
   contents: [u8],
   entries: [Entry],
-  bucket: u8,
   settled: [u32],
+  finding: Finding,
 ) {
   require is_indexed(key, layout, contents, entries)
-  require has_new_repeats(settled, [], prints_in(entries, bucket))
-  require prints_are_clear(key, face_up_in(contents), bucket, settled)
-  claim bucket_is_clear(key, face_up_in(contents), bucket)
+  require has_new_repeats(settled + finding.suspects, [], prints_in(entries, finding.bucket))
+  require prints_are_clear(key, face_up_in(contents), finding.bucket, settled)
+  claim finding.is_true(key, face_up_in(contents))
 
   prove every mat: Mat {
-    if bucket_of(hash_of(key, mat)) == bucket { face_up_in(contents).count_of(mat) <= 1 }
-  } by {
     hash = hash_of(key, mat)
-    prove hash_with(bucket_of(hash), print_of(hash)) == hash by bits
-    prove settled.has(print_of(hash))
+    if bucket_of(hash) == finding.bucket and not finding.suspects.has(print_of(hash)) {
+      face_up_in(contents).count_of(mat) <= 1
+    }
+  } by {
+    own = hash_of(key, mat)
+    prove hash_with(bucket_of(own), print_of(own)) == own by bits
+    prove settled.has(print_of(own))
   }
 }
 
-proof fn buckets_cover_mats(key: Key, mats: [Mat], buckets: [Int]) {
-  require are_clear(key, mats, buckets),
+proof fn sifting_keeps_copies(key: Key, mats: [Mat], sieve: Sieve, mat: Mat) {
+  require sieve.passes(print_of(hash_of(key, mat)))
+  claim sifted(mats, key, sieve).count_of(mat) == mats.count_of(mat)
+
+  if not mats.is_empty() { sifting_keeps_copies(key, mats[..mats.size - 1], sieve, mat) }
+}
+
+proof fn sieve_clears_suspects(key: Key, mats: [Mat], sieve: Sieve, suspects: [u32]) {
+  require every print in suspects { sieve.passes(print) }
+  require every mat: Mat { sifted(mats, key, sieve).count_of(mat) <= 1 }
+  claim suspects_are_clear(key, mats, suspects)
+
+  prove every mat: Mat {
+    if suspects.has(print_of(hash_of(key, mat))) { mats.count_of(mat) <= 1 }
+  } by {
+    sifting_keeps_copies(key, mats, sieve, mat)
+  }
+}
+
+proof fn findings_cover_mats(key: Key, mats: [Mat], findings: [Finding]) {
+  spec buckets = findings.map(finding => Int(finding.bucket))
+
+  require are_true(findings, key, mats),
+    suspects_are_clear(key, mats, findings.flat_map(finding => finding.suspects)),
     is_permutation(buckets, range_list(0, fingerprints.bucket_count))
+
   claim listing.has_no_repeat(mats)
 
   prove every mat: Mat { mats.count_of(mat) <= 1 } by {
     bucket = Int(bucket_of(hash_of(key, mat)))
     prove range_list(0, fingerprints.bucket_count)[bucket] == bucket
+    prove buckets.has(bucket)
   }
 }
