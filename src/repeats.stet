@@ -65,7 +65,10 @@ fn split(runs: [Run], part_bits: Int) -> List<List<u32>> {
     for j, print in run.prints {
       invariant are_parts(parts, part_bits, prints_of(runs[..i]) + run.prints[..j])
 
-      parts[part_of(print, part_bits)].push(print)
+      // Otherwise the stores would wait for the cache one after another.
+      edit part = parts[part_of(print, part_bits)]
+      part.prefetch(part.size + 32)
+      part.push(print)
     }
   }
 
