@@ -32,7 +32,8 @@ const part_size = 1 << 16
 pub fn Finder.repeats_in(edit self, runs: [Run]) -> List<u32> {
   claim has_new_repeats(result, [], prints_of(runs))
 
-  part_bits = u32(runs.sum(run => run.prints.size) / part_size).bit_width()
+  print_count = runs.sum(run => run.prints.size)
+  part_bits = (u32.of(print_count / part_size) else panic("a bucket fits in memory")).bit_width()
   if part_bits == 0 { return @search(runs) }
 
   var repeats = List<u32>()
@@ -163,7 +164,9 @@ pub fn Sieve.of(prints: [u32]) -> Sieve {
   for i, print in prints {
     invariant filter.size == 1 << word_bits, remembers(filter, word_bits, prints[..i])
 
+    spec before = filter
     filter[print >> (32 - word_bits)] |= mask_of(print)
+    proof print_is_added(before, filter, word_bits, prints[..i], print)
   }
 
   Sieve { filter, word_bits }
@@ -175,7 +178,7 @@ pub inline fn Sieve.passes(self, print: u32) -> Bool {
 }
 
 // A filter has about one word for each print.
-fn word_bits_for(print_count: Int) -> Int { u64(print_count * 2 / 3).bit_width().clamp(1, 26) }
+fn word_bits_for(print_count: Size) -> Int { u64(print_count * 2 / 3).bit_width().clamp(1, 26) }
 
 // A print's top bits choose a word of the filter, and its low bits place three pairs of bits there.
 inline fn mask_of(print: u64) -> u64 {
@@ -224,7 +227,7 @@ simd fn add_while_new(
     edit word = filter[print >> (32 - word_bits)]
     if word | masks[i] == word { return i }
     word |= masks[i]
-    proof new_print_is_added(before, filter, word_bits, seen + prints[..i], print)
+    proof print_is_added(before, filter, word_bits, seen + prints[..i], print)
   }
 
   prints.size

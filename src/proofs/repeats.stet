@@ -16,16 +16,15 @@ spec fn remembers(filter: [u64], word_bits: Int, seen: [u32]) -> Bool {
   every print in seen { may_have(filter, word_bits, print) }
 }
 
-proof fn new_print_is_added(before: [u64], after: [u64], word_bits: Int, seen: [u32], print: u32) {
-  require 1 <= word_bits <= 26,
-    remembers(before, word_bits, seen),
-    not may_have(before, word_bits, print)
+proof fn print_is_added(before: [u64], after: [u64], word_bits: Int, seen: [u32], print: u32) {
+  require 1 <= word_bits <= 26, remembers(before, word_bits, seen)
 
   spec at = Int(print >> (32 - word_bits))
 
   require at < before.size, after == before.with_item_at(at, before[at] | bits_for(print))
 
-  claim remembers(after, word_bits, seen + [print]), not seen.has(print)
+  claim remembers(after, word_bits, seen + [print])
+  claim may_have(before, word_bits, print) or not seen.has(print)
 
   prove every other in seen { may_have(after, word_bits, other) }
 }
