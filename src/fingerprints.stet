@@ -87,6 +87,8 @@ pub data Run { prints: [u32] } where prints.size <= bucket_room
 
 pub spec fn prints_of(runs: [Run]) -> List<u32> { runs.flat_map(run => run.prints) }
 
+pub fn print_count_of(runs: [Run]) -> Size { runs.sum(run => run.prints.size) }
+
 inline fn Shard.run(self, segment: Segment, bucket: u8) -> Run {
   proved require segment.is_packed_in(@prints)
   claim result.prints == prints_in(segment.entries, bucket)

@@ -5,7 +5,7 @@
 // number, so a large bucket is split into parts first.
 part proofs/repeats
 
-import ./fingerprints { Run, bucket_room, has_print, prefetch_all, prints_of }
+import ./fingerprints { Run, bucket_room, has_print, prefetch_all, print_count_of, prints_of }
 
 // Holds the filter, so that its memory can be used again.
 pub type Finder {
@@ -32,8 +32,8 @@ const part_size = 1 << 16
 pub fn Finder.repeats_in(edit self, runs: [Run]) -> List<u32> {
   claim has_new_repeats(result, [], prints_of(runs))
 
-  print_count = runs.sum(run => run.prints.size)
-  part_bits = (u32.of(print_count / part_size) else panic("a bucket fits in memory")).bit_width()
+  full_parts = u32.of(print_count_of(runs) / part_size) else panic("a bucket fits in memory")
+  part_bits = full_parts.bit_width()
   if part_bits == 0 { return @search(runs) }
 
   var repeats = List<u32>()
@@ -109,7 +109,7 @@ fn Finder.search(edit self, runs: [Run]) -> List<u32> {
 fn Finder.start(edit self, runs: [Run]) {
   claim @seen.is_empty()
 
-  word_bits = word_bits_for(runs.sum(run => run.prints.size))
+  word_bits = word_bits_for(print_count_of(runs))
   var filter = replace(edit self, Finder {}).filter
   filter.clear()
   filter.grow_to(1 << word_bits, 0)

@@ -11,7 +11,7 @@ import ./board { Mat, Problem, Summary, worth_of }
 import ./edits { Edits, without }
 import ./fingerprints {
   Collector, Crowded, Entry, Hash, Key, Shard, bucket_of, entries_for, entries_of, hash_of,
-  hash_with, print_of, prints_in,
+  hash_with, print_count_of, print_of, prints_in,
 }
 import ./listing { face_up_in }
 import ./repeats { Finder, Sieve, has_new_repeats }
@@ -412,8 +412,10 @@ fn Source.check_share(self, shards: [Shard]) -> List<Finding> {
 }
 
 // Looking up one hash takes a scan of its bucket, and chance matches grow as the square of the
-// board. With more than this in each bucket, it's quicker to read the whole file again.
-const max_lookups = 16
+// board. Past about a hundred million mats, it's quicker to read the whole file again. A bucket's
+// size is the steadier sign of that, and the second limit holds however unlucky the key is.
+const max_prints_to_scan = 400_000
+const max_lookups = 40
 
 fn Source.check_bucket(
   self,
@@ -426,9 +428,12 @@ fn Source.check_bucket(
     if succeeds and @is_indexed_by(shards, contents) { result.is_true(@key, face_up_in(contents)) }
   }
 
-  // One is looked up even then, so that a board that's full of repeats is declined at once.
-  prints = finder.repeats_in(fingerprints.runs_of(shards, bucket))
-  lookups = if prints.size <= max_lookups { prints.size } else { 1 }
+  runs = fingerprints.runs_of(shards, bucket)
+  prints = finder.repeats_in(runs)
+  is_quick = print_count_of(runs) <= max_prints_to_scan and prints.size <= max_lookups
+
+  // One is looked up either way, so that a board that's full of repeats is declined at once.
+  lookups = if is_quick { prints.size } else { min(prints.size, 1) }
   for i, print in prints[..lookups] {
     invariant every contents: List<u8> {
       if @is_indexed_by(shards, contents) {
