@@ -517,9 +517,14 @@ type Wanted = suitable(position_worth: u32) | far_corner
 fn Wanted.accepts(self, mat: Mat) -> Bool {
   claim result == is_wanted(mat, self)
 
-  match self {
+  // Asking this first saves a product for each mat along an edge.
+  proof if self is :suitable(worth) and board.suits(mat, worth) {
+    board.suitable_mat_can_move(mat, worth)
+  }
+
+  mat.can_be_far_corner() and match self {
     :suitable(position_worth) => mat.is_suitable(position_worth)
-    :far_corner => mat.can_be_far_corner()
+    :far_corner => true
   }
 }
 
