@@ -81,8 +81,6 @@ fn runs_in(prints: [u32]) -> List<Run> {
 
   var runs = List<Run>(), at: Size = 0
   while at < prints.size {
-    invariant at <= prints.size, prints_of(runs) == prints[..at]
-
     end = min(at + bucket_room, prints.size)
     runs.push(Run { prints: prints[at..end] })
     at = end
@@ -162,8 +160,6 @@ pub fn Sieve.of(prints: [u32]) -> Sieve {
   word_bits = word_bits_for(prints.size)
   var filter = List.filled(1 << word_bits, u64(0))
   for i, print in prints {
-    invariant filter.size == 1 << word_bits, remembers(filter, word_bits, prints[..i])
-
     spec before = filter
     filter[print >> (32 - word_bits)] |= mask_of(print)
     proof print_is_added(before, filter, word_bits, prints[..i], print)

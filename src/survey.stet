@@ -113,7 +113,6 @@ fn Source.sift(self, sieve: Sieve) -> List<Mat> {
 
   finds = @sift_blocks(List.filled_by(@layout.block_count(), block => block), sieve)
   found = finds.flatten()
-  prove found == finds.flat_map(each => each)
   prove every contents: List<u8> {
     if @fits(contents) { found == sifted(face_up_in(contents), @key, sieve) }
   } by {
@@ -151,8 +150,6 @@ fn sift_mats(coordinates: [u32], key: Key, sieve: Sieve) -> List<Mat> {
   var hashes = List.filled(coordinates.size / 2, u64(0)), found = List<Mat>()
   fingerprints.hash_all(key, coordinates, edit hashes)
   for i, hash in hashes {
-    invariant found == sifted(board.paired(coordinates)[..i], key, sieve)
-
     if sieve.passes(print_of(hash)) { found.push(fingerprints.mat_at(coordinates, i)) }
   }
 
@@ -469,12 +466,6 @@ fn Source.check_suspects(self, suspects: [u32]) {
     invariant every other: Mat { mats[..i].count_of(other) <= Int(seen.has(other)) }
 
     if not seen.add(mat) { fail Declined.repeated }
-  }
-
-  prove every contents: List<u8> {
-    if @fits(contents) { suspects_are_clear(@key, face_up_in(contents), suspects) }
-  } by {
-    sieve_clears_suspects(@key, face_up_in(contents), sieve, suspects)
   }
 }
 

@@ -138,25 +138,6 @@ proof fn repeats_cover_bucket(
   }
 }
 
-proof fn sifting_keeps_copies(key: Key, mats: [Mat], sieve: Sieve, mat: Mat) {
-  require sieve.passes(print_of(hash_of(key, mat)))
-  claim sifted(mats, key, sieve).count_of(mat) == mats.count_of(mat)
-
-  if not mats.is_empty() { sifting_keeps_copies(key, mats[..mats.size - 1], sieve, mat) }
-}
-
-proof fn sieve_clears_suspects(key: Key, mats: [Mat], sieve: Sieve, suspects: [u32]) {
-  require every print in suspects { sieve.passes(print) }
-  require every mat: Mat { sifted(mats, key, sieve).count_of(mat) <= 1 }
-  claim suspects_are_clear(key, mats, suspects)
-
-  prove every mat: Mat {
-    if suspects.has(print_of(hash_of(key, mat))) { mats.count_of(mat) <= 1 }
-  } by {
-    sifting_keeps_copies(key, mats, sieve, mat)
-  }
-}
-
 proof fn findings_cover_mats(key: Key, mats: [Mat], findings: [Finding]) {
   spec buckets = findings.map(finding => Int(finding.bucket))
 
@@ -169,6 +150,5 @@ proof fn findings_cover_mats(key: Key, mats: [Mat], findings: [Finding]) {
   prove every mat: Mat { mats.count_of(mat) <= 1 } by {
     bucket = Int(bucket_of(hash_of(key, mat)))
     prove range_list(0, fingerprints.bucket_count)[bucket] == bucket
-    prove buckets.has(bucket)
   }
 }

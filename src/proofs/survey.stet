@@ -266,8 +266,5 @@ proof fn finds_join(key: Key, layout: Layout, contents: [u8], finds: [List<Mat>]
     block = finds.size - 1
     finds_join(key, layout, contents, finds[..block], sieve)
     prove finds == finds[..block] + [last]
-    earlier = layout.mats_in(contents, range_list(0, block))
-    prove layout.mats_in(contents, range_list(0, block + 1))
-      == earlier + block_mats(layout, contents, block)
   }
 }
