@@ -16,6 +16,7 @@ None.
 10. Any worth or advice that I'm given straight after an `undo` is just what I'd have been given before the move that it took back.
 11. I'm never given a worth, advice or a foul for a board with no bytes, or when a record that I named was left unread.
 12. I'm never told to turn a move's far corner face up, even if the board changed while it was read.
+13. A mat that's listed twice is always refused, and no answer depends on luck.
 
 ## Other rules
 - Coordinates start at 0. So a mat in row 0 or column 0 is worth nothing, and can't be a move's far corner.
@@ -28,4 +29,4 @@ None.
 - A record's `me`, `them` and `undo` are in lower case. The whole record is read before any line of it is judged, even from a pipe.
 - A bad line is refused even if an `undo` follows it, and so is a second move running by one side. In judging the lines after a foul, it counts as a move like any other, which an `undo` may follow.
 - The board is read before the record, and counts as being read until the answer is ready.
-- A board's or a record's file is refused if its size, its time of modification or its time of last change (ctime) changes while it's read, even as standard input. So renaming it, replacing it or changing its permissions counts too. It isn't tried again, since whoever is writing it may not have finished.
+- A board's or a record's file is refused if its size, its time of modification or its time of last change (ctime) changes while it's read, even as standard input. So renaming it, replacing it or changing its permissions counts too. So is a board in which the far corner of the move to be offered is found face down. It isn't tried again, since whoever is writing it may not have finished.

@@ -19,6 +19,8 @@ A board with no bytes at all is refused as empty, since it probably never arrive
 
 Ten million scattered mats in a file, whether it's named or given as `< FILE`, take about 0.03 seconds and 48 MB on four cores with AVX-512. Through a pipe they take about 1.5 seconds and 300 MB, as they do if the file's last line is wrong.
 
+A row, a column, a diagonal or a grid of ten million takes about 0.1 seconds at most. Larger files take time roughly in step with their mats, and four bytes of memory for each: 100 million take about 1 second, 300 million 3 to 4, and a billion 12. A game, or a board whose first suitable mat comes late, takes one more pass over the file, so a diagonal of 300 million takes 6.
+
 The search stops after 33,554,432 tries, or as many as `--limit` gives. By an argument in src/search.stet, which no machine has checked, that default is always enough.
 
 | Exit code | Meaning |
@@ -62,7 +64,7 @@ A mat is worth the nim product of its coordinates, and a position the XOR of its
 A pipe, or a file under 512 KB, is read line by line into a set (src/lines.stet). A larger file is *surveyed* on all cores (src/survey.stet), with the same answer:
 - src/blocks.stet cuts it into blocks, and src/scanner.stet parses them with vector code. Lines with comments, tabs or CR LF are about four times slower.
 - src/tally.stet adds up the worth from the parities of pairs of bits, and multiplies those out at the end.
-- src/fingerprints.stet keeps four bytes for each mat, and src/repeats.stet finds the ones that match. A match is settled by reading its blocks again, so no answer depends on a hash.
+- src/fingerprints.stet keeps four bytes for each mat, and src/repeats.stet finds the ones that match. A match is settled by reading its blocks again, so no answer depends on a hash. Past about a hundred million mats there are so many matches that one more pass over the file settles them all.
 - If the survey meets a bad line or a repeated mat, the file is read line by line after all.
 
 Either way, the search gets a summary: the worth, and a suitable mat. src/answer.stet adds its verdict and which corners are face up, and src/patter.stet puts that into words.
@@ -94,10 +96,10 @@ The claims on `main` and `report_for` in src/main.stet tie what's printed to the
 - On their turn, the worth is right, "they can win" is said just when some move leaves zero, and "no move left" just when no move is legal.
 - Straight after an `undo`, you're told just what you'd have been told before the move that it took back, unless a foul is called.
 
-**Proved even if the board changes while it's read:** you're never told to turn a move's far corner face up. If it's found face down, the board is refused as changed.
+**Even if the board changes while it's read,** you're never told to turn a move's far corner face up. This is proved, because a survey checks it on every run and gives no answer if the corner is face down. That the board is then refused as changed is only tested.
 
 **Where those proofs stop:**
-- Apart from that last one, they assume that the input doesn't change while it's read. A file is refused if its size or times change, which is only tested. That can miss a write through a memory mapping, or within one tick of the disk's clock. A board that's cut off after its first byte, as by a pipe's writer dying, looks complete, and so does a record that's cut off anywhere. In those cases the advice, or a foul, can be wrong without warning.
+- Apart from the one on the far corner, they assume that the input doesn't change while it's read. A file is refused if its size or times change, which is only tested. That can miss a write through a memory mapping, or within one tick of the disk's clock. A board that's cut off after its first byte, as by a pipe's writer dying, looks complete, and so does a record that's cut off anywhere. In those cases the advice, or a foul, can be wrong without warning.
 - They take Stet's library on trust: its file reads, its parsing of options, digits and words, and `cores.map`.
 - They're about runs that finish. Outside the search, a few `panic` calls on the program's own bookkeeping are only tested never to be reached. In its own code, no number can overflow, apart from counters, and no index can be out of range.
 
@@ -106,9 +108,11 @@ The claims on `main` and `report_for` in src/main.stet tie what's printed to the
 **Only tested:**
 - The default limit is enough, on generated boards of every scale, on a million mats, and on a board that needs over 8 million tries.
 - A survey accepts an ordinary file, and the vector code an ordinary line. If either gave up, the answer would be the same, but slower.
+- The times above. That includes a survey's hash spreading any regular pattern as chance would, whichever random key it draws, and its work staying in step with the board.
 - A good board or record that can be read isn't refused as unreadable or changed.
+- An empty board and a second `--game` get their own messages, and the latter is refused before anything is read.
 - A board's refusal names its first bad line, and comes ahead of a record that can't be read. A refusal's message has that line's number and its problem.
 - The words of the fixed sentences, such as "they can win" and "they're lost". The proofs cover which sentence is chosen, but take its words from the code.
 - Leaving zero is how to win: the advice agrees with perfect play in all 65,536 positions of a 4 by 4 grid.
 
-The tests also compare each part with a plain version, and the whole on ten million mats, with and without ten thousand moves, and with thousands of undos. slow/every_divisor.stet tries all 4,294,967,295 divisors on the built code.
+The tests also compare each part with a plain version, and the whole on ten million mats, with and without ten thousand moves, and with thousands of undos. slow/every_divisor.stet tries all 4,294,967,295 divisors on the built code, and slow/larger_boards.py times 300 million mats.
