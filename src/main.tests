@@ -32,6 +32,23 @@ test "a board can come from standard input, with any line endings" with scenario
   })
 }
 
+test "a mat may be at the far wall, however the board is laid out" with scenarios {
+  input = "\u{feff}# the far wall\r\n4294967295\t04294967295\r\n\r\n0 7 # on the edge\r\n65536 3"
+  stdout = """
+    The position is worth 2628556708.
+    Bet them the next round, look unsure, and turn these four:
+      row 4294967295, column 4294967295: turn it face down
+      row 4294967295, column 6688512: turn it face up
+      row 0, column 4294967295: turn it face up
+      row 0, column 6688512: turn it face up
+    That leaves them a position worth 0. Try not to smile.
+
+    """
+  with_tool(() => {
+    expect run_command("", input: input) == CommandResult { stdout }
+  })
+}
+
 test "a position worth zero is lost, and no move is offered" with scenarios {
   stdout = """
     The position is worth 0.
@@ -61,6 +78,9 @@ test "a search that reaches its limit says so, and doesn't call the position los
   with_tool(() => {
     expect run_command("board --limit 3") == CommandResult { exit_code: 1, stdout }
     expect run_command("board --limit 4") == run_command("board")
+
+    write_file("board", opening)
+    expect run_command("--limit 3 board") == CommandResult { exit_code: 1, stdout }
   })
 }
 
@@ -80,6 +100,8 @@ test "a board that can't be read gets no answer" with scenarios {
     expect run_command("", input: "1 4294967296\n")
       == refusal("line 1: a row or a column has to be a whole number from 0 to 4294967295")
     expect run_command("", input: "1 1\n1 1\n") == refusal("line 2: that mat is already listed")
+    expect run_command("", input: "3 5\n5 3\n03  5\n3\n")
+      == refusal("line 3: that mat is already listed")
   })
 }
 
@@ -87,6 +109,8 @@ test "a comment doesn't swallow the lines after it when they end with CR alone" 
   with_tool(() => {
     expect run_command("", input: "# my board\r4 4\r1 2\r")
       == refusal("line 1: a line has to end with LF or CR LF, and not with CR alone")
+    expect run_game(opening, "# Friday\rme 4 4 3 3\r")
+      == refusal("record line 1: a line has to end with LF or CR LF, and not with CR alone")
   })
 }
 
@@ -225,6 +249,26 @@ test "missed wins come first, in order" with scenarios {
   })
 }
 
+test "a corner that's still face up after some moves is to be turned face down" with scenarios {
+  stdout = """
+    Line 1: you missed a win.
+    Line 2: they missed a win.
+    The position is worth 1.
+    Bet them the next round, look unsure, and turn these four:
+      row 2, column 2: turn it face down
+      row 2, column 1: turn it face up
+      row 0, column 2: turn it face up
+      row 0, column 1: turn it face down
+    That leaves them a position worth 0. Try not to smile.
+    For the record: me 2 2 0 1
+
+    """
+  with_tool(() => {
+    expect run_game("1 1\n3 4\n1 4\n2 2\n", "me 1 1 0 0\nthem 3 4 1 1\n")
+      == CommandResult { stdout }
+  })
+}
+
 test "once a move has been made, I can't offer to let them go first" with scenarios {
   stdout = """
     Line 1: you missed a win.
@@ -254,6 +298,18 @@ test "on their turn, I'm told whether they can win, are lost or can't move" with
   })
 }
 
+test "on their turn, my missed win is listed, and the limit plays no part" with scenarios {
+  stdout = """
+    Line 1: you missed a win.
+    The position is worth 2.
+    It's their turn, and they can win. Keep them talking.
+
+    """
+  with_tool(() => {
+    expect run_game(opening, "me 4 4 0 0\n", "--limit 1") == CommandResult { stdout }
+  })
+}
+
 test "a foul is all that's printed" with scenarios {
   with_tool(() => {
     expect run_game(opening, "# Friday\nme 4 4 3 3\n\nthem 1 4 3 1\nme 2 2 2 1\n")
@@ -279,6 +335,8 @@ test "a bad board is reported before a bad record, and both before a foul" with 
     bad_board = refusal("line 2: that mat is already listed")
     expect run_game("1 1\n1 1\n", moves) == bad_board
     expect run_command("--game missing board") == bad_board
+    expect run_game("4 4\n1 4294967296\n", "undo\n")
+      == refusal("line 2: a row or a column has to be a whole number from 0 to 4294967295")
   })
 }
 
