@@ -15,6 +15,7 @@ import ./fingerprints {
 }
 import ./listing { face_up_in }
 import ./repeats { Finder, Sieve, has_new_repeats }
+import ./survey/jobs { JobCounter, Jobs }
 import ./tally { Tally }
 
 // A survey only vouches for a good board, in a file that stays as it is. Any other has to be read
@@ -189,29 +190,6 @@ pub fn Survey.has(self, mat: Mat) -> Bool {
   false
 }
 
-// Each core keeps its buffers, and takes numbered turns until the work is done.
-type TurnCounter { taken: Size = 0 }
-
-fn TurnCounter.next(edit self) -> Size {
-  turn = @taken
-  @taken += 1
-  turn
-}
-
-locked port Turns = TurnCounter { next }
-
-fn workers() -> List<Int> { List.filled_by(cores.count(), i => i) }
-
-const blocks_per_turn = 4
-
-// A proof doesn't know what the counter gives each core, so this is checked on every run.
-fn check_turns(taken: [Int], count: Size) {
-  claim is_permutation(taken, range_list(0, count))
-
-  sorted = taken.sorted()
-  if sorted != List.filled_by(count, i => i) { panic("each turn is taken exactly once") }
-}
-
 // Returns the worth and the fingerprints of the whole file.
 fn Source.read_all(self) -> (u32, List<Shard>) {
   claim every contents: List<u8> {
@@ -261,7 +239,7 @@ fn Source.read_all(self) -> (u32, List<Shard>) {
     shards.push(take share.shard)
   }
 
-  check_turns(blocks, @layout.block_count())
+  jobs.check_each_done_once(blocks, @layout.block_count())
   prove every contents: List<u8> {
     if @fits(contents) {
       listing.is_good_text(listing.without_mark(contents))
@@ -291,8 +269,12 @@ fn Source.read_shares(self) -> List<Share> {
 
   // A core can collect more mats than this, but it has to make room for them.
   likely_most = min(@layout.file_size / 8 / cores.count(), 1 << 24)
-  with Turns = TurnCounter {} { return cores.map(workers(), _ => @read_share(likely_most)) }
+  with Jobs = JobCounter {} {
+    return cores.map(jobs.workers(), _ => @read_share(likely_most))
+  }
 }
+
+const blocks_per_job = 4
 
 fn Source.read_share(self, likely_most: Size) -> Share {
   claim every contents: List<u8> {
@@ -310,12 +292,12 @@ fn Source.read_share(self, likely_most: Size) -> Share {
       }
     }
 
-    first = Turns.next() * blocks_per_turn
+    first = Jobs.next() * blocks_per_job
     if first >= block_count {
       return Share { blocks, worth: tally.worth(), shard: collector.finish() }
     }
 
-    for block in first..min(first + blocks_per_turn, block_count) {
+    for block in first..min(first + blocks_per_job, block_count) {
       invariant collector.is_ready(@key)
       invariant every contents: List<u8> {
         if @fits(contents) {
@@ -370,7 +352,7 @@ fn Source.check_buckets(self, shards: [Shard]) {
   }
 
   findings = @check_shares(shards).flatten()
-  check_turns(findings.map(finding => Int(finding.bucket)), fingerprints.bucket_count)
+  jobs.check_each_done_once(findings.map(finding => Int(finding.bucket)), fingerprints.bucket_count)
   @check_suspects(findings.flat_map(finding => finding.suspects))
   prove every contents: List<u8> {
     if @is_indexed_by(shards, contents) { listing.has_no_repeat(face_up_in(contents)) }
@@ -389,7 +371,7 @@ fn Source.check_shares(self, shards: [Shard]) -> List<List<Finding>> {
     }
   }
 
-  with Turns = TurnCounter {} { return cores.map(workers(), _ => @check_share(shards)) }
+  with Jobs = JobCounter {} { return cores.map(jobs.workers(), _ => @check_share(shards)) }
 }
 
 // Returns a finding for each bucket that this core took.
@@ -401,7 +383,7 @@ fn Source.check_share(self, shards: [Shard]) -> List<Finding> {
   }
 
   var finder = Finder.new(), reader = BlockReader.new(), findings = List<Finding>()
-  while u8.of(Turns.next()) is some(bucket) {
+  while u8.of(Jobs.next()) is some(bucket) {
     findings.push(@check_bucket(edit finder, edit reader, shards, bucket))
   }
 

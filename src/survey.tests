@@ -99,7 +99,7 @@ test "mats aren't looked up in a file that has grown or gone bad since the surve
   expect survey.among(Set.of([Mat { row: 4, column: 4 }])) fails Declined.changed
 }
 
-test "cores that take turns in any order, on a disk that may fail, never give a wrong answer" {
+test "cores that take jobs in any order, on a disk that may fail, never give a wrong answer" {
   text = samples.scattered_lines(40)
   file = open(text)
   expected = (plain_board(file) else panic("the board is good")).summary()
