@@ -3,7 +3,8 @@ import ./board { Board, Mat, Summary }
 import ./edits { Edits }
 import ./listing { face_up_in }
 import ./search { Limit, Move, Verdict }
-import ./survey { Declined, Survey }
+import ./survey { Survey }
+import ./survey/source { Declined }
 
 pub type Answer {
   pub readonly summary: Summary,

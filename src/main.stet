@@ -17,7 +17,8 @@ import ./patter
 import ./record { BadEntry, Step, is_first_bad_line, is_record, lines_of, steps_in }
 import ./search { Limit }
 import ./start { Start }
-import ./survey { Declined, Survey }
+import ./survey { Survey }
+import ./survey/source { Declined }
 import ./version { Version }
 
 // Finds a winning move in the game of turning beer mats. FILE lists the face-up mats, as one

@@ -6,7 +6,9 @@ part proofs/survey, proofs/copies
 
 import cores
 import io
-import ./blocks { BlockReader, BlockSize, Layout, blocks_make_up_file }
+import ./blocks {
+  BlockReader, BlockSize, Layout, block_is_in_file, block_mats, blocks_make_up_file, next_block,
+}
 import ./board { Mat, Problem, Summary, worth_of }
 import ./edits { Edits, without }
 import ./fingerprints {
@@ -16,16 +18,11 @@ import ./fingerprints {
 import ./listing { face_up_in }
 import ./repeats { Finder, Sieve, has_new_repeats }
 import ./survey/jobs { JobCounter, Jobs }
+import ./survey/source { Declined, Source }
 import ./tally { Tally }
-
-// A survey only vouches for a good board, in a file that stays as it is. Any other has to be read
-// line by line, which is also what finds its first mistake.
-pub type Declined = empty | bad_line | repeated | crowded | changed
 
 // Larger blocks are a little quicker to read once, but slower to read again.
 pub const default_block_size = 64 << 10
-
-type Source { file: read io.File, stat: io.Stat, layout: Layout, key: Key }
 
 pub type Survey { source: Source, pub readonly worth: u32, shards: List<Shard> }
 
@@ -54,8 +51,8 @@ pub fn Survey.of(file: io.File, key: Key, block_size: BlockSize = default_block_
   source = Source { file, stat, layout: Layout { file_size: file.size(), block_size }, key }
   if source.layout.file_size == 0 { fail Declined.empty }
 
-  (worth, shards) = source.read_all()
-  source.check_buckets(shards)
+  (worth, shards) = read_all(source)
+  check_buckets(source, shards)
   Survey { source, worth, shards }
 }
 
@@ -86,7 +83,7 @@ fn Survey.first_mat(self, wanted: Wanted, edits: Edits) -> Mat? {
   }
 
   proof filter_all(edits.added, mat => not Set<Mat>().has(mat))
-  @source.first_mat(wanted, edits.struck) else first_in(edits.added, wanted, Set())
+  first_in_file(@source, wanted, edits.struck) else first_in(edits.added, wanted, Set())
 }
 
 // Returns those of these mats that are listed. It reads the whole file again, on all cores, which
@@ -103,46 +100,52 @@ pub fn Survey.among(self, mats: Set<Mat>) -> Set<Mat> {
   if mats.is_empty() { return Set() }
 
   prints = mats.keys().map(mat => print_of(@source.key.hash(mat)))
-  Set.of(@source.sift(Sieve.of(prints)).filter(mat => mats.has(mat)))
+  Set.of(sift(@source, Sieve.of(prints)).filter(mat => mats.has(mat)))
 }
 
 // Reads the whole file again, and returns the mats whose prints pass the sieve.
-fn Source.sift(self, sieve: Sieve) -> List<Mat> {
+fn sift(source: Source, sieve: Sieve) -> List<Mat> {
   claim every contents: List<u8> {
-    if succeeds and @fits(contents) { result == sifted(face_up_in(contents), @key, sieve) }
+    if succeeds and source.fits(contents) {
+      result == sifted(face_up_in(contents), source.key, sieve)
+    }
   }
 
-  finds = @sift_blocks(List.filled_by(@layout.block_count(), block => block), sieve)
+  finds = sift_blocks(source, List.filled_by(source.layout.block_count(), block => block), sieve)
   found = finds.flatten()
   prove every contents: List<u8> {
-    if @fits(contents) { found == sifted(face_up_in(contents), @key, sieve) }
+    if source.fits(contents) { found == sifted(face_up_in(contents), source.key, sieve) }
   } by {
-    finds_join(@key, @layout, contents, finds, sieve)
-    blocks_make_up_file(@layout, contents)
+    finds_join(source.key, source.layout, contents, finds, sieve)
+    blocks_make_up_file(source.layout, contents)
   }
 
   found
 }
 
-fn Source.sift_blocks(self, blocks: [Int], sieve: Sieve) -> List<List<Mat>> {
+fn sift_blocks(source: Source, blocks: [Int], sieve: Sieve) -> List<List<Mat>> {
   claim if succeeds { result.size == blocks.size }
   claim every contents: List<u8> {
-    if succeeds and @fits(contents) {
-      every i, found in result { are_sifted(found, @key, @layout, contents, blocks[i], sieve) }
+    if succeeds and source.fits(contents) {
+      every i, found in result {
+        are_sifted(found, source.key, source.layout, contents, blocks[i], sieve)
+      }
     }
   }
 
-  cores.map(blocks, block => @sift_block(block, sieve))
+  cores.map(blocks, block => sift_block(source, block, sieve))
 }
 
-fn Source.sift_block(self, block: Int, sieve: Sieve) -> List<Mat> {
+fn sift_block(source: Source, block: Int, sieve: Sieve) -> List<Mat> {
   claim every contents: List<u8> {
-    if succeeds and @fits(contents) { are_sifted(result, @key, @layout, contents, block, sieve) }
+    if succeeds and source.fits(contents) {
+      are_sifted(result, source.key, source.layout, contents, block, sieve)
+    }
   }
 
   var reader = BlockReader.new()
-  @load_again(edit reader, block)
-  sift_mats(reader.coordinates(), @key, sieve)
+  source.load_again(edit reader, block)
+  sift_mats(reader.coordinates(), source.key, sieve)
 }
 
 fn sift_mats(coordinates: [u32], key: Key, sieve: Sieve) -> List<Mat> {
@@ -191,29 +194,29 @@ pub fn Survey.has(self, mat: Mat) -> Bool {
 }
 
 // Returns the worth and the fingerprints of the whole file.
-fn Source.read_all(self) -> (u32, List<Shard>) {
+fn read_all(source: Source) -> (u32, List<Shard>) {
   claim every contents: List<u8> {
-    if succeeds and @fits(contents) {
+    if succeeds and source.fits(contents) {
       listing.is_good_text(listing.without_mark(contents))
         and result.0 == worth_of(face_up_in(contents))
-        and is_indexed(@key, @layout, contents, entries_of(result.1))
+        and is_indexed(source.key, source.layout, contents, entries_of(result.1))
     }
   }
 
   var blocks = List<Int>(), worth: u32 = 0, shards = List<Shard>()
-  for share in take @read_shares() {
+  for share in take read_shares(source) {
     invariant every contents: List<u8> {
-      if @fits(contents) {
-        adds_up(@key, @layout, contents, blocks, worth, entries_of(shards))
+      if source.fits(contents) {
+        adds_up(source.key, source.layout, contents, blocks, worth, entries_of(shards))
       }
     }
 
     prove entries_of(shards + [share.shard]) == entries_of(shards) + share.shard.entries()
     prove every contents: List<u8> {
-      if @fits(contents) {
+      if source.fits(contents) {
         adds_up(
-          @key,
-          @layout,
+          source.key,
+          source.layout,
           contents,
           blocks + share.blocks,
           worth ^ share.worth,
@@ -222,8 +225,8 @@ fn Source.read_all(self) -> (u32, List<Shard>) {
       }
     } by {
       shares_join(
-        @key,
-        @layout,
+        source.key,
+        source.layout,
         contents,
         blocks,
         worth,
@@ -239,15 +242,15 @@ fn Source.read_all(self) -> (u32, List<Shard>) {
     shards.push(take share.shard)
   }
 
-  jobs.check_each_done_once(blocks, @layout.block_count())
+  jobs.check_each_done_once(blocks, source.layout.block_count())
   prove every contents: List<u8> {
-    if @fits(contents) {
+    if source.fits(contents) {
       listing.is_good_text(listing.without_mark(contents))
         and worth == worth_of(face_up_in(contents))
-        and is_indexed(@key, @layout, contents, entries_of(shards))
+        and is_indexed(source.key, source.layout, contents, entries_of(shards))
     }
   } by {
-    shares_cover_file(@key, @layout, contents, blocks, worth, entries_of(shards))
+    shares_cover_file(source.key, source.layout, contents, blocks, worth, entries_of(shards))
   }
 
   (worth, shards)
@@ -260,35 +263,37 @@ spec fn Share.is_of(self, key: Key, layout: Layout, contents: [u8]) -> Bool {
   adds_up(key, layout, contents, @blocks, @worth, @shard.entries())
 }
 
-fn Source.read_shares(self) -> List<Share> {
+fn read_shares(source: Source) -> List<Share> {
   claim every contents: List<u8> {
-    if succeeds and @fits(contents) {
-      every share in result { share.is_of(@key, @layout, contents) }
+    if succeeds and source.fits(contents) {
+      every share in result { share.is_of(source.key, source.layout, contents) }
     }
   }
 
   // A core can collect more mats than this, but it has to make room for them.
-  likely_most = min(@layout.file_size / 8 / cores.count(), 1 << 24)
+  likely_most = min(source.layout.file_size / 8 / cores.count(), 1 << 24)
   with Jobs = JobCounter {} {
-    return cores.map(jobs.workers(), _ => @read_share(likely_most))
+    return cores.map(jobs.workers(), _ => read_share(source, likely_most))
   }
 }
 
 const blocks_per_job = 4
 
-fn Source.read_share(self, likely_most: Size) -> Share {
+fn read_share(source: Source, likely_most: Size) -> Share {
   claim every contents: List<u8> {
-    if succeeds and @fits(contents) { result.is_of(@key, @layout, contents) }
+    if succeeds and source.fits(contents) { result.is_of(source.key, source.layout, contents) }
   }
 
-  var reader = BlockReader.new(), tally = Tally.new(), collector = Collector.new(@key, likely_most)
+  var reader = BlockReader.new()
+  var tally = Tally.new()
+  var collector = Collector.new(source.key, likely_most)
   var blocks = List<Int>()
-  block_count = @layout.block_count()
+  block_count = source.layout.block_count()
   loop {
-    invariant collector.is_ready(@key)
+    invariant collector.is_ready(source.key)
     invariant every contents: List<u8> {
-      if @fits(contents) {
-        adds_up(@key, @layout, contents, blocks, tally.total(), collector.entries())
+      if source.fits(contents) {
+        adds_up(source.key, source.layout, contents, blocks, tally.total(), collector.entries())
       }
     }
 
@@ -298,20 +303,21 @@ fn Source.read_share(self, likely_most: Size) -> Share {
     }
 
     for block in first..min(first + blocks_per_job, block_count) {
-      invariant collector.is_ready(@key)
+      invariant collector.is_ready(source.key)
       invariant every contents: List<u8> {
-        if @fits(contents) {
-          adds_up(@key, @layout, contents, blocks, tally.total(), collector.entries())
+        if source.fits(contents) {
+          adds_up(source.key, source.layout, contents, blocks, tally.total(), collector.entries())
         }
       }
 
-      reader.read(@file, @layout, block) catch Problem(_) { fail Declined.bad_line }
-      spec (worth, entries) = (worth_of(reader.mats()), entries_for(@key, block, reader.mats()))
+      reader.read(source.file, source.layout, block) catch Problem(_) { fail Declined.bad_line }
+      spec (worth, entries) =
+        (worth_of(reader.mats()), entries_for(source.key, block, reader.mats()))
       prove every contents: List<u8> {
-        if @fits(contents) {
+        if source.fits(contents) {
           adds_up(
-            @key,
-            @layout,
+            source.key,
+            source.layout,
             contents,
             blocks + [block],
             tally.total() ^ worth,
@@ -319,11 +325,11 @@ fn Source.read_share(self, likely_most: Size) -> Share {
           )
         }
       } by {
-        prove @layout.mats_in(contents, [block]) == reader.mats()
-        prove entries_in(@key, @layout, contents, [block]) == entries
+        prove source.layout.mats_in(contents, [block]) == reader.mats()
+        prove entries_in(source.key, source.layout, contents, [block]) == entries
         shares_join(
-          @key,
-          @layout,
+          source.key,
+          source.layout,
           contents,
           blocks,
           tally.total(),
@@ -341,50 +347,54 @@ fn Source.read_share(self, likely_most: Size) -> Share {
   }
 }
 
-spec fn Source.is_indexed_by(self, shards: [Shard], contents: [u8]) -> Bool {
-  @fits(contents) and is_indexed(@key, @layout, contents, entries_of(shards))
+spec fn is_indexed_by(source: Source, shards: [Shard], contents: [u8]) -> Bool {
+  source.fits(contents) and is_indexed(source.key, source.layout, contents, entries_of(shards))
 }
 
 // Fails if a mat is repeated.
-fn Source.check_buckets(self, shards: [Shard]) {
+fn check_buckets(source: Source, shards: [Shard]) {
   claim every contents: List<u8> {
-    if succeeds and @is_indexed_by(shards, contents) { listing.has_no_repeat(face_up_in(contents)) }
+    if succeeds and is_indexed_by(source, shards, contents) {
+      listing.has_no_repeat(face_up_in(contents))
+    }
   }
 
-  findings = @check_shares(shards).flatten()
+  findings = check_shares(source, shards).flatten()
   jobs.check_each_done_once(findings.map(finding => Int(finding.bucket)), fingerprints.bucket_count)
-  @check_suspects(findings.flat_map(finding => finding.suspects))
+  check_suspects(source, findings.flat_map(finding => finding.suspects))
   prove every contents: List<u8> {
-    if @is_indexed_by(shards, contents) { listing.has_no_repeat(face_up_in(contents)) }
+    if is_indexed_by(source, shards, contents) { listing.has_no_repeat(face_up_in(contents)) }
   } by {
-    findings_cover_mats(@key, face_up_in(contents), findings)
+    findings_cover_mats(source.key, face_up_in(contents), findings)
   }
 }
 
 // No mat in this bucket is repeated, unless its print is one of the suspects.
 type Finding { bucket: u8, suspects: List<u32> }
 
-fn Source.check_shares(self, shards: [Shard]) -> List<List<Finding>> {
+fn check_shares(source: Source, shards: [Shard]) -> List<List<Finding>> {
   claim every contents: List<u8> {
-    if succeeds and @is_indexed_by(shards, contents) {
-      every findings in result { are_true(findings, @key, face_up_in(contents)) }
+    if succeeds and is_indexed_by(source, shards, contents) {
+      every findings in result { are_true(findings, source.key, face_up_in(contents)) }
     }
   }
 
-  with Jobs = JobCounter {} { return cores.map(jobs.workers(), _ => @check_share(shards)) }
+  with Jobs = JobCounter {} {
+    return cores.map(jobs.workers(), _ => check_share(source, shards))
+  }
 }
 
 // Returns a finding for each bucket that this core took.
-fn Source.check_share(self, shards: [Shard]) -> List<Finding> {
+fn check_share(source: Source, shards: [Shard]) -> List<Finding> {
   claim every contents: List<u8> {
-    if succeeds and @is_indexed_by(shards, contents) {
-      are_true(result, @key, face_up_in(contents))
+    if succeeds and is_indexed_by(source, shards, contents) {
+      are_true(result, source.key, face_up_in(contents))
     }
   }
 
   var finder = Finder.new(), reader = BlockReader.new(), findings = List<Finding>()
   while u8.of(Jobs.next()) is some(bucket) {
-    findings.push(@check_bucket(edit finder, edit reader, shards, bucket))
+    findings.push(check_bucket(source, edit finder, edit reader, shards, bucket))
   }
 
   findings
@@ -396,15 +406,17 @@ fn Source.check_share(self, shards: [Shard]) -> List<Finding> {
 const max_prints_to_scan = 400_000
 const max_lookups = 40
 
-fn Source.check_bucket(
-  self,
+fn check_bucket(
+  source: Source,
   edit finder: Finder,
   edit reader: BlockReader,
   shards: [Shard],
   bucket: u8,
 ) -> Finding {
   claim every contents: List<u8> {
-    if succeeds and @is_indexed_by(shards, contents) { result.is_true(@key, face_up_in(contents)) }
+    if succeeds and is_indexed_by(source, shards, contents) {
+      result.is_true(source.key, face_up_in(contents))
+    }
   }
 
   runs = fingerprints.runs_of(shards, bucket)
@@ -415,34 +427,43 @@ fn Source.check_bucket(
   lookups = if is_quick { prints.size } else { min(prints.size, 1) }
   for i, print in prints[..lookups] {
     invariant every contents: List<u8> {
-      if @is_indexed_by(shards, contents) {
-        prints_are_clear(@key, face_up_in(contents), bucket, prints[..i])
+      if is_indexed_by(source, shards, contents) {
+        prints_are_clear(source.key, face_up_in(contents), bucket, prints[..i])
       }
     }
 
-    @check_hash(edit reader, shards, hash_with(bucket, print))
+    check_hash(source, edit reader, shards, hash_with(bucket, print))
   }
 
   finding = Finding { bucket, suspects: copy prints[lookups..] }
   prove every contents: List<u8> {
-    if @is_indexed_by(shards, contents) { finding.is_true(@key, face_up_in(contents)) }
+    if is_indexed_by(source, shards, contents) { finding.is_true(source.key, face_up_in(contents)) }
   } by {
-    repeats_cover_bucket(@key, @layout, contents, entries_of(shards), prints[..lookups], finding)
+    repeats_cover_bucket(
+      source.key,
+      source.layout,
+      contents,
+      entries_of(shards),
+      prints[..lookups],
+      finding,
+    )
   }
 
   finding
 }
 
 // Fails if a mat with one of these prints is repeated.
-fn Source.check_suspects(self, suspects: [u32]) {
+fn check_suspects(source: Source, suspects: [u32]) {
   claim every contents: List<u8> {
-    if succeeds and @fits(contents) { suspects_are_clear(@key, face_up_in(contents), suspects) }
+    if succeeds and source.fits(contents) {
+      suspects_are_clear(source.key, face_up_in(contents), suspects)
+    }
   }
 
   if suspects.is_empty() { return }
 
   sieve = Sieve.of(suspects)
-  mats = @sift(sieve)
+  mats = sift(source, sieve)
   var seen = Set<Mat>()
   for i, mat in mats {
     invariant every other: Mat { mats[..i].count_of(other) <= Int(seen.has(other)) }
@@ -451,10 +472,10 @@ fn Source.check_suspects(self, suspects: [u32]) {
   }
 }
 
-fn Source.check_hash(self, edit reader: BlockReader, shards: [Shard], hash: Hash) {
+fn check_hash(source: Source, edit reader: BlockReader, shards: [Shard], hash: Hash) {
   claim every contents: List<u8> {
-    if succeeds and @is_indexed_by(shards, contents) {
-      hash_is_clear(@key, face_up_in(contents), hash)
+    if succeeds and is_indexed_by(source, shards, contents) {
+      hash_is_clear(source.key, face_up_in(contents), hash)
     }
   }
 
@@ -462,26 +483,28 @@ fn Source.check_hash(self, edit reader: BlockReader, shards: [Shard], hash: Hash
   spec var read_so_far: List<Mat> = []
   blocks = fingerprints.blocks_with(shards, hash)
   for i, block in blocks {
-    invariant were_seen_once(@key, read_so_far, hash, seen)
+    invariant were_seen_once(source.key, read_so_far, hash, seen)
     invariant every contents: List<u8> {
-      if @fits(contents) { read_so_far == @layout.mats_in(contents, blocks[..i]) }
+      if source.fits(contents) { read_so_far == source.layout.mats_in(contents, blocks[..i]) }
     }
 
-    mats = @read_again(edit reader, block)
+    mats = source.read_again(edit reader, block)
     for j, mat in mats {
-      invariant were_seen_once(@key, read_so_far + mats[..j], hash, seen)
+      invariant were_seen_once(source.key, read_so_far + mats[..j], hash, seen)
 
-      proof unfold hash_of(@key, mat)
-      if @key.hash(mat) == hash and not seen.add(mat) { fail Declined.repeated }
+      proof unfold hash_of(source.key, mat)
+      if source.key.hash(mat) == hash and not seen.add(mat) { fail Declined.repeated }
     }
 
     spec read_so_far = read_so_far + mats
   }
 
   prove every contents: List<u8> {
-    if @is_indexed_by(shards, contents) { hash_is_clear(@key, face_up_in(contents), hash) }
+    if is_indexed_by(source, shards, contents) {
+      hash_is_clear(source.key, face_up_in(contents), hash)
+    }
   } by {
-    owners_clear_hash(@key, @layout, contents, entries_of(shards), blocks, hash, seen)
+    owners_clear_hash(source.key, source.layout, contents, entries_of(shards), blocks, hash, seen)
   }
 }
 
@@ -501,38 +524,40 @@ fn Wanted.accepts(self, mat: Mat) -> Bool {
   }
 }
 
-fn Source.first_mat(self, wanted: Wanted, struck: Set<Mat>) -> Mat? {
+fn first_in_file(source: Source, wanted: Wanted, struck: Set<Mat>) -> Mat? {
   claim if succeeds and result is some(mat) { is_wanted(mat, wanted) }
   claim every contents: List<u8> {
-    if succeeds and @fits(contents) {
+    if succeeds and source.fits(contents) {
       is_first(result, without(face_up_in(contents), struck), wanted)
     }
   }
 
   // It's nearly always in the first block, so the batches start with that alone, and then double.
   var done: Size = 0
-  while done < @layout.block_count() {
+  while done < source.layout.block_count() {
     invariant every contents: List<u8> {
-      if @fits(contents) { none_before(@layout, contents, done, wanted, struck) }
+      if source.fits(contents) { none_before(source.layout, contents, done, wanted, struck) }
     }
 
-    batch = List.filled_by(min(done + 1, @layout.block_count() - done), i => done + i)
-    finds = @first_in_blocks(batch, wanted, struck)
+    batch = List.filled_by(min(done + 1, source.layout.block_count() - done), i => done + i)
+    finds = first_in_blocks(source, batch, wanted, struck)
     for i, found in finds {
       invariant every contents: List<u8> {
-        if @fits(contents) { none_before(@layout, contents, done + i, wanted, struck) }
+        if source.fits(contents) {
+          none_before(source.layout, contents, done + i, wanted, struck)
+        }
       }
 
       prove every contents: List<u8> {
-        if @fits(contents) {
+        if source.fits(contents) {
           if found is none {
-            none_before(@layout, contents, done + i + 1, wanted, struck)
+            none_before(source.layout, contents, done + i + 1, wanted, struck)
           } else {
             is_first(found, without(face_up_in(contents), struck), wanted)
           }
         }
       } by {
-        first_in_next_block(@layout, contents, done + i, found, wanted, struck)
+        first_in_next_block(source.layout, contents, done + i, found, wanted, struck)
       }
 
       if found is not none { return found }
@@ -542,17 +567,18 @@ fn Source.first_mat(self, wanted: Wanted, struck: Set<Mat>) -> Mat? {
   }
 
   prove every contents: List<u8> {
-    if @fits(contents) {
-      face_up_in(contents) == @layout.mats_in(contents, range_list(0, @layout.block_count()))
+    if source.fits(contents) {
+      face_up_in(contents)
+        == source.layout.mats_in(contents, range_list(0, source.layout.block_count()))
     }
   } by {
-    blocks_make_up_file(@layout, contents)
+    blocks_make_up_file(source.layout, contents)
   }
 
   none
 }
 
-fn Source.first_in_blocks(self, blocks: [Int], wanted: Wanted, struck: Set<Mat>) -> List<Mat?> {
+fn first_in_blocks(source: Source, blocks: [Int], wanted: Wanted, struck: Set<Mat>) -> List<Mat?> {
   claim if succeeds { result.size == blocks.size }
   claim if succeeds {
     every found in result {
@@ -561,26 +587,26 @@ fn Source.first_in_blocks(self, blocks: [Int], wanted: Wanted, struck: Set<Mat>)
   }
 
   claim every contents: List<u8> {
-    if succeeds and @fits(contents) {
+    if succeeds and source.fits(contents) {
       every i, found in result {
-        is_first(found, without(block_mats(@layout, contents, blocks[i]), struck), wanted)
+        is_first(found, without(block_mats(source.layout, contents, blocks[i]), struck), wanted)
       }
     }
   }
 
-  cores.map(blocks, block => @first_in_block(block, wanted, struck))
+  cores.map(blocks, block => first_in_block(source, block, wanted, struck))
 }
 
-fn Source.first_in_block(self, block: Int, wanted: Wanted, struck: Set<Mat>) -> Mat? {
+fn first_in_block(source: Source, block: Int, wanted: Wanted, struck: Set<Mat>) -> Mat? {
   claim if succeeds and result is some(mat) { is_wanted(mat, wanted) }
   claim every contents: List<u8> {
-    if succeeds and @fits(contents) {
-      is_first(result, without(block_mats(@layout, contents, block), struck), wanted)
+    if succeeds and source.fits(contents) {
+      is_first(result, without(block_mats(source.layout, contents, block), struck), wanted)
     }
   }
 
   var reader = BlockReader.new()
-  first_in(@read_again(edit reader, block), wanted, struck)
+  first_in(source.read_again(edit reader, block), wanted, struck)
 }
 
 fn first_in(mats: [Mat], wanted: Wanted, struck: Set<Mat>) -> Mat? {
@@ -592,24 +618,4 @@ fn first_in(mats: [Mat], wanted: Wanted, struck: Set<Mat>) -> Mat? {
   }
 
   none
-}
-
-fn Source.read_again(self, edit reader: BlockReader, block: Int) -> List<Mat> {
-  claim if succeeds { 0 <= block < @layout.block_count() }
-  claim every contents: List<u8> {
-    if succeeds and @fits(contents) { result == block_mats(@layout, contents, block) }
-  }
-
-  @load_again(edit reader, block)
-  board.mats_of(reader.coordinates())
-}
-
-fn Source.load_again(self, edit reader: BlockReader, block: Int) {
-  claim if succeeds { 0 <= block < @layout.block_count() }
-  claim every contents: List<u8> {
-    if succeeds and @fits(contents) { reader.mats() == block_mats(@layout, contents, block) }
-  }
-
-  reader.read(@file, @layout, block) catch Problem(_) { fail Declined.changed }
-  if @file.stat() != @stat { fail Declined.changed }
 }

@@ -58,6 +58,10 @@ pub spec fn Layout.text_of(self, contents: [u8], block: Int) -> [u8] {
   piece(contents, @cut(contents, block), @cut(contents, block + 1))
 }
 
+pub spec fn block_mats(layout: Layout, contents: [u8], block: Int) -> [Mat] {
+  listing.mats_in(layout.text_of(contents, block))
+}
+
 // The mats in some blocks, one block after another.
 pub spec fn Layout.mats_in(self, contents: [u8], blocks: [Int]) -> [Mat] {
   blocks.flat_map(block => listing.mats_in(@text_of(contents, block)))
@@ -90,4 +94,26 @@ pub proof fn blocks_make_up_file(layout: Layout, contents: [u8]) {
     == every block in 0..layout.block_count() { is_good_text(layout.text_of(contents, block)) }
 
   first_blocks_join(layout, contents, layout.block_count())
+}
+
+pub proof fn next_block(layout: Layout, contents: [u8], block: Int) {
+  require contents.size == layout.file_size, 0 <= block < layout.block_count()
+
+  spec done = layout.mats_in(contents, range_list(0, block + 1))
+  claim done == layout.mats_in(contents, range_list(0, block)) + block_mats(layout, contents, block)
+  claim done.is_prefix_of(listing.face_up_in(contents))
+
+  blocks_make_up_file(layout, contents)
+  rest = range_list(block + 1, layout.block_count())
+  prove range_list(0, block + 1) == range_list(0, block) + [block]
+  prove range_list(0, layout.block_count()) == range_list(0, block + 1) + rest
+  prove listing.face_up_in(contents) == done + layout.mats_in(contents, rest)
+}
+
+pub proof fn block_is_in_file(layout: Layout, contents: [u8], block: Int, mat: Mat) {
+  require contents.size == layout.file_size, 0 <= block < layout.block_count()
+  require block_mats(layout, contents, block).has(mat)
+  claim listing.face_up_in(contents).has(mat)
+
+  next_block(layout, contents, block)
 }

@@ -1,12 +1,6 @@
 // The cores' shares add up to the whole file, whichever blocks each one took.
 part of survey
 
-spec fn Source.fits(self, contents: [u8]) -> Bool { @layout.fits(@file, contents) }
-
-spec fn block_mats(layout: Layout, contents: [u8], block: Int) -> [Mat] {
-  listing.mats_in(layout.text_of(contents, block))
-}
-
 spec fn entries_in(key: Key, layout: Layout, contents: [u8], blocks: [Int]) -> List<Entry> {
   blocks.flat_map(block => entries_for(key, block, block_mats(layout, contents, block)))
 }
@@ -149,28 +143,6 @@ proof fn block_has_entries(key: Key, layout: Layout, contents: [u8], blocks: [In
   claim every mat in block_mats(layout, contents, block) {
     entries_in(key, layout, contents, blocks).has(Entry { block, hash: hash_of(key, mat) })
   }
-}
-
-proof fn next_block(layout: Layout, contents: [u8], block: Int) {
-  require contents.size == layout.file_size, 0 <= block < layout.block_count()
-
-  spec done = layout.mats_in(contents, range_list(0, block + 1))
-  claim done == layout.mats_in(contents, range_list(0, block)) + block_mats(layout, contents, block)
-  claim done.is_prefix_of(face_up_in(contents))
-
-  blocks_make_up_file(layout, contents)
-  rest = range_list(block + 1, layout.block_count())
-  prove range_list(0, block + 1) == range_list(0, block) + [block]
-  prove range_list(0, layout.block_count()) == range_list(0, block + 1) + rest
-  prove face_up_in(contents) == done + layout.mats_in(contents, rest)
-}
-
-proof fn block_is_in_file(layout: Layout, contents: [u8], block: Int, mat: Mat) {
-  require contents.size == layout.file_size, 0 <= block < layout.block_count()
-  require block_mats(layout, contents, block).has(mat)
-  claim face_up_in(contents).has(mat)
-
-  next_block(layout, contents, block)
 }
 
 spec fn is_wanted(mat: Mat, wanted: Wanted) -> Bool {
