@@ -145,72 +145,6 @@ proof fn block_has_entries(key: Key, layout: Layout, contents: [u8], blocks: [In
   }
 }
 
-spec fn is_wanted(mat: Mat, wanted: Wanted) -> Bool {
-  match wanted {
-    :suitable(position_worth) => board.suits(mat, position_worth)
-    :far_corner => mat.row > 0 and mat.column > 0
-  }
-}
-
-spec fn is_first(found: Mat?, mats: [Mat], wanted: Wanted) -> Bool {
-  opaque
-  if mats.find_where(mat => is_wanted(mat, wanted)) is some(at) {
-    found == mats[at]
-  } else {
-    found is none
-  }
-}
-
-proof fn first_is_next(mats: [Mat], at: Int, wanted: Wanted, struck: Set<Mat>) {
-  require 0 <= at < mats.size, is_first(none, without(mats[..at], struck), wanted)
-  claim if is_wanted(mats[at], wanted) and not struck.has(mats[at]) {
-    is_first(mats[at], without(mats, struck), wanted)
-  } else {
-    is_first(none, without(mats[..at + 1], struck), wanted)
-  }
-
-  (earlier, own) = (without(mats[..at], struck), without([mats[at]], struck))
-  prove without(mats, struck) == earlier + own + without(mats[at + 1..], struck)
-}
-
-spec fn none_before(
-  layout: Layout,
-  contents: [u8],
-  block: Int,
-  wanted: Wanted,
-  struck: Set<Mat>,
-) -> Bool {
-  is_first(none, without(layout.mats_in(contents, range_list(0, block)), struck), wanted)
-}
-
-proof fn first_in_next_block(
-  layout: Layout,
-  contents: [u8],
-  block: Int,
-  found: Mat?,
-  wanted: Wanted,
-  struck: Set<Mat>,
-) {
-  require contents.size == layout.file_size, 0 <= block < layout.block_count()
-
-  spec own = without(block_mats(layout, contents, block), struck)
-
-  require none_before(layout, contents, block, wanted, struck), is_first(found, own, wanted)
-
-  claim if found is none {
-    none_before(layout, contents, block + 1, wanted, struck)
-  } else {
-    is_first(found, without(face_up_in(contents), struck), wanted)
-  }
-
-  next_block(layout, contents, block)
-  earlier = without(layout.mats_in(contents, range_list(0, block)), struck)
-  done = layout.mats_in(contents, range_list(0, block + 1))
-  rest = face_up_in(contents)[done.size..]
-  prove without(done, struck) == earlier + own
-  prove without(face_up_in(contents), struck) == earlier + own + without(rest, struck)
-}
-
 spec fn sifted(mats: [Mat], key: Key, sieve: Sieve) -> [Mat] {
   mats.filter(mat => sieve.passes(print_of(hash_of(key, mat))))
 }
