@@ -19,6 +19,7 @@ import ./listing { face_up_in }
 import ./repeats { Finder, Sieve, has_new_repeats }
 import ./survey/hunt { Wanted, is_first, is_wanted }
 import ./survey/jobs { JobCounter, Jobs }
+import ./survey/sift { sift }
 import ./survey/source { Declined, Source }
 import ./tally { Tally }
 
@@ -102,63 +103,6 @@ pub fn Survey.among(self, mats: Set<Mat>) -> Set<Mat> {
 
   prints = mats.keys().map(mat => print_of(@source.key.hash(mat)))
   Set.of(sift(@source, Sieve.of(prints)).filter(mat => mats.has(mat)))
-}
-
-// Reads the whole file again, and returns the mats whose prints pass the sieve.
-fn sift(source: Source, sieve: Sieve) -> List<Mat> {
-  claim every contents: List<u8> {
-    if succeeds and source.fits(contents) {
-      result == sifted(face_up_in(contents), source.key, sieve)
-    }
-  }
-
-  finds = sift_blocks(source, List.filled_by(source.layout.block_count(), block => block), sieve)
-  found = finds.flatten()
-  prove every contents: List<u8> {
-    if source.fits(contents) { found == sifted(face_up_in(contents), source.key, sieve) }
-  } by {
-    finds_join(source.key, source.layout, contents, finds, sieve)
-    blocks_make_up_file(source.layout, contents)
-  }
-
-  found
-}
-
-fn sift_blocks(source: Source, blocks: [Int], sieve: Sieve) -> List<List<Mat>> {
-  claim if succeeds { result.size == blocks.size }
-  claim every contents: List<u8> {
-    if succeeds and source.fits(contents) {
-      every i, found in result {
-        are_sifted(found, source.key, source.layout, contents, blocks[i], sieve)
-      }
-    }
-  }
-
-  cores.map(blocks, block => sift_block(source, block, sieve))
-}
-
-fn sift_block(source: Source, block: Int, sieve: Sieve) -> List<Mat> {
-  claim every contents: List<u8> {
-    if succeeds and source.fits(contents) {
-      are_sifted(result, source.key, source.layout, contents, block, sieve)
-    }
-  }
-
-  var reader = BlockReader.new()
-  source.load_again(edit reader, block)
-  sift_mats(reader.coordinates(), source.key, sieve)
-}
-
-fn sift_mats(coordinates: [u32], key: Key, sieve: Sieve) -> List<Mat> {
-  claim result == sifted(board.paired(coordinates), key, sieve)
-
-  var hashes = List.filled(coordinates.size / 2, u64(0)), found = List<Mat>()
-  fingerprints.hash_all(key, coordinates, edit hashes)
-  for i, hash in hashes {
-    if sieve.passes(print_of(hash)) { found.push(fingerprints.mat_at(coordinates, i)) }
-  }
-
-  found
 }
 
 pub fn Survey.has(self, mat: Mat) -> Bool {
