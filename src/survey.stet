@@ -6,9 +6,7 @@ part proofs/survey, proofs/copies
 
 import cores
 import io
-import ./blocks {
-  BlockReader, BlockSize, Layout, block_is_in_file, block_mats, blocks_make_up_file,
-}
+import ./blocks { BlockReader, BlockSize, Layout, block_mats, blocks_make_up_file }
 import ./board { Mat, Problem, Summary, worth_of }
 import ./edits { Edits }
 import ./fingerprints {
@@ -18,6 +16,7 @@ import ./fingerprints {
 import ./listing { face_up_in }
 import ./repeats { Finder, Sieve, has_new_repeats }
 import ./survey/hunt { Wanted, is_first, is_wanted }
+import ./survey/index { is_index_of, is_indexed, print_count }
 import ./survey/jobs { JobCounter, Jobs }
 import ./survey/sift { sift }
 import ./survey/source { Declined, Source }
@@ -110,32 +109,7 @@ pub fn Survey.has(self, mat: Mat) -> Bool {
     if succeeds and @is_still_of(contents) { result == face_up_in(contents).has(mat) }
   }
 
-  spec (key, layout) = (@source.key, @source.layout)
-  var reader = BlockReader.new()
-  blocks = fingerprints.blocks_with(@shards, @source.key.hash(mat))
-  for i, block in blocks {
-    invariant every contents: List<u8> {
-      if @is_still_of(contents) { not layout.mats_in(contents, blocks[..i]).has(mat) }
-    }
-
-    if @source.read_again(edit reader, block).has(mat) {
-      prove every contents: List<u8> {
-        if @is_still_of(contents) { face_up_in(contents).has(mat) }
-      } by {
-        block_is_in_file(layout, contents, block, mat)
-      }
-
-      return true
-    }
-  }
-
-  prove every contents: List<u8> {
-    if @is_still_of(contents) { not face_up_in(contents).has(mat) }
-  } by {
-    owners_have_every_copy(key, layout, contents, entries_of(@shards), blocks, mat)
-  }
-
-  false
+  index.has(@source, @shards, mat)
 }
 
 // Returns the worth and the fingerprints of the whole file.
@@ -292,14 +266,10 @@ fn read_share(source: Source, likely_most: Size) -> Share {
   }
 }
 
-spec fn is_indexed_by(source: Source, shards: [Shard], contents: [u8]) -> Bool {
-  source.fits(contents) and is_indexed(source.key, source.layout, contents, entries_of(shards))
-}
-
 // Fails if a mat is repeated.
 fn check_buckets(source: Source, shards: [Shard]) {
   claim every contents: List<u8> {
-    if succeeds and is_indexed_by(source, shards, contents) {
+    if succeeds and is_index_of(shards, source, contents) {
       listing.has_no_repeat(face_up_in(contents))
     }
   }
@@ -308,7 +278,7 @@ fn check_buckets(source: Source, shards: [Shard]) {
   jobs.check_each_done_once(findings.map(finding => Int(finding.bucket)), fingerprints.bucket_count)
   check_suspects(source, findings.flat_map(finding => finding.suspects))
   prove every contents: List<u8> {
-    if is_indexed_by(source, shards, contents) { listing.has_no_repeat(face_up_in(contents)) }
+    if is_index_of(shards, source, contents) { listing.has_no_repeat(face_up_in(contents)) }
   } by {
     findings_cover_mats(source.key, face_up_in(contents), findings)
   }
@@ -319,7 +289,7 @@ type Finding { bucket: u8, suspects: List<u32> }
 
 fn check_shares(source: Source, shards: [Shard]) -> List<List<Finding>> {
   claim every contents: List<u8> {
-    if succeeds and is_indexed_by(source, shards, contents) {
+    if succeeds and is_index_of(shards, source, contents) {
       every findings in result { are_true(findings, source.key, face_up_in(contents)) }
     }
   }
@@ -332,7 +302,7 @@ fn check_shares(source: Source, shards: [Shard]) -> List<List<Finding>> {
 // Returns a finding for each bucket that this core took.
 fn check_share(source: Source, shards: [Shard]) -> List<Finding> {
   claim every contents: List<u8> {
-    if succeeds and is_indexed_by(source, shards, contents) {
+    if succeeds and is_index_of(shards, source, contents) {
       are_true(result, source.key, face_up_in(contents))
     }
   }
@@ -359,7 +329,7 @@ fn check_bucket(
   bucket: u8,
 ) -> Finding {
   claim every contents: List<u8> {
-    if succeeds and is_indexed_by(source, shards, contents) {
+    if succeeds and is_index_of(shards, source, contents) {
       result.is_true(source.key, face_up_in(contents))
     }
   }
@@ -372,7 +342,7 @@ fn check_bucket(
   lookups = if is_quick { prints.size } else { min(prints.size, 1) }
   for i, print in prints[..lookups] {
     invariant every contents: List<u8> {
-      if is_indexed_by(source, shards, contents) {
+      if is_index_of(shards, source, contents) {
         prints_are_clear(source.key, face_up_in(contents), bucket, prints[..i])
       }
     }
@@ -382,7 +352,7 @@ fn check_bucket(
 
   finding = Finding { bucket, suspects: copy prints[lookups..] }
   prove every contents: List<u8> {
-    if is_indexed_by(source, shards, contents) { finding.is_true(source.key, face_up_in(contents)) }
+    if is_index_of(shards, source, contents) { finding.is_true(source.key, face_up_in(contents)) }
   } by {
     repeats_cover_bucket(
       source.key,
@@ -419,7 +389,7 @@ fn check_suspects(source: Source, suspects: [u32]) {
 
 fn check_hash(source: Source, edit reader: BlockReader, shards: [Shard], hash: Hash) {
   claim every contents: List<u8> {
-    if succeeds and is_indexed_by(source, shards, contents) {
+    if succeeds and is_index_of(shards, source, contents) {
       hash_is_clear(source.key, face_up_in(contents), hash)
     }
   }
@@ -445,7 +415,7 @@ fn check_hash(source: Source, edit reader: BlockReader, shards: [Shard], hash: H
   }
 
   prove every contents: List<u8> {
-    if is_indexed_by(source, shards, contents) {
+    if is_index_of(shards, source, contents) {
       hash_is_clear(source.key, face_up_in(contents), hash)
     }
   } by {

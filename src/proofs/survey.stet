@@ -53,24 +53,6 @@ proof fn count_is_sum(layout: Layout, contents: [u8], blocks: [Int], mat: Mat) {
     == blocks.sum(block => block_mats(layout, contents, block).count_of(mat))
 }
 
-// Whether the entries lead to each mat in the file, and have a print for each time that it's
-// listed.
-spec fn is_indexed(key: Key, layout: Layout, contents: [u8], entries: [Entry]) -> Bool {
-  opaque
-  (every block in 0..layout.block_count() {
-    every mat in block_mats(layout, contents, block) {
-      entries.has(Entry { block, hash: hash_of(key, mat) })
-    }
-  })
-    and every mat: Mat {
-      face_up_in(contents).count_of(mat) <= print_count(entries, hash_of(key, mat))
-    }
-}
-
-spec fn print_count(entries: [Entry], hash: Hash) -> Int {
-  prints_in(entries, bucket_of(hash)).count_of(print_of(hash))
-}
-
 proof fn mats_have_prints(key: Key, block: Int, mats: [Mat], mat: Mat) {
   claim mats.count_of(mat) <= print_count(entries_for(key, block, mats), hash_of(key, mat))
 
