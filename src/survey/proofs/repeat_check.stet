@@ -1,5 +1,5 @@
 // A second copy of a mat repeats its print.
-part of survey
+part of repeat_check
 
 // A hash is *clear* if no mat that has it is listed twice, and likewise a print.
 spec fn hash_is_clear(key: Key, mats: [Mat], hash: Hash) -> Bool {
