@@ -1,26 +1,28 @@
 // Surveys a board in a large file, on all cores, without keeping its mats.
 //
-// One pass adds up the worth and takes each mat's fingerprint. Any question about a single mat is
-// settled by reading its block again, so the answers are exact.
-part proofs/survey
-
-import cores
+// Each of a survey's jobs has a module in src/survey/. `Survey.of` does the first two:
+// - first_pass reads the whole file, adds up the worth and takes each mat's fingerprint.
+// - repeat_check makes sure that no mat is listed twice. It reads a few blocks again, or past about
+//   a hundred million mats, the whole file.
+//
+// Each later question is settled by reading the file again too, so no answer depends on a hash:
+// - `has` asks index about one mat, which reads just the blocks that may list it.
+// - `among` asks sift about many, which reads the whole file.
+// - `summary` asks hunt for a suitable mat. That nearly always reads one block, but reads the whole
+//   file if the mat comes last, or if no mat can move.
 import io
-import ./blocks { BlockReader, BlockSize, Layout, block_mats, blocks_make_up_file }
-import ./board { Mat, Problem, Summary, worth_of }
+import ./blocks { BlockSize, Layout }
+import ./board { Mat, Summary, worth_of }
 import ./edits { Edits }
-import ./fingerprints {
-  Collector, Crowded, Entry, Key, Shard, bucket_of, entries_for, entries_of, hash_of, print_of,
-}
+import ./fingerprints { Key, Shard, entries_of, print_of }
 import ./listing { face_up_in }
 import ./repeats { Sieve }
+import ./survey/first_pass
 import ./survey/hunt { Wanted, is_first, is_wanted }
-import ./survey/index { is_indexed, print_count }
-import ./survey/jobs { JobCounter, Jobs }
-import ./survey/repeat_check { rule_out_repeats }
+import ./survey/index { is_indexed }
+import ./survey/repeat_check
 import ./survey/sift { sift }
 import ./survey/source { Declined, Source }
-import ./tally { Tally }
 
 // Larger blocks are a little quicker to read once, but slower to read again.
 pub const default_block_size = 64 << 10
@@ -52,8 +54,8 @@ pub fn Survey.of(file: io.File, key: Key, block_size: BlockSize = default_block_
   source = Source { file, stat, layout: Layout { file_size: file.size(), block_size }, key }
   if source.layout.file_size == 0 { fail Declined.empty }
 
-  (worth, shards) = read_all(source)
-  rule_out_repeats(source, shards)
+  (worth, shards) = first_pass.read_all(source)
+  repeat_check.rule_out_repeats(source, shards)
   Survey { source, worth, shards }
 }
 
@@ -110,158 +112,4 @@ pub fn Survey.has(self, mat: Mat) -> Bool {
   }
 
   index.has(@source, @shards, mat)
-}
-
-// Returns the worth and the fingerprints of the whole file.
-fn read_all(source: Source) -> (u32, List<Shard>) {
-  claim every contents: List<u8> {
-    if succeeds and source.fits(contents) {
-      listing.is_good_text(listing.without_mark(contents))
-        and result.0 == worth_of(face_up_in(contents))
-        and is_indexed(source.key, source.layout, contents, entries_of(result.1))
-    }
-  }
-
-  var blocks = List<Int>(), worth: u32 = 0, shards = List<Shard>()
-  for share in take read_shares(source) {
-    invariant every contents: List<u8> {
-      if source.fits(contents) {
-        adds_up(source.key, source.layout, contents, blocks, worth, entries_of(shards))
-      }
-    }
-
-    prove entries_of(shards + [share.shard]) == entries_of(shards) + share.shard.entries()
-    prove every contents: List<u8> {
-      if source.fits(contents) {
-        adds_up(
-          source.key,
-          source.layout,
-          contents,
-          blocks + share.blocks,
-          worth ^ share.worth,
-          entries_of(shards + [share.shard]),
-        )
-      }
-    } by {
-      shares_join(
-        source.key,
-        source.layout,
-        contents,
-        blocks,
-        worth,
-        entries_of(shards),
-        share.blocks,
-        share.worth,
-        share.shard.entries(),
-      )
-    }
-
-    blocks.extend(share.blocks)
-    worth ^= share.worth
-    shards.push(take share.shard)
-  }
-
-  jobs.check_each_done_once(blocks, source.layout.block_count())
-  prove every contents: List<u8> {
-    if source.fits(contents) {
-      listing.is_good_text(listing.without_mark(contents))
-        and worth == worth_of(face_up_in(contents))
-        and is_indexed(source.key, source.layout, contents, entries_of(shards))
-    }
-  } by {
-    shares_cover_file(source.key, source.layout, contents, blocks, worth, entries_of(shards))
-  }
-
-  (worth, shards)
-}
-
-// The blocks that one core took, with their worth and their fingerprints.
-type Share { blocks: List<Int>, worth: u32, shard: Shard }
-
-spec fn Share.is_of(self, key: Key, layout: Layout, contents: [u8]) -> Bool {
-  adds_up(key, layout, contents, @blocks, @worth, @shard.entries())
-}
-
-fn read_shares(source: Source) -> List<Share> {
-  claim every contents: List<u8> {
-    if succeeds and source.fits(contents) {
-      every share in result { share.is_of(source.key, source.layout, contents) }
-    }
-  }
-
-  // A core can collect more mats than this, but it has to make room for them.
-  likely_most = min(source.layout.file_size / 8 / cores.count(), 1 << 24)
-  with Jobs = JobCounter {} {
-    return cores.map(jobs.workers(), _ => read_share(source, likely_most))
-  }
-}
-
-const blocks_per_job = 4
-
-fn read_share(source: Source, likely_most: Size) -> Share {
-  claim every contents: List<u8> {
-    if succeeds and source.fits(contents) { result.is_of(source.key, source.layout, contents) }
-  }
-
-  var reader = BlockReader.new()
-  var tally = Tally.new()
-  var collector = Collector.new(source.key, likely_most)
-  var blocks = List<Int>()
-  block_count = source.layout.block_count()
-  loop {
-    invariant collector.is_ready(source.key)
-    invariant every contents: List<u8> {
-      if source.fits(contents) {
-        adds_up(source.key, source.layout, contents, blocks, tally.total(), collector.entries())
-      }
-    }
-
-    first = Jobs.next() * blocks_per_job
-    if first >= block_count {
-      return Share { blocks, worth: tally.worth(), shard: collector.finish() }
-    }
-
-    for block in first..min(first + blocks_per_job, block_count) {
-      invariant collector.is_ready(source.key)
-      invariant every contents: List<u8> {
-        if source.fits(contents) {
-          adds_up(source.key, source.layout, contents, blocks, tally.total(), collector.entries())
-        }
-      }
-
-      reader.read(source.file, source.layout, block) catch Problem(_) { fail Declined.bad_line }
-      spec (worth, entries) =
-        (worth_of(reader.mats()), entries_for(source.key, block, reader.mats()))
-      prove every contents: List<u8> {
-        if source.fits(contents) {
-          adds_up(
-            source.key,
-            source.layout,
-            contents,
-            blocks + [block],
-            tally.total() ^ worth,
-            collector.entries() + entries,
-          )
-        }
-      } by {
-        prove source.layout.mats_in(contents, [block]) == reader.mats()
-        prove entries_in(source.key, source.layout, contents, [block]) == entries
-        shares_join(
-          source.key,
-          source.layout,
-          contents,
-          blocks,
-          tally.total(),
-          collector.entries(),
-          [block],
-          worth,
-          entries,
-        )
-      }
-
-      tally.add(reader.coordinates())
-      collector.add(block, reader.coordinates()) catch Crowded(_) { fail Declined.crowded }
-      blocks.push(block)
-    }
-  }
 }

@@ -1,5 +1,5 @@
 import system { FakeDisk }
-import ./board { Board }
+import ./board { Board, Problem }
 import ./samples { fair_key }
 
 with Fs, Disk, FileInfo, FileControl = FakeDisk.new()

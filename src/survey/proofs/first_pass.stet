@@ -1,5 +1,5 @@
 // The cores' shares add up to the whole file, whichever blocks each one took.
-part of survey
+part of first_pass
 
 spec fn entries_in(key: Key, layout: Layout, contents: [u8], blocks: [Int]) -> List<Entry> {
   blocks.flat_map(block => entries_for(key, block, block_mats(layout, contents, block)))
