@@ -26,17 +26,14 @@ pub fn read_all(source: Source) -> (u32, List<Shard>) {
   var blocks = List<Int>(), worth: u32 = 0, shards = List<Shard>()
   for share in take read_shares(source) {
     invariant every contents: List<u8> {
-      if source.fits(contents) {
-        adds_up(source.key, source.layout, contents, blocks, worth, entries_of(shards))
-      }
+      if source.fits(contents) { adds_up(source, contents, blocks, worth, entries_of(shards)) }
     }
 
     prove entries_of(shards + [share.shard]) == entries_of(shards) + share.shard.entries()
     prove every contents: List<u8> {
       if source.fits(contents) {
         adds_up(
-          source.key,
-          source.layout,
+          source,
           contents,
           blocks + share.blocks,
           worth ^ share.worth,
@@ -45,8 +42,7 @@ pub fn read_all(source: Source) -> (u32, List<Shard>) {
       }
     } by {
       shares_join(
-        source.key,
-        source.layout,
+        source,
         contents,
         blocks,
         worth,
@@ -70,7 +66,7 @@ pub fn read_all(source: Source) -> (u32, List<Shard>) {
         and is_indexed(source.key, source.layout, contents, entries_of(shards))
     }
   } by {
-    shares_cover_file(source.key, source.layout, contents, blocks, worth, entries_of(shards))
+    shares_cover_file(source, contents, blocks, worth, entries_of(shards))
   }
 
   (worth, shards)
@@ -79,14 +75,14 @@ pub fn read_all(source: Source) -> (u32, List<Shard>) {
 // The blocks that one core took, with their worth and their fingerprints.
 type Share { blocks: List<Int>, worth: u32, shard: Shard }
 
-spec fn Share.is_of(self, key: Key, layout: Layout, contents: [u8]) -> Bool {
-  adds_up(key, layout, contents, @blocks, @worth, @shard.entries())
+spec fn Share.is_of(self, source: Source, contents: [u8]) -> Bool {
+  adds_up(source, contents, @blocks, @worth, @shard.entries())
 }
 
 fn read_shares(source: Source) -> List<Share> {
   claim every contents: List<u8> {
     if succeeds and source.fits(contents) {
-      every share in result { share.is_of(source.key, source.layout, contents) }
+      every share in result { share.is_of(source, contents) }
     }
   }
 
@@ -101,7 +97,7 @@ const blocks_per_job = 4
 
 fn read_share(source: Source, likely_most: Size) -> Share {
   claim every contents: List<u8> {
-    if succeeds and source.fits(contents) { result.is_of(source.key, source.layout, contents) }
+    if succeeds and source.fits(contents) { result.is_of(source, contents) }
   }
 
   var reader = BlockReader.new()
@@ -113,7 +109,7 @@ fn read_share(source: Source, likely_most: Size) -> Share {
     invariant collector.is_ready(source.key)
     invariant every contents: List<u8> {
       if source.fits(contents) {
-        adds_up(source.key, source.layout, contents, blocks, tally.total(), collector.entries())
+        adds_up(source, contents, blocks, tally.total(), collector.entries())
       }
     }
 
@@ -126,7 +122,7 @@ fn read_share(source: Source, likely_most: Size) -> Share {
       invariant collector.is_ready(source.key)
       invariant every contents: List<u8> {
         if source.fits(contents) {
-          adds_up(source.key, source.layout, contents, blocks, tally.total(), collector.entries())
+          adds_up(source, contents, blocks, tally.total(), collector.entries())
         }
       }
 
@@ -136,8 +132,7 @@ fn read_share(source: Source, likely_most: Size) -> Share {
       prove every contents: List<u8> {
         if source.fits(contents) {
           adds_up(
-            source.key,
-            source.layout,
+            source,
             contents,
             blocks + [block],
             tally.total() ^ worth,
@@ -148,8 +143,7 @@ fn read_share(source: Source, likely_most: Size) -> Share {
         prove source.layout.mats_in(contents, [block]) == reader.mats()
         prove entries_in(source.key, source.layout, contents, [block]) == entries
         shares_join(
-          source.key,
-          source.layout,
+          source,
           contents,
           blocks,
           tally.total(),

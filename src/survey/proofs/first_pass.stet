@@ -7,22 +7,21 @@ spec fn entries_in(key: Key, layout: Layout, contents: [u8], blocks: [Int]) -> L
 
 // Whether these blocks are good, and have this worth and these entries between them.
 spec fn adds_up(
-  key: Key,
-  layout: Layout,
+  source: Source,
   contents: [u8],
   blocks: [Int],
   worth: u32,
   entries: [Entry],
 ) -> Bool {
   opaque
+  (key, layout) = (source.key, source.layout)
   (every block in blocks { listing.is_good_text(layout.text_of(contents, block)) })
     and worth == worth_of(layout.mats_in(contents, blocks))
     and entries == entries_in(key, layout, contents, blocks)
 }
 
 proof fn shares_join(
-  key: Key,
-  layout: Layout,
+  source: Source,
   contents: [u8],
   blocks: [Int],
   worth: u32,
@@ -31,17 +30,11 @@ proof fn shares_join(
   more_worth: u32,
   more_entries: [Entry],
 ) {
-  require adds_up(key, layout, contents, blocks, worth, entries)
-  require adds_up(key, layout, contents, more_blocks, more_worth, more_entries)
-  claim adds_up(
-    key,
-    layout,
-    contents,
-    blocks + more_blocks,
-    worth ^ more_worth,
-    entries + more_entries,
-  )
+  require adds_up(source, contents, blocks, worth, entries)
+  require adds_up(source, contents, more_blocks, more_worth, more_entries)
+  claim adds_up(source, contents, blocks + more_blocks, worth ^ more_worth, entries + more_entries)
 
+  (key, layout) = (source.key, source.layout)
   (first, second) = (layout.mats_in(contents, blocks), layout.mats_in(contents, more_blocks))
   prove layout.mats_in(contents, blocks + more_blocks) == first + second
   prove entries_in(key, layout, contents, blocks + more_blocks) == entries + more_entries
@@ -84,15 +77,17 @@ proof fn blocks_have_prints(key: Key, layout: Layout, contents: [u8], blocks: [I
 }
 
 proof fn shares_cover_file(
-  key: Key,
-  layout: Layout,
+  source: Source,
   contents: [u8],
   blocks: [Int],
   worth: u32,
   entries: [Entry],
 ) {
-  require contents.size == layout.file_size, adds_up(key, layout, contents, blocks, worth, entries)
+  spec (key, layout) = (source.key, source.layout)
+
+  require contents.size == layout.file_size, adds_up(source, contents, blocks, worth, entries)
   require is_permutation(blocks, range_list(0, layout.block_count()))
+
   claim listing.is_good_text(listing.without_mark(contents))
   claim worth == worth_of(face_up_in(contents)), is_indexed(key, layout, contents, entries)
 
