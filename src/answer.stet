@@ -4,7 +4,7 @@ import ./edits { Edits }
 import ./listing { face_up_in }
 import ./search { Limit, Move, Verdict }
 import ./survey { Survey }
-import ./survey/source { Declined }
+import ./survey/source { Changed }
 
 pub type Answer {
   pub readonly summary: Summary,
@@ -83,8 +83,8 @@ pub fn Answer.for_survey(survey: Survey, limit: Limit, edits: Edits = Edits {}) 
   }
 
   // The far corner was read from the file just now. If the survey doesn't have it, the file has
-  // changed, even if its times haven't.
-  if verdict is :play(move) and not face_up_corners.has(move.far) { fail Declined.changed }
+  // changed, even if its times haven't. No other check would see that, and the move may be illegal.
+  if verdict is :play(move) and not face_up_corners.has(move.far) { fail Changed {} }
 
   Answer { summary, verdict, face_up_corners }
 }

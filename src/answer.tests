@@ -67,5 +67,5 @@ test "a far corner that the survey didn't find face up isn't offered" {
   file = io.open("board")
   survey = Survey.of(file, fair_key)
   rewrite_unnoticed("5 5\n1 2\n3 4\n12 1\n")
-  expect Answer.for_survey(survey, 100) fails Declined.changed
+  expect Answer.for_survey(survey, 100) fails Changed {}
 }

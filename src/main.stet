@@ -18,7 +18,7 @@ import ./record { BadEntry, Step, is_first_bad_line, is_record, lines_of, steps_
 import ./search { Limit }
 import ./start { Start }
 import ./survey { Survey }
-import ./survey/source { Declined }
+import ./survey/source { Changed, Declined }
 import ./version { Version }
 
 // Finds a winning move in the game of turning beer mats. FILE lists the face-up mats, as one
@@ -121,7 +121,7 @@ fn report_for(path: Path?, record_path: Path?, limit: Limit) -> Report {
   opened = if path is some(named) { io.open(named) } else { io.open_stdin() }
   before = version_of(opened)
   report = {
-    report_on(read_start(opened, before), record_path, limit) catch Declined(_) {
+    report_on(read_start(opened, before), record_path, limit) catch Changed(_) {
       fail changed(opened)
     }
   } catch e {

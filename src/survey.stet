@@ -22,7 +22,7 @@ import ./survey/hunt { Wanted, is_first, is_wanted }
 import ./survey/index { is_indexed }
 import ./survey/repeat_check
 import ./survey/sift { sift }
-import ./survey/source { Declined, Source }
+import ./survey/source { Changed, Declined, Source }
 
 // Larger blocks are a little quicker to read once, but slower to read again.
 pub const default_block_size = 64 << 10
@@ -55,7 +55,7 @@ pub fn Survey.of(file: io.File, key: Key, block_size: BlockSize = default_block_
   if source.layout.file_size == 0 { fail Declined.empty }
 
   (worth, shards) = first_pass.read_all(source)
-  repeat_check.rule_out_repeats(source, shards)
+  repeat_check.rule_out_repeats(source, shards) catch Changed(_) { fail Declined.unsteady }
   Survey { source, worth, shards }
 }
 
@@ -69,7 +69,9 @@ pub fn Survey.summary(self, edits: Edits = Edits {}) -> Summary {
   worth = @worth ^ edits.worth_change
   var suitable: Mat? = none
   if worth != 0 {
-    suitable = @first_mat(:suitable(worth), edits) else fail Declined.changed
+    // Any worth but zero has a suitable mat. If there's none, the file has changed, even if its
+    // times haven't, and there's no summary to give.
+    suitable = @first_mat(:suitable(worth), edits) else fail Changed {}
   }
 
   proof if suitable is some(mat) { board.suitable_mat_can_move(mat, worth) }

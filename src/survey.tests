@@ -85,18 +85,28 @@ test "a board that's all one mat is declined without being indexed" {
   expect Survey.of(open("1 1\n".repeat(1000)), fair_key) fails Declined.crowded
 }
 
-test "a file that's edited after the survey is declined" {
+test "a file that's edited while a match is settled is declined" {
+  file = open("4 4\n1 2\n")
+  before_edit = file.stat()
+  io.open_to_write("board").write_at(8, "7 7\n")
+
+  // The survey's first look at the file is from before the edit, and its second from after.
+  Disk.stat_file.answer_next(:ok(before_edit))
+  expect Survey.of(file, blind_key) fails Declined.unsteady
+}
+
+test "a file that's edited after the survey gets no summary" {
   file = open("4 4\n1 2\n")
   survey = Survey.of(file, fair_key)
   io.open_to_write("board").write_at(0, each("4 4\n1 2\n7 7\n", "4 x\n1 2\n", "1 1\n1 2\n"))
-  expect survey.summary() fails Declined.changed
+  expect survey.summary() fails Changed {}
 }
 
 test "mats aren't looked up in a file that has grown or gone bad since the survey" {
   file = open("4 4\n1 2\n")
   survey = Survey.of(file, fair_key)
   io.open_to_write("board").write_at(0, each("4 4\n1 2\n7 7\n", "4 x\n1 2\n"))
-  expect survey.among(Set.of([Mat { row: 4, column: 4 }])) fails Declined.changed
+  expect survey.among(Set.of([Mat { row: 4, column: 4 }])) fails Changed {}
 }
 
 test "cores that take jobs in any order, on a disk that may fail, never give a wrong answer" {
