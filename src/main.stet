@@ -5,21 +5,18 @@
 must only panic explicitly
 
 import cli
-import cores
 import io
 import system
 import ./edits { Edits }
-import ./fingerprints { Key }
 import ./game { Report }
+import ./input { Input, board_is, record_is }
 import ./lines { BadLine, EmptyBoard }
 import ./listing { face_up_in, is_board }
 import ./patter
-import ./record { BadEntry, Step, is_first_bad_line, is_record, lines_of, steps_in }
+import ./record { BadEntry, is_first_bad_line, is_record, lines_of, steps_in }
 import ./search { Limit }
 import ./start { Start }
-import ./survey { Survey }
-import ./survey/source { Changed, Declined }
-import ./version { Version }
+import ./survey/source { Changed }
 
 // Finds a winning move in the game of turning beer mats. FILE lists the face-up mats, as one
 // "ROW COLUMN" on each line, counting from 0. With no FILE, they're read from standard input.
@@ -46,30 +43,6 @@ const exit_limit_reached = 1
 const exit_bad_input = 2
 const exit_output_lost = 3
 const exit_foul = 4
-
-// A smaller file is read before the cores could be started.
-const min_survey_bytes = 512 << 10
-
-// Whether every read of the board so far has agreed with these contents. So they're what it holds,
-// unless another program changed it meanwhile.
-spec fn board_is(path: Path?, contents: [u8]) -> Bool {
-  if path is some(named) {
-    io.holds(named.display(), contents)
-  } else {
-    piped_is(contents) and every io.open_stdin returned opened {
-      if opened is some(file) { io.holds(file.name, contents) }
-    }
-  }
-}
-
-spec fn piped_is(contents: [u8]) -> Bool {
-  every io.stdin returned input { io.holds(input.name, contents) }
-}
-
-// Likewise for the record, if there is one.
-spec fn record_is(record_path: Path?, moves: [u8]) -> Bool {
-  if record_path is some(named) { io.holds(named.display(), moves) }
-}
 
 spec fn answers(
   report: Report,
@@ -118,18 +91,19 @@ fn report_for(path: Path?, record_path: Path?, limit: Limit) -> Report {
     }
   }
 
-  opened = if path is some(named) { io.open(named) } else { io.open_stdin() }
-  before = version_of(opened)
+  // The board counts as being read until the report is ready. If it changed, that's what is
+  // reported, in place of either an answer or a mistake.
+  board = Input.open_board(path)
   report = {
-    report_on(read_start(opened, before), record_path, limit) catch Changed(_) {
-      fail changed(opened)
+    report_on(board.read_board(), record_path, limit) catch Changed(_) {
+      fail board.changed_error()
     }
   } catch e {
-    check_unchanged(opened, before)
+    board.check_unchanged()
     fail e
   }
 
-  check_unchanged(opened, before)
+  board.check_unchanged()
   report
 }
 
@@ -159,69 +133,7 @@ fn report_on(take start: Start, record_path: Path?, limit: Limit) -> Report {
   }
 
   path = record_path else return :no_record(start.answer(limit))
-  game.follow(start, read_record(path), limit)
-}
-
-fn read_record(path: Path) -> List<Step> {
-  claim every moves: List<u8> {
-    if io.holds(path.display(), moves) {
-      if succeeds {
-        is_record(lines_of(moves)) and result == steps_in(lines_of(moves))
-      } else if fails BadEntry { line_number, .. } {
-        is_first_bad_line(lines_of(moves), line_number)
-      }
-    }
-  }
-
-  file = io.open(path)
-  before = version.of_file(file)
-  contents = file.read_all()
-  check_unchanged(take file, before)
-  record.parse(contents)
-}
-
-fn version_of(opened: io.File?) -> Version? {
-  if opened is some(file) { version.of_file(file) } else { version.of_stdin() }
-}
-
-// Reads of a file that changed may mix two versions, or stop inside a line. So neither their answer
-// nor their mistake can be trusted.
-fn check_unchanged(opened: io.File?, before: Version?) {
-  if version_of(opened) != before { fail changed(opened) }
-}
-
-fn changed(opened: io.File?) -> io.Error {
-  io.Error { path: opened?.name else "standard input", reason: :changed }
-}
-
-fn read_start(opened: io.File?, before: Version?) -> Start {
-  claim every contents: List<u8> {
-    if (if opened is some(file) { io.holds(file.name, contents) } else { piped_is(contents) }) {
-      if succeeds {
-        is_board(contents) and result.is_of(contents)
-      } else {
-        fails io.Error or not is_board(contents)
-      }
-    }
-  }
-
-  file = opened else return :listed(lines.read_board(io.stdin()))
-  if before is some(Version { size, .. }) and size >= min_survey_bytes {
-    if try_survey(file) is some(survey) { return :surveyed(survey) }
-  }
-
-  :listed(lines.read_board(file.reader()))
-}
-
-fn try_survey(file: io.File) -> Survey? {
-  claim every contents: List<u8> {
-    if succeeds and io.holds(file.name, contents) and result is some(survey) {
-      is_board(contents) and survey.is_still_of(contents)
-    }
-  }
-
-  cores.use_huge_pages()
-  Survey.of(file, Key.random()) catch Declined(_) { none }
+  game.follow(start, input.read_record(path), limit)
 }
 
 // std/cli says of any option that's a list that it can be repeated, whatever its `where` allows.

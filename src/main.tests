@@ -2,6 +2,7 @@
 import sim
 import tasks
 import server/scenarios { CommandResult, run_command, start_command, write_file }
+import ./input { min_survey_bytes }
 import ./samples
 
 fn with_tool(scene: fn()) {
