@@ -43,7 +43,7 @@ pub fn BlockReader.coordinates(self) -> [u32] {
   @scanner.coordinates()
 }
 
-// Fails with a `board.Problem` if one of the block's lines is bad.
+// Fails with a `syntax.Problem` if one of the block's lines is bad.
 pub fn BlockReader.read(edit self, file: io.File, layout: Layout, block: Int) {
   claim if succeeds { 0 <= block < layout.block_count() }
   claim every contents: List<u8> {

@@ -1,6 +1,7 @@
 import system { FakeDisk }
-import ./board { Mat, Problem }
+import ./board { Mat }
 import ./samples
+import ./syntax { Problem }
 
 with Fs, Disk, FileInfo, FileControl = FakeDisk.new()
 

@@ -1,9 +1,10 @@
 // The position on the table, and the text that it's read from.
 part proofs/board
 
-import ./listing { coordinate, is_good_line, mats_on, words_on }
+import ./listing { is_good_line, mats_on, words_on }
 import ./nimber
 import ./proofs/xor
+import ./syntax { Problem, content_of, parse_coordinate }
 
 // Rows and columns count from 0, at the origin.
 pub data Mat { row: u32, column: u32 }
@@ -110,18 +111,6 @@ fn Board.first_suitable(self, worth: u32) -> Mat {
   panic("the top bit of the position's worth has to come from some mat")
 }
 
-// What's wrong with a line of a board, or of a game's record.
-pub table Problem | message: LogLine {
-  not_a_mat       | "expected a row and a column, such as 3 5"
-  bad_coordinate  | "a row or a column has to be a whole number from 0 to 4294967295"
-  bad_ending      | "a line has to end with LF or CR LF, and not with CR alone"
-  repeated        | "that mat is already listed"
-  not_a_move      | "expected me or them and two opposite corners, such as me 4 4 3 3"
-  out_of_turn     | "that's a second move running by the same side"
-  undo_not_alone  | "undo has to be the only word on its line"
-  nothing_to_undo | "there's no move to take back"
-}
-
 pub fn Board.add_line(edit self, line: [u8]) {
   spec before = old @face_up.keys()
   claim succeeds == (is_good_line(line) and every mat in mats_on(line) { not before.has(mat) })
@@ -131,26 +120,17 @@ pub fn Board.add_line(edit self, line: [u8]) {
   if not @face_up.add(mat) { fail Problem.repeated }
 }
 
-// Reads one line of a board: a face-up mat's row and column, or nothing. A # begins a comment.
+// Reads one line of a board: a face-up mat's row and column, or nothing.
 pub fn parse_line(line: [u8]) -> Mat? {
   claim succeeds == is_good_line(line)
   claim if succeeds {
     mats_on(line) == if result is some(mat) { [mat] } else { [] }
   }
 
-  if line.trim().has('\r') { fail Problem.bad_ending }
-
-  var words = line[..line.find_or_end('#')].words()
+  var words = content_of(line).words()
   row = try words.next()
   column = words.next() else fail Problem.not_a_mat
   if words.next() is not none { fail Problem.not_a_mat }
 
   Mat { row: parse_coordinate(row), column: parse_coordinate(column) }
-}
-
-pub fn parse_coordinate(word: [u8]) -> u32 {
-  claim if coordinate(word) is some(number) { succeeds and result == number } else { fails }
-
-  number = word.parse_digits(10) else fail Problem.bad_coordinate
-  u32.of(number) else fail Problem.bad_coordinate
 }

@@ -13,10 +13,11 @@ import io
 import ./fingerprints { Key }
 import ./lines
 import ./listing { is_board }
-import ./record { BadEntry, Step, is_first_bad_line, is_record, lines_of, steps_in }
+import ./record { Step, is_first_bad_line, is_record, lines_of, steps_in }
 import ./start { Start }
 import ./survey { Survey }
 import ./survey/source { Declined }
+import ./syntax { BadLine }
 import ./version { Version }
 
 // A smaller file is read before the cores could be started.
@@ -79,6 +80,7 @@ spec fn Handle.holds(self, contents: [u8]) -> Bool {
 }
 
 pub fn Input.read_board(self) -> Start {
+  claim if fails BadLine { document, .. } { document == :board }
   claim every contents: List<u8> {
     if @handle.holds(contents) {
       if succeeds {
@@ -114,8 +116,8 @@ pub fn read_record(path: Path) -> List<Step> {
     if io.holds(path.display(), moves) {
       if succeeds {
         is_record(lines_of(moves)) and result == steps_in(lines_of(moves))
-      } else if fails BadEntry { line_number, .. } {
-        is_first_bad_line(lines_of(moves), line_number)
+      } else if fails BadLine { document, line_number, .. } {
+        document == :record and is_first_bad_line(lines_of(moves), line_number)
       }
     }
   }

@@ -3,12 +3,11 @@ part proofs/lines
 
 import io
 import system
-import ./board { Board, Problem }
+import ./board { Board }
 import ./listing {
   byte_order_mark, face_up_in, has_no_repeat, is_board, is_cut, is_good_text, mats_in, piece,
 }
-
-pub data BadLine { line_number: Int, problem: Problem }
+import ./syntax { BadLine }
 
 // There were no bytes at all, as when the program that should have written them failed.
 pub type EmptyBoard {}
@@ -16,6 +15,7 @@ pub type EmptyBoard {}
 // This doesn't use `each_line`, since a proof can't tie that to what the input holds.
 pub fn read_board(take input: io.Reader) -> Board {
   proved require input.position() == 0, input.end == system.no_limit
+  claim if fails BadLine { document, .. } { document == :board }
   claim every contents: List<u8> {
     if io.holds(input.name, contents) {
       if succeeds {
@@ -56,7 +56,7 @@ pub fn read_board(take input: io.Reader) -> Board {
       next_line(contents, from, from + size, line)
     }
 
-    board.add_line(line) catch problem { fail BadLine { line_number, problem } }
+    board.add_line(line) catch problem { fail BadLine { document: :board, line_number, problem } }
     input.skip(size)
   }
 }

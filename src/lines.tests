@@ -1,5 +1,6 @@
 import system { FakeDisk }
 import ./samples
+import ./syntax { Problem }
 
 with Fs, Disk, FileInfo, FileControl = FakeDisk.new()
 with Stdin = system.FakeStdin.new("")
@@ -12,7 +13,7 @@ fn by_std_lines() -> Outcome {
     line_number += 1
     board.add_line(line)
   }) catch Problem(problem) {
-    return :refused(BadLine { line_number, problem })
+    return :refused(BadLine { document: :board, line_number, problem })
   }
 
   if io.read("board").is_empty() { :empty } else { :read(board.face_up.keys()) }
@@ -52,7 +53,7 @@ test "however its lines end, a board is read in full or refused" {
   } else if first == "" or second == "" {
     expect outcome == outcome_of("{first}{second}\n")
   } else {
-    expect outcome is :refused(BadLine { line_number: 1, .. })
+    expect outcome is :refused(BadLine { document: :board, line_number: 1, .. })
   }
 }
 

@@ -10,13 +10,14 @@ import system
 import ./edits { Edits }
 import ./game { Report }
 import ./input { Input, board_is, record_is }
-import ./lines { BadLine, EmptyBoard }
+import ./lines { EmptyBoard }
 import ./listing { face_up_in, is_board }
 import ./patter
-import ./record { BadEntry, is_first_bad_line, is_record, lines_of, steps_in }
+import ./record { is_first_bad_line, is_record, lines_of, steps_in }
 import ./search { Limit }
 import ./start { Start }
 import ./survey/source { Changed }
+import ./syntax { BadLine }
 
 // Finds a winning move in the game of turning beer mats. FILE lists the face-up mats, as one
 // "ROW COLUMN" on each line, counting from 0. With no FILE, they're read from standard input.
@@ -82,7 +83,7 @@ fn report_for(path: Path?, record_path: Path?, limit: Limit) -> Report {
       if board_is(path, contents) and record_is(record_path, moves) {
         if succeeds {
           answers(result, contents, record_path is not none, moves, limit)
-        } else if fails BadEntry { line_number, .. } {
+        } else if fails BadLine { document: :record, line_number, .. } {
           is_board(contents) and is_first_bad_line(lines_of(moves), line_number)
         } else {
           fails io.Error or not is_board(contents)
@@ -120,8 +121,8 @@ fn report_on(take start: Start, record_path: Path?, limit: Limit) -> Report {
   }
 
   claim every moves: List<u8> {
-    if record_is(record_path, moves) and fails BadEntry { line_number, .. } {
-      is_first_bad_line(lines_of(moves), line_number)
+    if record_is(record_path, moves) and fails BadLine { document, line_number, .. } {
+      document == :record and is_first_bad_line(lines_of(moves), line_number)
     }
   }
 
@@ -196,10 +197,10 @@ fn main() -> u8 {
         exit_bad_input,
         "hustler: the board is empty (if no mat is face up, give it a blank line)",
       )
-      BadLine(bad) =>
-        io.report(exit_bad_input, "hustler: line {bad.line_number}: {bad.problem.message}")
-      BadEntry(bad) =>
-        io.report(exit_bad_input, "hustler: record line {bad.line_number}: {bad.problem.message}")
+      BadLine(bad) => io.report(
+        exit_bad_input,
+        "hustler: {bad.document.line_label} {bad.line_number}: {bad.problem.message}",
+      )
       io.Error(error) => io.report(exit_bad_input, "hustler: {error}")
     }
   }

@@ -1,9 +1,10 @@
 // The moves of a game so far, and the text that they're read from.
 part proofs/record
 
-import ./board { Mat, Problem, parse_coordinate }
+import ./board { Mat }
 import ./listing { byte_order_mark, coordinate, without_mark, words_on }
 import ./search { Move }
+import ./syntax { BadLine, Problem, content_of, parse_coordinate }
 
 pub type Side = me | them
 
@@ -12,8 +13,6 @@ pub data Entry { line_number: Int, side: Side, move: Move }
 
 // An undo takes back the latest move that still stands.
 pub type Step = move(Entry) | undo
-
-pub data BadEntry { line_number: Int, problem: Problem }
 
 pub spec fn lines_of(contents: [u8]) -> List<List<u8>> { without_mark(contents).parts('\n') }
 
@@ -95,7 +94,9 @@ pub fn parse(contents: [u8]) -> List<Step> {
   spec lines = lines_of(contents)
   claim succeeds == is_record(lines)
   claim if succeeds { result == steps_in(lines) }
-  claim if fails BadEntry { line_number, .. } { is_first_bad_line(lines, line_number) }
+  claim if fails BadLine { document, line_number, .. } {
+    document == :record and is_first_bad_line(lines, line_number)
+  }
 
   text = contents.strip_prefix(byte_order_mark) else contents
   var steps = List<Step>(), standing_sides = List<Side>(), line_number = 0
@@ -106,15 +107,15 @@ pub fn parse(contents: [u8]) -> List<Step> {
 
     line_number += 1
     proof bad_start_is_bad(lines, line_number)
-    parsed = parse_line(line, line_number) catch problem { fail BadEntry { line_number, problem } }
+    parsed = parse_line(line, line_number) catch problem { fail bad_line(line_number, problem) }
     step = parsed else continue
     match step {
       :move(Entry { side, .. }) => {
-        if standing_sides.last() == side { fail BadEntry { line_number, problem: :out_of_turn } }
+        if standing_sides.last() == side { fail bad_line(line_number, :out_of_turn) }
         standing_sides.push(side)
       }
       :undo => {
-        if standing_sides.pop() is none { fail BadEntry { line_number, problem: :nothing_to_undo } }
+        if standing_sides.pop() is none { fail bad_line(line_number, :nothing_to_undo) }
       }
     }
 
@@ -124,8 +125,11 @@ pub fn parse(contents: [u8]) -> List<Step> {
   steps
 }
 
-// Reads one line of a record: a side and two opposite corners, an undo, or nothing. A # begins a
-// comment.
+fn bad_line(line_number: Int, problem: Problem) -> BadLine {
+  BadLine { document: :record, line_number, problem }
+}
+
+// Reads one line of a record: a side and two opposite corners, an undo, or nothing.
 fn parse_line(line: [u8], line_number: Int) -> Step? {
   proved require line_number >= 1
   claim succeeds == is_good_line(line)
@@ -133,9 +137,7 @@ fn parse_line(line: [u8], line_number: Int) -> Step? {
     steps_on(line, line_number) == if result is some(step) { [step] } else { [] }
   }
 
-  if line.trim().has('\r') { fail Problem.bad_ending }
-
-  words = line[..line.find_or_end('#')].words().list()
+  words = content_of(line).words().list()
   if words.is_empty() { return none }
   if words[0] == "undo" {
     if words.size > 1 { fail Problem.undo_not_alone }

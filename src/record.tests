@@ -1,5 +1,9 @@
 const square = Move { far: Mat { row: 4, column: 4 }, near: Mat { row: 3, column: 3 } }
 
+fn expect_refusal(text: Str, line_number: Int, problem: Problem) {
+  expect parse(text) fails BadLine { document: :record, line_number: line_number, problem: problem }
+}
+
 test "a move is a side, and the ends of either diagonal in either order" {
   corners = each("4 4 3 3", "3 3 4 4", "3 4 4 3", "4 3 3 4")
   side = each(Side.all)
@@ -25,28 +29,30 @@ test "a record may have no moves" {
 
 test "a line that isn't a move is refused" {
   line = each("me", "4 4 3 3", "me 4 4 3", "me 4 4 3 3 2", "you 4 4 3 3", "Me 4 4 3 3", "me4 4 3 3")
-  expect parse("# Friday\n{line}\nnor this") fails BadEntry { line_number: 2, problem: :not_a_move }
+  expect_refusal("# Friday\n{line}\nnor this", 2, :not_a_move)
 }
 
 test "a byte-order mark is only skipped at the start" {
-  expect parse("\n\u{feff}me 4 4 3 3") fails BadEntry { line_number: 2, problem: :not_a_move }
+  expect_refusal("\n\u{feff}me 4 4 3 3", 2, :not_a_move)
 }
 
 test "a coordinate that isn't a 32-bit number is refused" {
   var numbers: List<Text> = ["4", "4", "3", "3"]
   numbers[each(0..4)] = each("-1", "+1", "1.0", "é", "4294967296")
-  expect parse("me {numbers.join(" ")}") fails BadEntry { line_number: 1, problem: :bad_coordinate }
+  expect_refusal("me {numbers.join(" ")}", 1, :bad_coordinate)
 }
 
 test "a comment doesn't swallow the moves after it when they end with CR alone" {
-  expect parse("# Friday\rme 4 4 3 3\r") fails BadEntry { line_number: 1, problem: :bad_ending }
+  expect_refusal("# Friday\rme 4 4 3 3\r", 1, :bad_ending)
 }
 
 test "a second move running by one side is refused" {
   (first, second) = each(("me", "them"), ("them", "me"))
-  expect parse(
-    "{first} 4 4 3 3\n{second} 3 3 2 2\n# missed one\n{second} 2 2 1 1\nnonsense"
-  ) fails BadEntry { line_number: 4, problem: :out_of_turn }
+  expect_refusal(
+    "{first} 4 4 3 3\n{second} 3 3 2 2\n# missed one\n{second} 2 2 1 1\nnonsense",
+    4,
+    :out_of_turn,
+  )
 }
 
 test "an undo is laid out like any other line" {
@@ -68,25 +74,19 @@ test "an undo is one word, in lower case" {
     ("me undo", Problem.not_a_move),
     ("undo\rundo", Problem.bad_ending),
   )
-  expect parse("me 4 4 3 3\n{line}") fails BadEntry { line_number: 2, problem: expected }
+  expect_refusal("me 4 4 3 3\n{line}", 2, expected)
 }
 
 test "an undo needs a move that stands" {
   before = each("\n\n\n", "# me 4 4 3 3\n\n\n", "me 4 4 3 3\nundo\n\n")
-  expect parse("{before}undo\nme 4 4 3 3") fails BadEntry {
-    line_number: 4,
-    problem: :nothing_to_undo,
-  }
+  expect_refusal("{before}undo\nme 4 4 3 3", 4, :nothing_to_undo)
 }
 
 test "only moves that stand count towards a second move running" {
   (first, second) = each(("me", "them"), ("them", "me"))
   one_stands = "{first} 4 4 3 3\n{second} 3 3 2 2\nundo\n"
   expect parse("{one_stands}{second} 2 2 1 1").size == 4
-  expect parse("{one_stands}{first} 2 2 1 1\nundo") fails BadEntry {
-    line_number: 4,
-    problem: :out_of_turn,
-  }
+  expect_refusal("{one_stands}{first} 2 2 1 1\nundo", 4, :out_of_turn)
 
   expect parse("{one_stands}undo\n{each(first, second)} 2 2 1 1").size == 5
 }

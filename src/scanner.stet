@@ -40,7 +40,7 @@ pub fn Scanner.coordinates(self) -> [u32] {
   @numbers[..@count]
 }
 
-// Fails with the first bad line's `board.Problem`. It doesn't look for repeated mats.
+// Fails with the first bad line's `syntax.Problem`. It doesn't look for repeated mats.
 pub fn Scanner.scan(edit self, text: [u8]) {
   claim terminates
   claim succeeds == is_good_text(text)

@@ -1,6 +1,6 @@
 import sim
-import ./board { Problem }
 import ./samples
+import ./syntax { Problem }
 
 type Outcome = listed(List<u32>) | refused(Problem)
 

@@ -1,6 +1,7 @@
 import system { FakeDisk }
-import ./board { Board, Problem }
+import ./board { Board }
 import ./samples { fair_key }
+import ./syntax { Problem }
 
 with Fs, Disk, FileInfo, FileControl = FakeDisk.new()
 

@@ -3,11 +3,12 @@ part proofs/first_pass
 
 import cores
 import ../blocks { BlockReader, Layout, block_mats, blocks_make_up_file }
-import ../board { Mat, Problem, worth_of }
+import ../board { Mat, worth_of }
 import ../fingerprints {
   Collector, Crowded, Entry, Key, Shard, bucket_of, entries_for, entries_of, hash_of,
 }
 import ../listing { face_up_in }
+import ../syntax { Problem }
 import ../tally { Tally }
 import ./index { is_indexed, print_count }
 import ./jobs { JobCounter, Jobs }

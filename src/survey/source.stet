@@ -1,8 +1,9 @@
 // The file that's being surveyed, and how one of its blocks is read again after the first pass.
 import io
 import ../blocks { BlockReader, Layout, block_mats }
-import ../board { Mat, Problem }
+import ../board { Mat }
 import ../fingerprints { Key }
+import ../syntax { Problem }
 
 // No survey was made, since it only vouches for a good board in a file that stays as it is. The
 // file has to be read line by line instead, which is also what finds its first mistake.
