@@ -2,7 +2,8 @@
 import ./board { Board, Mat, Summary }
 import ./edits { Edits }
 import ./listing { face_up_in }
-import ./search { Limit, Move, Verdict }
+import ./rules { Move }
+import ./search { Limit, Verdict }
 import ./survey { Survey }
 import ./survey/source { Changed }
 

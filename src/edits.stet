@@ -3,7 +3,7 @@ part proofs/edits
 
 import ./board { Board, Mat, worth_of }
 import ./listing { has_no_repeat }
-import ./search { turn }
+import ./rules { turn }
 
 // Every mat that was turned is struck out, and those that end face up are added again at the end.
 pub data Edits {

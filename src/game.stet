@@ -4,7 +4,8 @@ import ./board { Mat, Summary }
 import ./listing { face_up_in, is_board }
 import ./record { Entry, Step, standing_in }
 import ./referee { are_legal, is_first_foul, missed_wins_in, table_after }
-import ./search { Limit, Move, is_legal, wins }
+import ./rules { Move, is_legal }
+import ./search { Limit, wins }
 import ./start { Start }
 
 pub type Report =

@@ -4,8 +4,8 @@ import system { FakeDisk }
 import ./board { Board, Mat }
 import ./plain
 import ./record { Side }
+import ./rules { Move }
 import ./samples { fair_key }
-import ./search { Move }
 import ./survey { Survey }
 
 with Fs, Disk, FileInfo, FileControl = FakeDisk.new()

@@ -3,7 +3,8 @@ import ./answer { Answer }
 import ./board { Mat, Summary }
 import ./game { Report }
 import ./record { Entry }
-import ./search { Limit, Move }
+import ./rules { Move }
+import ./search { Limit }
 
 const move_opening = "Bet them the next round, look unsure, and turn these four:\n"
 const move_closing = "That leaves them a position worth 0. Try not to smile.\n"

@@ -3,7 +3,7 @@ part proofs/record
 
 import ./board { Mat }
 import ./listing { byte_order_mark, coordinate, without_mark, words_on }
-import ./search { Move }
+import ./rules { Move }
 import ./syntax { BadLine, Problem, content_of, parse_coordinate }
 
 pub type Side = me | them

@@ -7,7 +7,7 @@ import ./listing { has_no_repeat }
 import ./nimber
 import ./proofs/xor
 import ./record { Entry, Side, Step, standing_in }
-import ./search { Move, after, is_legal, turn }
+import ./rules { Move, after, is_legal, turn }
 
 pub type Ruling =
   | foul(Entry)  // The first illegal move. It ends the game, so it's too late to take it back.
@@ -187,7 +187,7 @@ fn follow_worth(entries: [Entry], first_worth: u32) -> (List<Entry>, u32) {
       worth_of(table_after(start, entries[..at + 1]))
         == worth_of(table_after(start, entries[..at])) ^ entry.move.worth_change()
     } by {
-      search.move_changes_worth(table_after(start, entries[..at]), entry.move)
+      rules.move_changes_worth(table_after(start, entries[..at]), entry.move)
     }
 
     worth_before = worth
