@@ -47,10 +47,10 @@ pub spec fn hash_of(key: Key, mat: Mat) -> Hash {
 }
 
 // What's remembered of one mat.
-pub spec data Entry { block: Int, hash: Hash }
+pub spec data IndexEntry { block: Int, hash: Hash }
 
-pub spec fn entries_for(key: Key, block: Int, mats: [Mat]) -> List<Entry> {
-  mats.map(mat => Entry { block, hash: hash_of(key, mat) })
+pub spec fn entries_for(key: Key, block: Int, mats: [Mat]) -> List<IndexEntry> {
+  mats.map(mat => IndexEntry { block, hash: hash_of(key, mat) })
 }
 
 // A bucket's count has to fit in a byte. This size is also an odd number of cache lines, which
@@ -70,7 +70,7 @@ type Segment {
   starts: [u16; bucket_count],
   counts: Counts,
   marks: List<Mark>,
-  entries: ProofOnly<List<Entry>>,
+  entries: ProofOnly<List<IndexEntry>>,
 }
 
 // The prints that one core has collected. They're in one list, which is large enough for huge
@@ -78,9 +78,13 @@ type Segment {
 pub type Shard { prints: List<u32>, segments: List<Segment> }
   claim every segment in @segments { segment.is_packed_in(@prints) }
 
-pub spec fn Shard.entries(self) -> List<Entry> { @segments.flat_map(segment => segment.entries) }
+pub spec fn Shard.entries(self) -> List<IndexEntry> {
+  @segments.flat_map(segment => segment.entries)
+}
 
-pub spec fn entries_of(shards: [Shard]) -> List<Entry> { shards.flat_map(shard => shard.entries()) }
+pub spec fn entries_of(shards: [Shard]) -> List<IndexEntry> {
+  shards.flat_map(shard => shard.entries())
+}
 
 // A *run* is one segment's part of a bucket.
 pub data Run { prints: [u32] } where prints.size <= bucket_room
@@ -143,7 +147,7 @@ pub fn blocks_with(shards: [Shard], hash: Hash) -> List<Int> {
 }
 
 // Whether these blocks include that of each entry with this hash.
-pub spec fn lists_owners(blocks: [Int], entries: [Entry], hash: Hash) -> Bool {
+pub spec fn lists_owners(blocks: [Int], entries: [IndexEntry], hash: Hash) -> Bool {
   every entry in entries {
     if entry.hash == hash { blocks.has(entry.block) }
   }
@@ -215,12 +219,12 @@ pub type Collector {
   shard: Shard,
 
   // What's in the buckets, up to the last mark and after it.
-  marked: ProofOnly<List<Entry>> = proof_only([]),
-  unmarked: ProofOnly<List<Entry>> = proof_only([]),
+  marked: ProofOnly<List<IndexEntry>> = proof_only([]),
+  unmarked: ProofOnly<List<IndexEntry>> = proof_only([]),
 }
   claim are_stored(@marked + @unmarked, @counts, @buckets.value), are_marked(@marked, @marks)
 
-pub spec fn Collector.entries(self) -> List<Entry> { @shard.entries() + @marked + @unmarked }
+pub spec fn Collector.entries(self) -> List<IndexEntry> { @shard.entries() + @marked + @unmarked }
 
 // Whether it has taken whole blocks with this key, as it has unless `add` failed.
 pub spec fn Collector.is_ready(self, key: Key) -> Bool { @key == key and @unmarked.is_empty() }
@@ -334,7 +338,7 @@ fn Shard.pack(
   counts: Counts,
   buckets: Buckets,
   marks: [Mark],
-  entries: ProofOnly<List<Entry>>,
+  entries: ProofOnly<List<IndexEntry>>,
 ) {
   proved require are_stored(entries, counts, buckets), are_marked(entries, marks)
   claim @entries() == (old self).entries() + entries
@@ -398,7 +402,7 @@ fn scatter(
   hashes: [Hash],
   edit counts: Counts,
   edit buckets: Buckets,
-  earlier: ProofOnly<List<Entry>>,
+  earlier: ProofOnly<List<IndexEntry>>,
   block: ProofOnly<Int>,
 ) -> Size {
   proved require are_stored(earlier, counts, buckets)
@@ -430,7 +434,7 @@ inline fn place(
   at: Size,
   edit counts: Counts,
   edit buckets: Buckets,
-  earlier: ProofOnly<List<Entry>>,
+  earlier: ProofOnly<List<IndexEntry>>,
   block: ProofOnly<Int>,
 ) -> Bool {
   proved require at < hashes.size
@@ -447,7 +451,7 @@ inline fn place(
   buckets[bucket][count] = print_of(hash)
   counts[bucket] = count + 1
   proof {
-    (done, entry) = (earlier + stamped(block, hashes[..at]), Entry { block, hash })
+    (done, entry) = (earlier + stamped(block, hashes[..at]), IndexEntry { block, hash })
     one_more_is_stored(done, entry, old counts, old buckets, counts, buckets)
   }
 

@@ -2,7 +2,7 @@
 import ./answer { Answer }
 import ./board { Mat, Summary }
 import ./listing { face_up_in, is_board }
-import ./record { Entry, Step, standing_in }
+import ./record { RecordedMove, Step, standing_in }
 import ./referee { are_legal, is_first_foul, missed_wins_in, table_after }
 import ./rules { Move, is_legal }
 import ./search { Limit, wins }
@@ -10,9 +10,9 @@ import ./start { Start }
 
 pub type Report =
   | no_record(Answer)
-  | foul(Entry)
-  | their_turn(missed_wins: List<Entry>, summary: Summary)
-  | my_turn(missed_wins: List<Entry>, answer: Answer, has_begun: Bool)
+  | foul(RecordedMove)
+  | their_turn(missed_wins: List<RecordedMove>, summary: Summary)
+  | my_turn(missed_wins: List<RecordedMove>, answer: Answer, has_begun: Bool)
 
 // What a report has to say of a game.
 pub spec fn Report.is_right(self, start: [Mat], steps: [Step], limit: Limit) -> Bool {
@@ -21,7 +21,7 @@ pub spec fn Report.is_right(self, start: [Mat], steps: [Step], limit: Limit) -> 
   is_their_turn = standing.size > 0 and standing[standing.size - 1].side == :me
   match self {
     :no_record(_) => false
-    :foul(entry) => is_first_foul(start, steps, entry)
+    :foul(recorded) => is_first_foul(start, steps, recorded)
     :their_turn(missed_wins, summary) => are_legal(start, steps, steps.size)
       and missed_wins == missed_wins_in(start, standing)
       and is_their_turn
@@ -53,13 +53,13 @@ pub proof fn advice_is_safe(
   start: [Mat],
   steps: [Step],
   limit: Limit,
-  next: Entry,
+  next: RecordedMove,
 ) {
   require report.is_right(start, steps, limit)
   require report is :my_turn(_, answer, _) and answer.verdict == :play(next.move)
 
   spec longer = steps + [Step.move(next)]
-  claim every entry: Entry { not is_first_foul(start, longer, entry) }
+  claim every recorded: RecordedMove { not is_first_foul(start, longer, recorded) }
   claim missed_wins_in(start, standing_in(longer)) == missed_wins_in(start, standing_in(steps))
 
   prove longer[..steps.size] == steps
@@ -85,7 +85,7 @@ pub fn follow(take start: Start, steps: [Step], limit: Limit) -> Report {
   }
 
   match ruling {
-    :foul(entry) => :foul(entry)
+    :foul(recorded) => :foul(recorded)
     :fair(missed_wins, edits, last_side) => if last_side == :me {
       :their_turn(missed_wins, start.summary(edits))
     } else {

@@ -27,26 +27,26 @@ fn edit_by_hand(edit mats: List<Mat>, move: Move) {
 }
 
 // All that's on the paper after some moves. Taking one back returns to the page before it.
-type Page { mats: List<Mat>, missed_wins: List<Entry> = [], last_side: Side? = none }
+type Page { mats: List<Mat>, missed_wins: List<RecordedMove> = [], last_side: Side? = none }
 
 fn follow_by_hand(start: [Mat], steps: [Step], limit: Limit) -> Report {
   var page = Page { mats: copy start }, earlier_pages = List<Page>()
   for step in steps {
-    :move(entry) = step else {
+    :move(recorded) = step else {
       page = earlier_pages.pop() else panic("there's a move to take back")
       continue
     }
 
-    (far, near) = (entry.move.far, entry.move.near)
+    (far, near) = (recorded.move.far, recorded.move.near)
     if far.row == near.row or far.column == near.column or not page.mats.has(far) {
-      return :foul(entry)
+      return :foul(recorded)
     }
 
     earlier_pages.push(page)
     before = plain_worth(page.mats)
-    edit_by_hand(edit page.mats, entry.move)
-    if before != 0 and plain_worth(page.mats) != 0 { page.missed_wins.push(entry) }
-    page.last_side = entry.side
+    edit_by_hand(edit page.mats, recorded.move)
+    if before != 0 and plain_worth(page.mats) != 0 { page.missed_wins.push(recorded) }
+    page.last_side = recorded.side
   }
 
   board = Board { face_up: Set.of(page.mats) }
@@ -81,7 +81,7 @@ fn any_game(start: [Mat]) -> List<Step> {
     column = Sim.below(Int(far.column) + Int(is_wild))
     move = Move { far, near: Mat { row: u32(row), column: u32(column) } }
     side = Side.all[(first + earlier_mats.size) % 2]
-    steps.push(:move(Entry { line_number: i + 1, side, move }))
+    steps.push(:move(RecordedMove { line_number: i + 1, side, move }))
     earlier_mats.push(mats)
     edit_by_hand(edit mats, move)
   }

@@ -2,7 +2,7 @@
 import ./answer { Answer }
 import ./board { Mat, Summary }
 import ./game { Report }
-import ./record { Entry }
+import ./record { RecordedMove }
 import ./rules { Move }
 import ./search { Limit }
 
@@ -20,7 +20,7 @@ pub spec fn says(text: [u8], report: Report, limit: Limit) -> Bool {
   opaque
   text == match report {
     :no_record(answer) => answer_words(answer, limit, false)
-    :foul(entry) => foul_words(entry)
+    :foul(recorded) => foul_words(recorded)
     :their_turn(missed_wins, summary) => missed_words(missed_wins) + their_turn_words(summary)
     :my_turn(missed_wins, answer, has_begun) =>
       missed_words(missed_wins) + answer_words(answer, limit, has_begun) + record_words(answer)
@@ -63,11 +63,11 @@ spec fn limit_words(far: Mat, limit: Limit) -> [u8] {
     + "Stall them, and raise --limit.\n".bytes
 }
 
-spec fn foul_words(entry: Entry) -> [u8] {
+spec fn foul_words(recorded: RecordedMove) -> [u8] {
   opaque
-  (far, near) = (entry.move.far, entry.move.near)
-  "Foul on line {entry.line_number}, by ".bytes
-    + (if entry.side == :them { "them: ".bytes } else { "you: ".bytes })
+  (far, near) = (recorded.move.far, recorded.move.near)
+  "Foul on line {recorded.line_number}, by ".bytes
+    + (if recorded.side == :them { "them: ".bytes } else { "you: ".bytes })
     + if near.row < far.row and near.column < far.column {
       "row {far.row}, column {far.column} was face down.\n".bytes
     } else {
@@ -75,14 +75,18 @@ spec fn foul_words(entry: Entry) -> [u8] {
     }
 }
 
-spec fn missed_words(missed_wins: [Entry]) -> [u8] {
-  missed_wins.flat_map(entry => missed_line(entry))
+spec fn missed_words(missed_wins: [RecordedMove]) -> [u8] {
+  missed_wins.flat_map(recorded => missed_line(recorded))
 }
 
-spec fn missed_line(entry: Entry) -> [u8] {
+spec fn missed_line(recorded: RecordedMove) -> [u8] {
   opaque
-  "Line {entry.line_number}: ".bytes
-    + if entry.side == :them { "they missed a win.\n".bytes } else { "you missed a win.\n".bytes }
+  "Line {recorded.line_number}: ".bytes
+    + if recorded.side == :them {
+      "they missed a win.\n".bytes
+    } else {
+      "you missed a win.\n".bytes
+    }
 }
 
 spec fn their_turn_words(summary: Summary) -> [u8] {
@@ -108,7 +112,7 @@ pub fn describe(report: Report, limit: Limit) -> Text {
 
   match report {
     :no_record(answer) => describe_answer(answer, limit, false)
-    :foul(entry) => describe_foul(entry)
+    :foul(recorded) => describe_foul(recorded)
     :their_turn(missed_wins, summary) => describe_missed(missed_wins) + describe_their_turn(summary)
     :my_turn(missed_wins, answer, has_begun) => describe_missed(missed_wins)
       + describe_answer(answer, limit, has_begun)
@@ -154,28 +158,28 @@ fn describe_limit(far: Mat, limit: Limit) -> Text {
     + "You can still win, from the mat at {place(far)}. Stall them, and raise --limit.\n"
 }
 
-fn describe_foul(entry: Entry) -> Text {
-  claim result == foul_words(entry)
+fn describe_foul(recorded: RecordedMove) -> Text {
+  claim result == foul_words(recorded)
 
-  culprit = if entry.side == :me { "you" } else { "them" }
-  opening = "Foul on line {entry.line_number}, by {culprit}"
-  if not entry.move.is_rectangle() { return "{opening}: that's no rectangle.\n" }
-  "{opening}: {place(entry.move.far)} was face down.\n"
+  culprit = if recorded.side == :me { "you" } else { "them" }
+  opening = "Foul on line {recorded.line_number}, by {culprit}"
+  if not recorded.move.is_rectangle() { return "{opening}: that's no rectangle.\n" }
+  "{opening}: {place(recorded.move.far)} was face down.\n"
 }
 
-fn describe_missed(missed_wins: [Entry]) -> Text {
+fn describe_missed(missed_wins: [RecordedMove]) -> Text {
   claim result == missed_words(missed_wins)
 
   var text = ""
-  for entry in missed_wins { text.add(describe_miss(entry)) }
+  for recorded in missed_wins { text.add(describe_miss(recorded)) }
   text
 }
 
-fn describe_miss(entry: Entry) -> Text {
-  claim result == missed_line(entry)
+fn describe_miss(recorded: RecordedMove) -> Text {
+  claim result == missed_line(recorded)
 
-  culprit = if entry.side == :me { "you" } else { "they" }
-  "Line {entry.line_number}: {culprit} missed a win.\n"
+  culprit = if recorded.side == :me { "you" } else { "they" }
+  "Line {recorded.line_number}: {culprit} missed a win.\n"
 }
 
 fn describe_their_turn(summary: Summary) -> Text {

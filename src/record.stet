@@ -9,10 +9,10 @@ import ./syntax { BadLine, Problem, content_of, parse_coordinate }
 pub type Side = me | them
 
 // A move as it was written down, which may not be a legal one.
-pub data Entry { line_number: Int, side: Side, move: Move }
+pub data RecordedMove { line_number: Int, side: Side, move: Move }
 
 // An undo takes back the latest move that still stands.
-pub type Step = move(Entry) | undo
+pub type Step = move(RecordedMove) | undo
 
 pub spec fn lines_of(contents: [u8]) -> List<List<u8>> { without_mark(contents).parts('\n') }
 
@@ -25,9 +25,9 @@ pub spec fn is_record(lines: [List<u8>]) -> Bool {
   }
 }
 
-spec fn may_follow(step: Step, standing: [Entry]) -> Bool {
+spec fn may_follow(step: Step, standing: [RecordedMove]) -> Bool {
   match step {
-    :move(entry) => standing.size == 0 or standing[standing.size - 1].side != entry.side
+    :move(recorded) => standing.size == 0 or standing[standing.size - 1].side != recorded.side
     :undo => standing.size > 0
   }
 }
@@ -45,11 +45,11 @@ pub spec fn steps_in(lines: [List<u8>]) -> [Step] {
 }
 
 // The moves that haven't been taken back, in order.
-pub spec fn standing_in(steps: [Step]) -> [Entry] {
+pub spec fn standing_in(steps: [Step]) -> [RecordedMove] {
   step = steps.last() else return []
   earlier = standing_in(steps[..steps.size - 1])
   match step {
-    :move(entry) => earlier + [entry]
+    :move(recorded) => earlier + [recorded]
     :undo => if earlier.size == 0 { [] } else { earlier[..earlier.size - 1] }
   }
 }
@@ -70,7 +70,7 @@ spec fn steps_on(line: [u8], line_number: Int) -> List<Step> {
 
   // The range is only there because a proof's numbers have no limit.
   if move_on(line) is some((side, move)) and 0 <= line_number <= Int.max_value() {
-    [Step.move(Entry { line_number, side, move })]
+    [Step.move(RecordedMove { line_number, side, move })]
   } else {
     []
   }
@@ -103,14 +103,14 @@ pub fn parse(contents: [u8]) -> List<Step> {
   for line in text.split('\n') {
     invariant 0 <= line_number <= lines.size, _rest.remaining() == lines[line_number..]
     invariant is_record(lines[..line_number]), steps == steps_in(lines[..line_number])
-    invariant standing_sides == standing_in(steps).map(entry => entry.side)
+    invariant standing_sides == standing_in(steps).map(recorded => recorded.side)
 
     line_number += 1
     proof bad_start_is_bad(lines, line_number)
     parsed = parse_line(line, line_number) catch problem { fail bad_line(line_number, problem) }
     step = parsed else continue
     match step {
-      :move(Entry { side, .. }) => {
+      :move(RecordedMove { side, .. }) => {
         if standing_sides.last() == side { fail bad_line(line_number, :out_of_turn) }
         standing_sides.push(side)
       }
@@ -149,7 +149,7 @@ fn parse_line(line: [u8], line_number: Int) -> Step? {
   side = parse_side(name)
   one = Mat { row: parse_coordinate(row), column: parse_coordinate(column) }
   other = Mat { row: parse_coordinate(other_row), column: parse_coordinate(other_column) }
-  :move(Entry { line_number, side, move: move_between(one, other) })
+  :move(RecordedMove { line_number, side, move: move_between(one, other) })
 }
 
 fn parse_side(word: [u8]) -> Side {

@@ -7,19 +7,20 @@ fn expect_refusal(text: Str, line_number: Int, problem: Problem) {
 test "a move is a side, and the ends of either diagonal in either order" {
   corners = each("4 4 3 3", "3 3 4 4", "3 4 4 3", "4 3 3 4")
   side = each(Side.all)
-  expect parse("{side.name} {corners}") == [:move(Entry { line_number: 1, side, move: square })]
+  expect parse("{side.name} {corners}")
+    == [:move(RecordedMove { line_number: 1, side, move: square })]
 }
 
 test "rows come before columns, and go up to 32 bits" {
   move = Move { far: Mat { row: 7, column: 4_294_967_295 }, near: Mat { row: 0, column: 2 } }
-  expect parse("me 0 4294967295 7 2") == [:move(Entry { line_number: 1, side: :me, move })]
+  expect parse("me 0 4294967295 7 2") == [:move(RecordedMove { line_number: 1, side: :me, move })]
 }
 
 test "the text is laid out as a board's is, and every line counts" {
   text = "\u{feff}# Friday\r\n\r\n me\t4 4  3 03 # as advised\r\n \nthem 4 4 3 3#{each("", "\n")}"
   expect parse(text) == [
-    :move(Entry { line_number: 3, side: :me, move: square }),
-    :move(Entry { line_number: 5, side: :them, move: square }),
+    :move(RecordedMove { line_number: 3, side: :me, move: square }),
+    :move(RecordedMove { line_number: 5, side: :them, move: square }),
   ]
 }
 
@@ -58,9 +59,9 @@ test "a second move running by one side is refused" {
 test "an undo is laid out like any other line" {
   undo = each("undo", " \tundo ", "undo# sorry", "undo # me 4 4 3 3", "undo\r")
   expect parse("me 4 4 3 3\n{undo}\nme 4 4 3 3") == [
-    :move(Entry { line_number: 1, side: :me, move: square }),
+    :move(RecordedMove { line_number: 1, side: :me, move: square }),
     :undo,
-    :move(Entry { line_number: 3, side: :me, move: square }),
+    :move(RecordedMove { line_number: 3, side: :me, move: square }),
   ]
 }
 

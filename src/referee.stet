@@ -6,24 +6,26 @@ import ./edits { Edits, turn_all }
 import ./listing { has_no_repeat }
 import ./nimber
 import ./proofs/xor
-import ./record { Entry, Side, Step, standing_in }
+import ./record { RecordedMove, Side, Step, standing_in }
 import ./rules { Move, after, is_legal, turn }
 
 pub type Ruling =
-  | foul(Entry)  // The first illegal move. It ends the game, so it's too late to take it back.
-  | fair(missed_wins: List<Entry>, edits: Edits, last_side: Side?)  // Of the moves that stand.
+  // The first illegal move. It ends the game, so it's too late to take it back.
+  | foul(RecordedMove)
+  // Of the moves that stand.
+  | fair(missed_wins: List<RecordedMove>, edits: Edits, last_side: Side?)
 
 // The face-up mats after these moves, listed as if the board had been edited for each.
-pub spec fn table_after(start: [Mat], entries: [Entry]) -> [Mat] {
-  last = entries.last() else return start
-  after(table_after(start, entries[..entries.size - 1]), last.move)
+pub spec fn table_after(start: [Mat], moves: [RecordedMove]) -> [Mat] {
+  last = moves.last() else return start
+  after(table_after(start, moves[..moves.size - 1]), last.move)
 }
 
 pub spec fn was_legal(start: [Mat], steps: [Step], at: Int) -> Bool {
   opaque
   0 <= at < steps.size
-    and if steps[at] is :move(entry) {
-      is_legal(table_after(start, standing_in(steps[..at])), entry.move)
+    and if steps[at] is :move(recorded) {
+      is_legal(table_after(start, standing_in(steps[..at])), recorded.move)
     }
 }
 
@@ -31,25 +33,25 @@ pub spec fn are_legal(start: [Mat], steps: [Step], count: Int) -> Bool {
   every at in 0..count { was_legal(start, steps, at) }
 }
 
-pub spec fn is_first_foul(start: [Mat], steps: [Step], foul: Entry) -> Bool {
+pub spec fn is_first_foul(start: [Mat], steps: [Step], foul: RecordedMove) -> Bool {
   any at, step in steps {
     step == :move(foul) and are_legal(start, steps, at) and not was_legal(start, steps, at)
   }
 }
 
 // The moves before and after which the worth wasn't zero.
-pub spec fn missed_wins_in(start: [Mat], entries: [Entry]) -> [Entry] {
-  last = entries.last() else return []
-  earlier = entries[..entries.size - 1]
+pub spec fn missed_wins_in(start: [Mat], moves: [RecordedMove]) -> [RecordedMove] {
+  last = moves.last() else return []
+  earlier = moves[..moves.size - 1]
   is_missed =
-    worth_of(table_after(start, earlier)) != 0 and worth_of(table_after(start, entries)) != 0
+    worth_of(table_after(start, earlier)) != 0 and worth_of(table_after(start, moves)) != 0
   missed_wins_in(start, earlier) + if is_missed { [last] } else { [] }
 }
 
 pub spec fn Ruling.is_right(self, start: [Mat], steps: [Step]) -> Bool {
   standing = standing_in(steps)
   match self {
-    :foul(entry) => is_first_foul(start, steps, entry)
+    :foul(recorded) => is_first_foul(start, steps, recorded)
     :fair(missed_wins, edits, last_side) => are_legal(start, steps, steps.size)
       and missed_wins == missed_wins_in(start, standing)
       and edits.fit(start)
@@ -65,12 +67,12 @@ pub spec fn is_view_of(mats: [Mat], steps: [Step], face_up: Set<Mat>) -> Bool {
     and every mat in corners_in(moves_in(steps)) { face_up.has(mat) == mats.has(mat) }
 }
 
-pub spec fn moves_in(steps: [Step]) -> [Entry] {
-  steps.filter_map(step => if step is :move(entry) { some(entry) } else { none })
+pub spec fn moves_in(steps: [Step]) -> [RecordedMove] {
+  steps.filter_map(step => if step is :move(recorded) { some(recorded) } else { none })
 }
 
-pub spec fn corners_in(entries: [Entry]) -> [Mat] {
-  entries.flat_map(entry => corners_of(entry.move))
+pub spec fn corners_in(moves: [RecordedMove]) -> [Mat] {
+  moves.flat_map(recorded => corners_of(recorded.move))
 }
 
 spec fn corners_of(move: Move) -> List<Mat> {
@@ -82,13 +84,13 @@ spec fn corners_of(move: Move) -> List<Mat> {
 pub fn mats_needed(steps: [Step]) -> List<Mat> {
   claim result == corners_in(moves_in(steps))
 
-  turned_by(steps.filter_map(step => if step is :move(entry) { some(entry) } else { none }))
+  turned_by(steps.filter_map(step => if step is :move(recorded) { some(recorded) } else { none }))
 }
 
-fn turned_by(entries: [Entry]) -> List<Mat> {
-  claim result == corners_in(entries)
+fn turned_by(moves: [RecordedMove]) -> List<Mat> {
+  claim result == corners_in(moves)
 
-  entries.flat_map(entry => copy entry.move.corners()[..])
+  moves.flat_map(recorded => copy recorded.move.corners()[..])
 }
 
 // `first_up` has to have each of the `mats_needed`, if it starts face up.
@@ -99,42 +101,45 @@ pub fn replay(steps: [Step], first_up: Set<Mat>, first_worth: u32) -> Ruling {
     }
   }
 
-  var face_up = copy first_up, standing = List<Entry>()
+  var face_up = copy first_up, standing = List<RecordedMove>()
   for at, step in steps {
     invariant standing == standing_in(steps[..at])
-    invariant every entry in standing { entry.move.is_rectangle() and steps.has(:move(entry)) }
+    invariant every recorded in standing {
+      recorded.move.is_rectangle() and steps.has(:move(recorded))
+    }
+
     invariant every start: List<Mat> {
       if is_view_of(start, steps, first_up) { has_replayed(start, steps, at, face_up) }
     }
 
     spec was_up = face_up
     match step {
-      :move(entry) => {
-        is_fair = entry.move.is_rectangle() and face_up.has(entry.move.far)
+      :move(recorded) => {
+        is_fair = recorded.move.is_rectangle() and face_up.has(recorded.move.far)
         prove every start: List<Mat> {
-          if is_view_of(start, steps, first_up) { is_fair or is_first_foul(start, steps, entry) }
+          if is_view_of(start, steps, first_up) { is_fair or is_first_foul(start, steps, recorded) }
         } by {
-          view_shows_foul(start, steps, at, entry, face_up)
+          view_shows_foul(start, steps, at, recorded, face_up)
         }
 
-        if not is_fair { return :foul(entry) }
+        if not is_fair { return :foul(recorded) }
 
-        standing.push(entry)
-        turn_corners(edit face_up, entry.move)
+        standing.push(recorded)
+        turn_corners(edit face_up, recorded.move)
         prove every start: List<Mat> {
           if is_view_of(start, steps, first_up) { has_replayed(start, steps, at + 1, face_up) }
         } by {
-          view_follows_move(start, steps, at, entry, was_up, face_up)
+          view_follows_move(start, steps, at, recorded, was_up, face_up)
         }
       }
       :undo => {
         // Turning the same four mats again puts them back.
-        entry = standing.pop() else panic("a record only takes back a move that stands")
-        turn_corners(edit face_up, entry.move)
+        recorded = standing.pop() else panic("a record only takes back a move that stands")
+        turn_corners(edit face_up, recorded.move)
         prove every start: List<Mat> {
           if is_view_of(start, steps, first_up) { has_replayed(start, steps, at + 1, face_up) }
         } by {
-          view_follows_undo(start, steps, at, entry, was_up, face_up)
+          view_follows_undo(start, steps, at, recorded, was_up, face_up)
         }
       }
     }
@@ -166,33 +171,32 @@ fn turn_corners(edit face_up: Set<Mat>, move: Move) {
 }
 
 // Returns the missed wins among these moves, and the worth after them.
-fn follow_worth(entries: [Entry], first_worth: u32) -> (List<Entry>, u32) {
+fn follow_worth(moves: [RecordedMove], first_worth: u32) -> (List<RecordedMove>, u32) {
   claim every start: List<Mat> {
     if first_worth == worth_of(start) {
-      result.0 == missed_wins_in(start, entries)
-        and result.1 == worth_of(table_after(start, entries))
+      result.0 == missed_wins_in(start, moves) and result.1 == worth_of(table_after(start, moves))
     }
   }
 
-  var worth = first_worth, missed_wins = List<Entry>()
-  for at, entry in entries {
+  var worth = first_worth, missed_wins = List<RecordedMove>()
+  for at, recorded in moves {
     invariant every start: List<Mat> {
       if first_worth == worth_of(start) {
-        missed_wins == missed_wins_in(start, entries[..at])
-          and worth == worth_of(table_after(start, entries[..at]))
+        missed_wins == missed_wins_in(start, moves[..at])
+          and worth == worth_of(table_after(start, moves[..at]))
       }
     }
 
     prove every start: List<Mat> {
-      worth_of(table_after(start, entries[..at + 1]))
-        == worth_of(table_after(start, entries[..at])) ^ entry.move.worth_change()
+      worth_of(table_after(start, moves[..at + 1]))
+        == worth_of(table_after(start, moves[..at])) ^ recorded.move.worth_change()
     } by {
-      rules.move_changes_worth(table_after(start, entries[..at]), entry.move)
+      rules.move_changes_worth(table_after(start, moves[..at]), recorded.move)
     }
 
     worth_before = worth
-    worth ^= entry.move.worth_change()
-    if worth_before != 0 and worth != 0 { missed_wins.push(entry) }
+    worth ^= recorded.move.worth_change()
+    if worth_before != 0 and worth != 0 { missed_wins.push(recorded) }
   }
 
   (missed_wins, worth)

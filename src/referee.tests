@@ -12,7 +12,7 @@ fn ruling_on(start: Str, moves: Str) -> Ruling {
 }
 
 fn foul_line(start: Str, moves: Str) -> Int? {
-  if ruling_on(start, moves) is :foul(entry) { entry.line_number } else { none }
+  if ruling_on(start, moves) is :foul(recorded) { recorded.line_number } else { none }
 }
 
 test "corners that share a row or a column are a foul, even from a face-up mat" {
@@ -34,7 +34,7 @@ test "a win is missed by a move that neither starts from zero nor leaves it" {
   // The worths are 7, 4, 0 and 2.
   moves = "them 1 6 0 5\nme 1 5 0 1\nthem 1 3 0 1"
   :fair(missed_wins, _, _) = ruling_on("1 6\n1 3\n2 1", moves) else panic("the moves are legal")
-  expect missed_wins.map(entry => entry.line_number) == [1]
+  expect missed_wins.map(recorded => recorded.line_number) == [1]
 }
 
 test "a mat that's turned down and up again goes to the end of the list" {

@@ -2,7 +2,7 @@
 // hide one in the referee.
 import ./board { Mat }
 import ./game { Report }
-import ./record { Entry, Step, standing_in }
+import ./record { RecordedMove, Step, standing_in }
 import ./referee { was_legal }
 import ./search { Limit }
 
@@ -18,13 +18,15 @@ spec fn moves_ahead(steps: [Step]) -> Int {
 }
 
 // A move and its undo cancel out, along with any moves that were taken back between them.
-pub proof fn cancels_its_move(entry: Entry, between: [Step]) {
+pub proof fn cancels_its_move(recorded: RecordedMove, between: [Step]) {
   require cancel_out(between)
 
-  spec steps = [Step.move(entry)] + between + [Step.undo]
+  spec steps = [Step.move(recorded)] + between + [Step.undo]
   claim cancel_out(steps)
 
-  prove every count in 1..steps.size { steps[..count] == [Step.move(entry)] + between[..count - 1] }
+  prove every count in 1..steps.size {
+    steps[..count] == [Step.move(recorded)] + between[..count - 1]
+  }
 }
 
 // Unless a foul is called, I'm told after an undo just what I was told before its move.

@@ -1,19 +1,19 @@
 // What the buckets, marks and segments stand for: a list with an entry for each mat.
 part of fingerprints
 
-spec fn in_bucket(entries: [Entry], bucket: u8) -> List<Entry> {
+spec fn in_bucket(entries: [IndexEntry], bucket: u8) -> List<IndexEntry> {
   entries.filter(entry => bucket_of(entry.hash) == bucket)
 }
 
-pub spec fn prints_in(entries: [Entry], bucket: u8) -> List<u32> {
+pub spec fn prints_in(entries: [IndexEntry], bucket: u8) -> List<u32> {
   in_bucket(entries, bucket).map(entry => print_of(entry.hash))
 }
 
-spec fn stamped(block: Int, hashes: [Hash]) -> List<Entry> {
-  hashes.map(hash => Entry { block, hash })
+spec fn stamped(block: Int, hashes: [Hash]) -> List<IndexEntry> {
+  hashes.map(hash => IndexEntry { block, hash })
 }
 
-spec fn are_stored(entries: [Entry], counts: Counts, buckets: Buckets) -> Bool {
+spec fn are_stored(entries: [IndexEntry], counts: Counts, buckets: Buckets) -> Bool {
   opaque
   every bucket: u8 {
     buckets[bucket][..counts[bucket]] == prints_in(entries, bucket)
@@ -21,8 +21,8 @@ spec fn are_stored(entries: [Entry], counts: Counts, buckets: Buckets) -> Bool {
 }
 
 proof fn one_more_is_stored(
-  entries: [Entry],
-  entry: Entry,
+  entries: [IndexEntry],
+  entry: IndexEntry,
   counts: Counts,
   buckets: Buckets,
   new_counts: Counts,
@@ -50,12 +50,12 @@ spec fn owner(marks: [Mark], bucket: u8, at: Int) -> Int? {
   }
 }
 
-spec fn marks_bucket(marks: [Mark], bucket: u8, own: [Entry]) -> Bool {
+spec fn marks_bucket(marks: [Mark], bucket: u8, own: [IndexEntry]) -> Bool {
   (every mark in marks { mark.counts[bucket] <= own.size })
     and every at, entry in own { owner(marks, bucket, at) == entry.block }
 }
 
-spec fn are_marked(entries: [Entry], marks: [Mark]) -> Bool {
+spec fn are_marked(entries: [IndexEntry], marks: [Mark]) -> Bool {
   opaque
   every bucket: u8 { marks_bucket(marks, bucket, in_bucket(entries, bucket)) }
 }
@@ -74,6 +74,6 @@ spec fn Segment.is_packed_in(self, prints: [u32]) -> Bool {
   are_marked(@entries, @marks) and every bucket: u8 { @has_bucket(prints, bucket) }
 }
 
-pub proof fn prints_join(first: [Entry], second: [Entry], bucket: u8) {
+pub proof fn prints_join(first: [IndexEntry], second: [IndexEntry], bucket: u8) {
   claim prints_in(first + second, bucket) == prints_in(first, bucket) + prints_in(second, bucket)
 }

@@ -15,58 +15,67 @@ spec fn flips_corners(was_up: Set<Mat>, face_up: Set<Mat>, move: Move) -> Bool {
   }
 }
 
-proof fn view_shows_foul(start: [Mat], steps: [Step], at: Int, entry: Entry, face_up: Set<Mat>) {
-  require 0 <= at < steps.size, steps[at] == :move(entry), has_replayed(start, steps, at, face_up)
-  claim was_legal(start, steps, at) == (entry.move.is_rectangle() and face_up.has(entry.move.far))
-  claim was_legal(start, steps, at) or is_first_foul(start, steps, entry)
+proof fn view_shows_foul(
+  start: [Mat],
+  steps: [Step],
+  at: Int,
+  recorded: RecordedMove,
+  face_up: Set<Mat>,
+) {
+  require 0 <= at < steps.size,
+    steps[at] == :move(recorded),
+    has_replayed(start, steps, at, face_up)
+  claim was_legal(start, steps, at)
+    == (recorded.move.is_rectangle() and face_up.has(recorded.move.far))
+  claim was_legal(start, steps, at) or is_first_foul(start, steps, recorded)
 
-  corner_is_needed(steps, entry, entry.move.far)
+  corner_is_needed(steps, recorded, recorded.move.far)
 }
 
 proof fn view_follows_move(
   start: [Mat],
   steps: [Step],
   at: Int,
-  entry: Entry,
+  recorded: RecordedMove,
   was_up: Set<Mat>,
   face_up: Set<Mat>,
 ) {
-  require 0 <= at < steps.size, steps[at] == :move(entry), has_replayed(start, steps, at, was_up)
-  require entry.move.is_rectangle(), was_up.has(entry.move.far)
-  require flips_corners(was_up, face_up, entry.move)
+  require 0 <= at < steps.size, steps[at] == :move(recorded), has_replayed(start, steps, at, was_up)
+  require recorded.move.is_rectangle(), was_up.has(recorded.move.far)
+  require flips_corners(was_up, face_up, recorded.move)
   claim has_replayed(start, steps, at + 1, face_up)
 
   standing = standing_in(steps[..at])
   table = table_after(start, standing)
-  view_shows_foul(start, steps, at, entry, was_up)
-  move_flips_corners(table, entry.move)
+  view_shows_foul(start, steps, at, recorded, was_up)
+  move_flips_corners(table, recorded.move)
 }
 
 proof fn view_follows_undo(
   start: [Mat],
   steps: [Step],
   at: Int,
-  entry: Entry,
+  recorded: RecordedMove,
   was_up: Set<Mat>,
   face_up: Set<Mat>,
 ) {
   require 0 <= at < steps.size, steps[at] == :undo, has_replayed(start, steps, at, was_up)
-  require standing_in(steps[..at]).last() == entry, entry.move.is_rectangle()
-  require flips_corners(was_up, face_up, entry.move)
+  require standing_in(steps[..at]).last() == recorded, recorded.move.is_rectangle()
+  require flips_corners(was_up, face_up, recorded.move)
   claim has_replayed(start, steps, at + 1, face_up)
 
   standing = standing_in(steps[..at])
   earlier = standing[..standing.size - 1]
   table = table_after(start, earlier)
   table_has_no_repeat(start, earlier)
-  move_flips_corners(table, entry.move)
+  move_flips_corners(table, recorded.move)
 }
 
 proof fn view_covers_standing(start: [Mat], steps: [Step], face_up: Set<Mat>) {
   spec standing = standing_in(steps)
 
   require has_replayed(start, steps, steps.size, face_up)
-  require every entry in standing { steps.has(:move(entry)) }
+  require every recorded in standing { steps.has(:move(recorded)) }
 
   claim every mat in corners_in(standing) {
     face_up.has(mat) == table_after(start, standing).has(mat)
@@ -75,18 +84,18 @@ proof fn view_covers_standing(start: [Mat], steps: [Step], face_up: Set<Mat>) {
   prove every mat in corners_in(standing) { corners_in(moves_in(steps)).has(mat) }
 }
 
-proof fn corner_is_needed(steps: [Step], entry: Entry, mat: Mat) {
-  require steps.has(:move(entry)), corners_of(entry.move).has(mat)
+proof fn corner_is_needed(steps: [Step], recorded: RecordedMove, mat: Mat) {
+  require steps.has(:move(recorded)), corners_of(recorded.move).has(mat)
   claim corners_in(moves_in(steps)).has(mat)
 }
 
-proof fn table_has_no_repeat(start: [Mat], entries: [Entry]) {
+proof fn table_has_no_repeat(start: [Mat], moves: [RecordedMove]) {
   require has_no_repeat(start)
-  decreases entries.size
-  claim has_no_repeat(table_after(start, entries))
+  decreases moves.size
+  claim has_no_repeat(table_after(start, moves))
 
-  if entries.last() is some(last) {
-    earlier = entries[..entries.size - 1]
+  if moves.last() is some(last) {
+    earlier = moves[..moves.size - 1]
     table_has_no_repeat(start, earlier)
     move_flips_corners(table_after(start, earlier), last.move)
   }
@@ -111,12 +120,12 @@ proof fn move_flips_corners(mats: [Mat], move: Move) {
   edits.turn_flips_one(three, near)
 }
 
-proof fn moves_are_turns(start: [Mat], entries: [Entry]) {
-  decreases entries.size
-  claim table_after(start, entries) == turn_all(start, corners_in(entries))
+proof fn moves_are_turns(start: [Mat], moves: [RecordedMove]) {
+  decreases moves.size
+  claim table_after(start, moves) == turn_all(start, corners_in(moves))
 
-  if entries.last() is some(last) {
-    earlier = entries[..entries.size - 1]
+  if moves.last() is some(last) {
+    earlier = moves[..moves.size - 1]
     moves_are_turns(start, earlier)
     edits.turns_join(start, corners_in(earlier), corners_of(last.move))
     move_is_turns(table_after(start, earlier), last.move)

@@ -5,7 +5,7 @@ import cores
 import ../blocks { BlockReader, Layout, block_mats, blocks_make_up_file }
 import ../board { Mat, worth_of }
 import ../fingerprints {
-  Collector, Crowded, Entry, Key, Shard, bucket_of, entries_for, entries_of, hash_of,
+  Collector, Crowded, IndexEntry, Key, Shard, bucket_of, entries_for, entries_of, hash_of,
 }
 import ../listing { face_up_in }
 import ../syntax { Problem }

@@ -5,18 +5,18 @@ part proofs/index
 import ../blocks { BlockReader, Layout, block_is_in_file, block_mats, blocks_make_up_file }
 import ../board { Mat }
 import ../fingerprints {
-  Entry, Hash, Key, Shard, bucket_of, entries_of, hash_of, print_of, prints_in,
+  Hash, IndexEntry, Key, Shard, bucket_of, entries_of, hash_of, print_of, prints_in,
 }
 import ../listing { face_up_in }
 import ./source { Source }
 
 // Whether the entries lead to each mat in the file, and have a print for each time that it's
 // listed.
-pub spec fn is_indexed(key: Key, layout: Layout, contents: [u8], entries: [Entry]) -> Bool {
+pub spec fn is_indexed(key: Key, layout: Layout, contents: [u8], entries: [IndexEntry]) -> Bool {
   opaque
   (every block in 0..layout.block_count() {
     every mat in block_mats(layout, contents, block) {
-      entries.has(Entry { block, hash: hash_of(key, mat) })
+      entries.has(IndexEntry { block, hash: hash_of(key, mat) })
     }
   })
     and every mat: Mat {
@@ -24,7 +24,7 @@ pub spec fn is_indexed(key: Key, layout: Layout, contents: [u8], entries: [Entry
     }
 }
 
-pub spec fn print_count(entries: [Entry], hash: Hash) -> Int {
+pub spec fn print_count(entries: [IndexEntry], hash: Hash) -> Int {
   prints_in(entries, bucket_of(hash)).count_of(print_of(hash))
 }
 

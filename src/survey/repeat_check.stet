@@ -10,7 +10,7 @@ import cores
 import ../blocks { BlockReader, Layout }
 import ../board { Mat }
 import ../fingerprints {
-  Entry, Hash, Key, Shard, bucket_of, entries_of, hash_of, hash_with, print_count_of, print_of,
+  Hash, IndexEntry, Key, Shard, bucket_of, entries_of, hash_of, hash_with, print_count_of, print_of,
   prints_in,
 }
 import ../listing { face_up_in }

@@ -1,7 +1,7 @@
 // The cores' shares add up to the whole file, whichever blocks each one took.
 part of first_pass
 
-spec fn entries_in(key: Key, layout: Layout, contents: [u8], blocks: [Int]) -> List<Entry> {
+spec fn entries_in(key: Key, layout: Layout, contents: [u8], blocks: [Int]) -> List<IndexEntry> {
   blocks.flat_map(block => entries_for(key, block, block_mats(layout, contents, block)))
 }
 
@@ -11,7 +11,7 @@ spec fn adds_up(
   contents: [u8],
   blocks: [Int],
   worth: u32,
-  entries: [Entry],
+  entries: [IndexEntry],
 ) -> Bool {
   opaque
   (key, layout) = (source.key, source.layout)
@@ -25,10 +25,10 @@ proof fn shares_join(
   contents: [u8],
   blocks: [Int],
   worth: u32,
-  entries: [Entry],
+  entries: [IndexEntry],
   more_blocks: [Int],
   more_worth: u32,
-  more_entries: [Entry],
+  more_entries: [IndexEntry],
 ) {
   require adds_up(source, contents, blocks, worth, entries)
   require adds_up(source, contents, more_blocks, more_worth, more_entries)
@@ -52,7 +52,7 @@ proof fn mats_have_prints(key: Key, block: Int, mats: [Mat], mat: Mat) {
   if mats.last() is some(last) {
     rest = mats[..mats.size - 1]
     mats_have_prints(key, block, rest, mat)
-    entry = Entry { block, hash: hash_of(key, last) }
+    entry = IndexEntry { block, hash: hash_of(key, last) }
     fingerprints.prints_join(entries_for(key, block, rest), [entry], bucket_of(hash_of(key, mat)))
   }
 }
@@ -81,7 +81,7 @@ proof fn shares_cover_file(
   contents: [u8],
   blocks: [Int],
   worth: u32,
-  entries: [Entry],
+  entries: [IndexEntry],
 ) {
   spec (key, layout) = (source.key, source.layout)
 
@@ -108,7 +108,7 @@ proof fn shares_cover_file(
 
   prove every block in 0..layout.block_count() {
     every mat in block_mats(layout, contents, block) {
-      entries.has(Entry { block, hash: hash_of(key, mat) })
+      entries.has(IndexEntry { block, hash: hash_of(key, mat) })
     }
   } by {
     block_has_entries(key, layout, contents, blocks, block)
@@ -118,6 +118,6 @@ proof fn shares_cover_file(
 proof fn block_has_entries(key: Key, layout: Layout, contents: [u8], blocks: [Int], block: Int) {
   require blocks.has(block)
   claim every mat in block_mats(layout, contents, block) {
-    entries_in(key, layout, contents, blocks).has(Entry { block, hash: hash_of(key, mat) })
+    entries_in(key, layout, contents, blocks).has(IndexEntry { block, hash: hash_of(key, mat) })
   }
 }

@@ -41,7 +41,7 @@ pub proof fn owners_have_every_copy(
   key: Key,
   layout: Layout,
   contents: [u8],
-  entries: [Entry],
+  entries: [IndexEntry],
   blocks: [Int],
   mat: Mat,
 ) {

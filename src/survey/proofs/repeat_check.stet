@@ -42,7 +42,7 @@ proof fn owners_clear_hash(
   key: Key,
   layout: Layout,
   contents: [u8],
-  entries: [Entry],
+  entries: [IndexEntry],
   blocks: [Int],
   hash: Hash,
   seen: Set<Mat>,
@@ -63,7 +63,7 @@ proof fn repeats_cover_bucket(
   key: Key,
   layout: Layout,
   contents: [u8],
-  entries: [Entry],
+  entries: [IndexEntry],
   settled: [u32],
   finding: Finding,
 ) {
