@@ -3,7 +3,7 @@
 // A word of 2n bits is `high * F + low`, where F is 2^n and the halves are n-bit nimbers. Nim
 // multiplication by F is an ordinary shift, and the nim square of F is `F + F/2`. So each operation
 // on a word comes down to a few on its halves: from 32 bits to 16, and from 16 to a table for 8.
-part proofs/ring, proofs/field, proofs/textbook
+part proofs/ring, proofs/inverses, proofs/textbook
 
 import ./proofs/xor
 

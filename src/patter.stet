@@ -40,14 +40,14 @@ spec fn answer_words(answer: Answer, limit: Limit, has_begun: Bool) -> [u8] {
 spec fn move_words(move: Move, face_up: [Mat]) -> [u8] {
   (far, near) = (move.far, move.near)
   move_opening.bytes
-    + turn_words(far.row, far.column, face_up)
-    + turn_words(far.row, near.column, face_up)
-    + turn_words(near.row, far.column, face_up)
-    + turn_words(near.row, near.column, face_up)
+    + corner_words(far.row, far.column, face_up)
+    + corner_words(far.row, near.column, face_up)
+    + corner_words(near.row, far.column, face_up)
+    + corner_words(near.row, near.column, face_up)
     + move_closing.bytes
 }
 
-spec fn turn_words(row: u32, column: u32, face_up: [Mat]) -> [u8] {
+spec fn corner_words(row: u32, column: u32, face_up: [Mat]) -> [u8] {
   opaque
   "  row {row}, column {column}: turn it face ".bytes
     + if face_up.has(Mat { row, column }) { "down\n".bytes } else { "up\n".bytes }
@@ -141,11 +141,12 @@ fn describe_move(move: Move, face_up: [Mat]) -> Text {
   claim result == move_words(move, face_up)
 
   [a, b, c, d] = move.corners()
-  "{move_opening}{turn(a, face_up)}{turn(b, face_up)}{turn(c, face_up)}{turn(d, face_up)}{move_closing}"
+  "{move_opening}{describe_corner(a, face_up)}{describe_corner(b, face_up)}"
+    + "{describe_corner(c, face_up)}{describe_corner(d, face_up)}{move_closing}"
 }
 
-fn turn(mat: Mat, face_up: [Mat]) -> Text {
-  claim result == turn_words(mat.row, mat.column, face_up)
+fn describe_corner(mat: Mat, face_up: [Mat]) -> Text {
+  claim result == corner_words(mat.row, mat.column, face_up)
 
   side = if face_up.has(mat) { "down" } else { "up" }
   "  {place(mat)}: turn it face {side}\n"

@@ -5,7 +5,7 @@
 //
 // A span is parsed in two passes. The first copies the 16 bytes that end at each byte that isn't a
 // digit. That lines up the numbers as *fields*, and the second pass converts 16 fields at a time.
-part proofs/fields, proofs/digits, proofs/spans
+part proofs/separators, proofs/digits, proofs/spans
 
 import masks
 import ./board { Mat, paired }
