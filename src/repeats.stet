@@ -1,20 +1,20 @@
 // Finds the hashes that more than one mat has, a bucket at a time.
 //
-// A bucket's prints go through a Bloom filter that fits in the cache. The few that it may have seen
+// A bucket's prints go through a `Sieve` that fits in the cache. The few that it may have seen
 // before are then compared with all the earlier ones. That takes time as the square of their
 // number, so a large bucket is split into parts first.
 part proofs/repeats
 
 import ./fingerprints { Run, bucket_room, has_print, prefetch_all, print_count_of, prints_of }
+import ./sieve { Sieve, make_masks }
 
-// Holds the filter, so that its memory can be used again.
+// Holds the sieve, so that its memory can be used again.
 pub type Finder {
-  filter: List<u64> = [0, 0],
-  word_bits: Int = 1,
+  sieve: Sieve = Sieve.new(),
   masks: [u64; bucket_room] = [0; bucket_room],
   seen: ProofOnly<List<u32>> = proof_only([]),
-} where 1 <= word_bits <= 26 and filter.size == 1 << word_bits
-  claim remembers(@filter, @word_bits, @seen)
+}
+  claim @sieve.remembers(@seen)
 
 // Whether a list has each print that's repeated in `after`, but wasn't yet in `before`.
 pub spec fn has_new_repeats(repeats: [u32], before: [u32], after: [u32]) -> Bool {
@@ -48,7 +48,7 @@ pub fn Finder.repeats_in(edit self, runs: [Run]) -> List<u32> {
   repeats
 }
 
-// The product keeps a part's prints from having bits in common, which would weaken the filter.
+// The product keeps a part's prints from having bits in common, which would weaken the sieve.
 inline fn part_of(print: u32, part_bits: Int) -> Int {
   Int(u64(print *% 0x9e37_79b9) >> (32 - part_bits))
 }
@@ -107,11 +107,8 @@ fn Finder.search(edit self, runs: [Run]) -> List<u32> {
 fn Finder.start(edit self, runs: [Run]) {
   claim @seen.is_empty()
 
-  word_bits = word_bits_for(print_count_of(runs))
-  var filter = replace(edit self, Finder {}).filter
-  filter.clear()
-  filter.grow_to(1 << word_bits, 0)
-  self = Finder { filter, word_bits }
+  @sieve.reset(print_count_of(runs))
+  @seen = proof_only([])
 }
 
 // Returns each of this run's prints that's equal to an earlier one.
@@ -130,8 +127,7 @@ fn Finder.add(edit self, runs: [Run], index: Size) -> List<u32> {
   loop {
     invariant has_new_repeats(repeats, @seen, @seen + run[..at])
 
-    added =
-      add_while_new(run[at..], masks[at..], @word_bits, edit @filter, proof_only(@seen + run[..at]))
+    added = @sieve.add_while_new(run[at..], masks[at..], proof_only(@seen + run[..at]))
     at += added
     if at == run.size { break }
 
@@ -148,83 +144,4 @@ inline fn is_in_runs(runs: [Run], print: u32) -> Bool {
   claim result == prints_of(runs).has(print)
 
   runs.any(run => has_print(run.prints, print))
-}
-
-// A filter for a fixed list of prints. It passes all of them, and seldom any other.
-pub type Sieve { filter: List<u64>, word_bits: Int }
-  where 1 <= word_bits <= 26 and filter.size == 1 << word_bits
-
-pub fn Sieve.of(prints: [u32]) -> Sieve {
-  claim every print in prints { result.passes(print) }
-
-  word_bits = word_bits_for(prints.size)
-  var filter = List.filled(1 << word_bits, u64(0))
-  for i, print in prints {
-    spec before = filter
-    filter[print >> (32 - word_bits)] |= mask_of(print)
-    proof print_is_added(before, filter, word_bits, prints[..i], print)
-  }
-
-  Sieve { filter, word_bits }
-}
-
-pub inline fn Sieve.passes(self, print: u32) -> Bool {
-  word = @filter[print >> (32 - @word_bits)]
-  word | mask_of(print) == word
-}
-
-// A filter has about one word for each print.
-fn word_bits_for(print_count: Size) -> Int { u64(print_count * 2 / 3).bit_width().clamp(1, 26) }
-
-// A print's top bits choose a word of the filter, and its low bits place three pairs of bits there.
-inline fn mask_of(print: u64) -> u64 {
-  u64(0x3).rotate_left(Int(print & 63))
-    | u64(0x81).rotate_left(Int((print >> 6) & 63))
-    | u64(0x8_0001).rotate_left(Int((print >> 12) & 63))
-}
-
-simd fn make_masks(prints: [u32], edit masks: [u64]) {
-  require masks.size == prints.size
-  claim every i, print in prints { masks[i] == bits_for(print) }
-
-  var at: Size = 0
-  while at + 8 <= prints.size {
-    invariant at <= prints.size, every i in 0..at { masks[i] == bits_for(prints[i]) }
-
-    var row = [u64(0); 8]
-    for k in 0..8 { row[k] = mask_of(prints[at + k]) }
-    for k in 0..8 { masks[at + k] = row[k] }
-    at += 8
-  }
-
-  for i in at..prints.size { masks[i] = mask_of(prints[i]) }
-}
-
-// Returns how many prints it added before it came to one whose bits were all set already.
-simd fn add_while_new(
-  prints: [u32],
-  masks: [u64],
-  word_bits: Int,
-  edit filter: [u64],
-  seen: ProofOnly<List<u32>>,
-) -> Size {
-  require masks.size == prints.size, 1 <= word_bits <= 26, filter.size == 1 << word_bits
-  proved require remembers(filter, word_bits, seen),
-    every i, print in prints { masks[i] == bits_for(print) }
-  claim result <= prints.size and remembers(filter, word_bits, seen + prints[..result])
-  claim result == prints.size or may_have(filter, word_bits, prints[result])
-  claim has_new_repeats([], seen, seen + prints[..result])
-
-  for i, print in prints {
-    // The filter has the bits of every print so far, so a print that lacks one is new.
-    invariant remembers(filter, word_bits, seen + prints[..i])
-
-    spec before = filter
-    edit word = filter[print >> (32 - word_bits)]
-    if word | masks[i] == word { return i }
-    word |= masks[i]
-    proof print_is_added(before, filter, word_bits, seen + prints[..i], print)
-  }
-
-  prints.size
 }

@@ -16,7 +16,7 @@ import ./board { Mat, Summary, worth_of }
 import ./edits { Edits }
 import ./fingerprints { Key, Shard, entries_of, print_of }
 import ./listing { face_up_in }
-import ./repeats { Sieve }
+import ./sieve { Sieve }
 import ./survey/first_pass
 import ./survey/hunt { Wanted, is_first, is_wanted }
 import ./survey/index { is_indexed }

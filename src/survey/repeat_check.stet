@@ -14,7 +14,8 @@ import ../fingerprints {
   prints_in,
 }
 import ../listing { face_up_in }
-import ../repeats { Finder, Sieve, has_new_repeats }
+import ../repeats { Finder, has_new_repeats }
+import ../sieve { Sieve }
 import ./index { is_index_of, is_indexed }
 import ./jobs { JobCounter, Jobs }
 import ./sift { sift }

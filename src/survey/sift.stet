@@ -7,7 +7,7 @@ import ../blocks { BlockReader, Layout, block_mats, blocks_make_up_file }
 import ../board { Mat }
 import ../fingerprints { Key, hash_of, print_of }
 import ../listing { face_up_in }
-import ../repeats { Sieve }
+import ../sieve { Sieve }
 import ./source { Source }
 
 pub spec fn sifted(mats: [Mat], key: Key, sieve: Sieve) -> [Mat] {
