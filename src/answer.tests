@@ -1,17 +1,16 @@
-import io
 import system { FakeDisk }
+import ./disk { open_board, put_board }
 import ./samples { fair_key }
 
 with Fs, Disk, FileInfo, FileControl = FakeDisk.new()
 
 // A survey that declined every file would meet its claims, so this doesn't let it decline.
 fn survey_answer(text: [u8], limit: Limit) -> Answer {
-  Fs.files["board"] = copy text
-  Answer.for_survey(Survey.of(io.open("board"), fair_key, 8), limit)
+  Answer.for_survey(Survey.of(open_board(text), fair_key, 8), limit)
 }
 
 fn expect_same_both_ways(mats: Set<Mat>, limit: Limit) {
-  text = samples.board_of(mats.keys())
+  text = samples.text_listing(mats.keys())
   expect survey_answer(text, limit) == Answer.for_board(Board { face_up: mats }, limit)
 }
 
@@ -52,20 +51,15 @@ test "a survey with edits gets the same answer as a board that's edited" (
     worth_change ^= mat.worth()
   }
 
-  Fs.files["board"] = samples.board_of(start.keys()).into_bytes()
-  file = io.open("board")
+  file = open_board(samples.text_listing(start.keys()))
   edits = Edits.of(turned, board.face_up, worth_change)
   expect Answer.for_survey(Survey.of(file, fair_key, 8), limit, edits)
     == Answer.for_board(board, limit)
 }
 
-// Like a write through a memory mapping, this leaves the file's size and times as they were.
-fn rewrite_unnoticed(text: Str) { Fs.files["board"] = copy text.bytes }
-
 test "a far corner that the survey didn't find face up isn't offered" {
-  Fs.files["board"] = copy "4 4\n1 2\n3 4\n12 1\n".bytes
-  file = io.open("board")
+  file = open_board("4 4\n1 2\n3 4\n12 1\n")
   survey = Survey.of(file, fair_key)
-  rewrite_unnoticed("5 5\n1 2\n3 4\n12 1\n")
+  put_board("5 5\n1 2\n3 4\n12 1\n")  // The file's size and times stay as they were.
   expect Answer.for_survey(survey, 100) fails Changed {}
 }

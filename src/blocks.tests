@@ -1,5 +1,6 @@
 import system { FakeDisk }
 import ./board { Mat }
+import ./disk { open_board }
 import ./samples
 import ./syntax { Problem }
 
@@ -28,13 +29,8 @@ fn read_by_blocks(file: io.File, layout: Layout) -> Outcome {
   :listed(mats)
 }
 
-fn open(text: [u8]) -> io.File {
-  Fs.files["board"] = copy text
-  io.open("board")
-}
-
 fn expect_same_as_by_lines(text: [u8], block_size: BlockSize) {
-  file = open(text)
+  file = open_board(text)
   expect read_by_blocks(file, Layout { file_size: text.size, block_size }) == read_by_lines(file)
 }
 
@@ -56,13 +52,13 @@ test "generated boards are read as they would be line by line" (size: u8, block_
 }
 
 test "a file that has grown is read up to its old size" {
-  expect read_by_blocks(open("1 2\n3 45\n"), Layout { file_size: 7, block_size: 4 })
+  expect read_by_blocks(open_board("1 2\n3 45\n"), Layout { file_size: 7, block_size: 4 })
     == :listed([Mat { row: 1, column: 2 }, Mat { row: 3, column: 4 }])
 }
 
 test "a file that has shrunk is refused" {
-  expect read_by_blocks(open("1 2\n3 4"), Layout { file_size: 8, block_size: 4 }) fails io.Error {
-    reason: :busy,
-    ..,
-  }
+  expect read_by_blocks(open_board("1 2\n3 4"), Layout {
+    file_size: 8,
+    block_size: 4,
+  }) fails io.Error { reason: :busy, .. }
 }

@@ -2,6 +2,7 @@ import io
 import sim
 import system { FakeDisk }
 import ./board { Board, Mat }
+import ./disk { open_board }
 import ./plain
 import ./record { Side }
 import ./rules { Move }
@@ -9,12 +10,6 @@ import ./samples { fair_key }
 import ./survey { Survey }
 
 with Fs, Disk, FileInfo, FileControl = FakeDisk.new()
-
-fn plain_worth(mats: [Mat]) -> u32 {
-  var total: u32 = 0
-  for mat in mats { total ^= plain.product(mat.row, mat.column) }
-  total
-}
 
 // Edits the list of mats move by move, as a player would on paper.
 fn edit_by_hand(edit mats: List<Mat>, move: Move) {
@@ -43,9 +38,9 @@ fn follow_by_hand(start: [Mat], steps: [Step], limit: Limit) -> Report {
     }
 
     earlier_pages.push(page)
-    before = plain_worth(page.mats)
+    before = plain.worth(page.mats)
     edit_by_hand(edit page.mats, recorded.move)
-    if before != 0 and plain_worth(page.mats) != 0 { page.missed_wins.push(recorded) }
+    if before != 0 and plain.worth(page.mats) != 0 { page.missed_wins.push(recorded) }
     page.last_side = recorded.side
   }
 
@@ -95,16 +90,14 @@ test "a game is reported as if the board were edited by hand, however it's read"
   expected = follow_by_hand(mats.keys(), steps, limit)
   expect follow(:listed(Board { face_up: mats }), steps, limit) == expected
 
-  Fs.files["board"] = samples.board_of(mats.keys()).into_bytes()
-  file = io.open("board")
+  file = open_board(samples.text_listing(mats.keys()))
   expect follow(:surveyed(Survey.of(file, fair_key, 16)), steps, limit) == expected
 }
 
 test "cores that look up mats at once, on a disk that may fail, never call a false foul" {
   start = List.filled_by(30, i => Mat { row: u32(i + 1), column: 9 })
   steps = record.parse("me 30 9 1 2\nthem 15 9 0 0\nme 30 2 2 1\nthem 2 9 1 1")
-  Fs.files["board"] = start.map(mat => "{mat.row} {mat.column}\n").join("").into_bytes()
-  file = io.open("board")
+  file = open_board(start.map(mat => "{mat.row} {mat.column}\n").join(""))
   survey = Survey.of(file, fair_key, 16)
   expected = follow_by_hand(start, steps, 100)
   expect expected is :my_turn(_, _, _)

@@ -1,4 +1,5 @@
 import system { FakeDisk }
+import ./disk { put_board }
 import ./samples
 import ./syntax { Problem }
 
@@ -20,7 +21,7 @@ fn by_std_lines() -> Outcome {
 }
 
 fn outcome_of(text: [u8]) -> Outcome {
-  Fs.files["board"] = copy text
+  put_board(text)
   board = read_board(io.reader("board")) catch e {
     return match e {
       BadLine(bad) => :refused(bad)
@@ -75,6 +76,6 @@ fn read_holding(take input: io.Reader, contents: [u8]) -> Board {
 
 test "the reader's reads all agree with the file's contents" {
   text = samples.scattered_lines(300)
-  Fs.files["board"] = copy text.bytes
+  put_board(text)
   expect read_holding(io.reader("board"), text).face_up.size == 300
 }

@@ -1,4 +1,5 @@
 // Slow and obvious versions for the tests to compare with. They call nothing of the program's.
+import ./board { Mat }
 
 // The textbook definition: the product of a and b is the least number that isn't
 // `i*b + a*j + i*j` for any i below a and j below b. Returns every product of numbers below `size`.
@@ -31,6 +32,12 @@ pub fn product(a: u32, b: u32) -> u32 {
     }
   }
 
+  total
+}
+
+pub fn worth(mats: [Mat]) -> u32 {
+  var total: u32 = 0
+  for mat in mats { total ^= product(mat.row, mat.column) }
   total
 }
 

@@ -1,13 +1,7 @@
-import ./board { Board }
-
-fn board_of(text: Str) -> Board {
-  var board = Board {}
-  for line in text.lines() { board.add_line(line) }
-  board
-}
+import ./samples { parse_board }
 
 fn ruling_on(start: Str, moves: Str) -> Ruling {
-  board = board_of(start)
+  board = parse_board(start)
   replay(record.parse(moves), board.face_up, board.worth())
 }
 
@@ -41,7 +35,7 @@ test "a mat that's turned down and up again goes to the end of the list" {
   start = "1 1\n9 9\n2 2\n0 1\n3 3"
   :fair(_, edits, _) =
     ruling_on(start, "me 2 2 1 1\nthem 3 3 1 1") else panic("the moves are legal")
-  board = edits.applied_to(board_of(start))
-  expect board.face_up.keys() == board_of("9 9\n0 1\n2 1\n1 2\n3 1\n1 3\n1 1").face_up.keys()
-  expect board.worth() == board_of(start).worth() ^ edits.worth_change
+  board = edits.applied_to(parse_board(start))
+  expect board.face_up.keys() == parse_board("9 9\n0 1\n2 1\n1 2\n3 1\n1 3\n1 1").face_up.keys()
+  expect board.worth() == parse_board(start).worth() ^ edits.worth_change
 }

@@ -1,6 +1,6 @@
 // Boards for the tests to read.
 import sim
-import ./board { Mat }
+import ./board { Board, Mat }
 import ./fingerprints { Key }
 import ./plain { scatter }
 
@@ -9,8 +9,14 @@ pub const fair_key = Key { first: 0x9e37_79b9_7f4a_7c15, second: 0xd6e8_feb8_665
 pub fn coordinates_of(mats: [Mat]) -> List<u32> { mats.flat_map(mat => [mat.row, mat.column]) }
 
 // The comment keeps it from being empty, if there are no mats.
-pub fn board_of(mats: [Mat]) -> Text {
+pub fn text_listing(mats: [Mat]) -> Text {
   "{mats.map(mat => "{mat.row} {mat.column}\n").join("")}# end"
+}
+
+pub fn parse_board(text: Str) -> Board {
+  var board = Board {}
+  for line in text.lines() { board.add_line(line) }
+  board
 }
 
 // Returns simple lines, for that many different mats.

@@ -1,14 +1,8 @@
 import ./board { Board }
 import ./plain { scatter }
 
-fn board_of(mats: [(u32, u32)]) -> Board {
+fn board_with(mats: [(u32, u32)]) -> Board {
   Board { face_up: Set.of(mats.map(((row, column)) => Mat { row, column })) }
-}
-
-fn plain_worth(mats: Set<Mat>) -> u32 {
-  var total: u32 = 0
-  for mat in mats { total ^= plain.product(mat.row, mat.column) }
-  total
 }
 
 // Turns the mats one by one, as a player would, and returns the ones that end up face up.
@@ -30,12 +24,12 @@ fn play_by_hand(board: Board, move: Move) -> Set<Mat> {
 fn expect_sound_advice(board: Board) {
   summary = board.summary()
   verdict = advise(summary, default_limit)
-  expect summary.worth == plain_worth(board.face_up)
+  expect summary.worth == plain.worth(board.face_up.keys())
   if summary.worth == 0 {
     expect verdict == :lost
   } else {
     :play(move) = verdict else panic("no move was offered")
-    expect plain_worth(play_by_hand(board, move)) == 0
+    expect plain.worth(play_by_hand(board, move).keys()) == 0
   }
 }
 
@@ -94,32 +88,32 @@ test "a move is legal and leaves zero, on any board" (mats: Set<Mat>) {
 type Shift = Int where 0 <= it < 32
 
 test "a move is legal and leaves zero, at every scale" (seeds: List<(u32, Shift, u32, Shift)>) {
-  expect_sound_advice(board_of(seeds.map(((a, i, b, j)) => (scatter(a) >> i, scatter(b) >> j))))
+  expect_sound_advice(board_with(seeds.map(((a, i, b, j)) => (scatter(a) >> i, scatter(b) >> j))))
 }
 
 test "a move is found from mats at the edges of each size of word" {
   edges: List<u32> = [1, 255, 256, 65_535, 65_536, 65_537, 1 << 25, 1 << 31, u32.max_value()]
   for row in edges {
     for column in edges {
-      for other in edges { expect_sound_advice(board_of([(row, column), (other, 3)])) }
+      for other in edges { expect_sound_advice(board_with([(row, column), (other, 3)])) }
     }
   }
 }
 
 test "the default limit is enough for a mat whose first 2^23 rows all fail" {
-  board = board_of([(8_389_192, 8_392_163), (1, 542_548_804)])
+  board = board_with([(8_389_192, 8_392_163), (1, 542_548_804)])
   expect advise(board.summary(), 1 << 23) is :limit_reached(_)
   expect_sound_advice(board)
 }
 
 test "a mat beside either edge takes one try, however far out it is" {
   mats = each([(u32(4_000_000_000), u32(1)), (1, 77)], [(1, 4_000_000_000), (77, 1)])
-  expect advise(board_of(mats).summary(), 1) is :play(_)
+  expect advise(board_with(mats).summary(), 1) is :play(_)
 }
 
 test "the limit counts the rows that are tried" {
   // The only winning move from 4 4 has its near corner in the fourth row.
-  summary = board_of([(4, 4), (1, 2)]).summary()
+  summary = board_with([(4, 4), (1, 2)]).summary()
   far = Mat { row: 4, column: 4 }
   expect summary.worth == 4 and advise(summary, 3) == :limit_reached(far)
   expect advise(summary, 4) == :play(Move { far, near: Mat { row: 3, column: 3 } })

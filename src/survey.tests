@@ -1,5 +1,6 @@
 import system { FakeDisk }
 import ./board { Board }
+import ./disk { open_board }
 import ./samples { fair_key }
 import ./syntax { Problem }
 
@@ -8,11 +9,6 @@ with Fs, Disk, FileInfo, FileControl = FakeDisk.new()
 // With this key, every mat has the same hash.
 const blind_key = Key { first: 0, second: 0 }
 
-fn open(text: [u8]) -> io.File {
-  Fs.files["board"] = copy text
-  io.open("board")
-}
-
 fn plain_board(file: io.File) -> Board? {
   var board = Board {}
   file.each_line(line => board.add_line(line)) catch Problem(_) { return none }
@@ -20,7 +16,7 @@ fn plain_board(file: io.File) -> Board? {
 }
 
 fn expect_same_as_plain(text: [u8], key: Key, block_size: BlockSize) {
-  file = open(text)
+  file = open_board(text)
   if text.is_empty() {
     expect Survey.of(file, key, block_size) fails Declined.empty
     return
@@ -62,7 +58,7 @@ test "a repeat is found wherever the two lines are" {
   lines = samples.scattered_lines(12).lines().map(line => "{line}\n")
   for from, line in lines {
     for to in from + 1..=lines.size {
-      file = open("{lines[..to].join("")}0{line}{lines[to..].join("")}")
+      file = open_board("{lines[..to].join("")}0{line}{lines[to..].join("")}")
       expect Survey.of(file, key, 50) fails Declined.repeated
     }
   }
@@ -83,11 +79,11 @@ test "a board that fills several segments is surveyed" {
 }
 
 test "a board that's all one mat is declined without being indexed" {
-  expect Survey.of(open("1 1\n".repeat(1000)), fair_key) fails Declined.crowded
+  expect Survey.of(open_board("1 1\n".repeat(1000)), fair_key) fails Declined.crowded
 }
 
 test "a file that's edited while a match is settled is declined" {
-  file = open("4 4\n1 2\n")
+  file = open_board("4 4\n1 2\n")
   before_edit = file.stat()
   io.open_to_write("board").write_at(8, "7 7\n")
 
@@ -97,14 +93,14 @@ test "a file that's edited while a match is settled is declined" {
 }
 
 test "a file that's edited after the survey gets no summary" {
-  file = open("4 4\n1 2\n")
+  file = open_board("4 4\n1 2\n")
   survey = Survey.of(file, fair_key)
   io.open_to_write("board").write_at(0, each("4 4\n1 2\n7 7\n", "4 x\n1 2\n", "1 1\n1 2\n"))
   expect survey.summary() fails Changed {}
 }
 
 test "mats aren't looked up in a file that has grown or gone bad since the survey" {
-  file = open("4 4\n1 2\n")
+  file = open_board("4 4\n1 2\n")
   survey = Survey.of(file, fair_key)
   io.open_to_write("board").write_at(0, each("4 4\n1 2\n7 7\n", "4 x\n1 2\n"))
   expect survey.among(Set.of([Mat { row: 4, column: 4 }])) fails Changed {}
@@ -112,7 +108,7 @@ test "mats aren't looked up in a file that has grown or gone bad since the surve
 
 test "cores that take jobs in any order, on a disk that may fail, never give a wrong answer" {
   text = samples.scattered_lines(40)
-  file = open(text)
+  file = open_board(text)
   expected = (plain_board(file) else panic("the board is good")).summary()
   simulate(() => {
     summary = Survey.of(file, fair_key, 40).summary() catch io.Error(_) { return }
@@ -131,7 +127,7 @@ fn survey_holding(file: io.File, contents: [u8]) -> Bool {
 
 test "a survey's reads all agree with the file's contents" {
   text = samples.scattered_lines(10)
-  expect survey_holding(open(text), text)
+  expect survey_holding(open_board(text), text)
 }
 
 // With a short hash, a small board has as many mats that share one as a board of billions has.
@@ -139,7 +135,7 @@ fn key_with_bits(bits: Int) -> Key { Key { ..fair_key, second: fair_key.second <
 
 test "however many mats share a hash, the file is only read a few times over" {
   (text, block_size) = (samples.scattered_lines(30_000), 128)
-  file = open(text)
+  file = open_board(text)
   _ = Survey.of(file, key_with_bits(each(14, 17, 20, 40)), block_size)
   block_count = text.size / block_size
   expect block_count <= Disk.read_at_yielding.calls.size < 4 * block_count
@@ -147,12 +143,12 @@ test "however many mats share a hash, the file is only read a few times over" {
 
 test "a repeat is found among any number of chance matches" {
   text = samples.scattered_lines(30_000)
-  file = open("{text}{text.lines()[each(0, 12_345, 29_999)]}")
+  file = open_board("{text}{text.lines()[each(0, 12_345, 29_999)]}")
   expect Survey.of(file, key_with_bits(each(14, 17)), 1024) fails Declined.repeated
 }
 
 test "a board that's listed twice over is declined without being read again" {
   (text, block_size) = (samples.scattered_lines(30_000).repeat(2), 128)
-  expect Survey.of(open(text), fair_key, block_size) fails Declined.repeated
+  expect Survey.of(open_board(text), fair_key, block_size) fails Declined.repeated
   expect Disk.read_at_yielding.calls.size < text.size / block_size + 100
 }
