@@ -5,13 +5,23 @@ import server/scenarios { CommandResult, run_command, start_command, write_file 
 import ./input { min_survey_bytes }
 import ./samples
 
+const opening = "4 4\n1 2\n3 4\n12 1\n"
+
 fn with_tool(scene: fn()) {
   scenarios.run(main, autostart: false, files: [("board", "4 4\n1 2\n3 4\n4 0\n12 1\n")], scene)
+}
+
+fn run_game(board: Str, moves: Str, options: Str = "") -> CommandResult {
+  write_file("board", board)
+  write_file("game", moves)
+  run_command("--game game board {options}")
 }
 
 fn refusal(message: Str) -> CommandResult {
   CommandResult { exit_code: 2, stderr: "hustler: {message}\n" }
 }
+
+// ---- The answer for a board ----
 
 test "a winning move names four mats, and which way each one goes" with scenarios {
   stdout = """
@@ -85,36 +95,6 @@ test "a search that reaches its limit says so, and doesn't call the position los
   })
 }
 
-test "a limit has to be a whole number, and at least 1" with scenarios {
-  limit = each("0", "-1", "many")
-  with_tool(() => {
-    outcome = run_command("board --limit={limit}")
-    expect outcome.exit_code == 2 and outcome.stdout == "" and outcome.stderr.contains("--limit")
-  })
-}
-
-test "a board that can't be read gets no answer" with scenarios {
-  with_tool(() => {
-    expect run_command("missing") == refusal("\"missing\": no such file or folder")
-    expect run_command("", input: "# mine\n1 1\n\n2\n")
-      == refusal("line 4: expected a row and a column, such as 3 5")
-    expect run_command("", input: "1 4294967296\n")
-      == refusal("line 1: a row or a column has to be a whole number from 0 to 4294967295")
-    expect run_command("", input: "1 1\n1 1\n") == refusal("line 2: that mat is already listed")
-    expect run_command("", input: "3 5\n5 3\n03  5\n3\n")
-      == refusal("line 3: that mat is already listed")
-  })
-}
-
-test "a comment doesn't swallow the lines after it when they end with CR alone" with scenarios {
-  with_tool(() => {
-    expect run_command("", input: "# my board\r4 4\r1 2\r")
-      == refusal("line 1: a line has to end with LF or CR LF, and not with CR alone")
-    expect run_game(opening, "# Friday\rme 4 4 3 3\r")
-      == refusal("record line 1: a line has to end with LF or CR LF, and not with CR alone")
-  })
-}
-
 test "an answer that can't be written is reported" with scenarios {
   with_tool(() => {
     process = start_command("board")
@@ -123,94 +103,60 @@ test "an answer that can't be written is reported" with scenarios {
   })
 }
 
-// A file this large is surveyed, whereas a pipe is always read line by line.
-fn large_board(last_lines: Str) -> Text {
-  text = "4 4\n# {"x".repeat(min_survey_bytes)}\n{samples.scattered_lines(1000)}{last_lines}"
-  write_file("large", text)
-  text
-}
+// ---- Options ----
 
-test "a large file gets the same answer as a pipe" with scenarios {
-  options = each("", "--limit 1")
+test "a limit has to be a whole number, and at least 1" with scenarios {
+  limit = each("0", "-1", "many")
   with_tool(() => {
-    text = large_board("3 4\r\n\n4 3")
-    expect run_command("large {options}") == run_command(options, input: text)
-    expect run_command("large").exit_code == 0
+    outcome = run_command("board --limit={limit}")
+    expect outcome.exit_code == 2 and outcome.stdout == "" and outcome.stderr.contains("--limit")
   })
 }
 
-test "a large file's first mistake is the one that's named" with scenarios {
+test "the last --limit is the one that counts" with scenarios {
   with_tool(() => {
-    _ = large_board("4 4\n5\n")
-    expect run_command("large") == refusal("line 1003: that mat is already listed")
-    _ = large_board("5\n4 4\n")
-    expect run_command("large") == refusal("line 1003: expected a row and a column, such as 3 5")
-    _ = large_board("5 5\n4 4")
-    expect run_command("large") == refusal("line 1004: that mat is already listed")
+    plain = run_game(opening, "")
+    expect plain.exit_code == 0
+    expect run_command("--limit 1 --game game --limit 100 board") == plain
+    expect run_command("--limit 100 --game game --limit 1 board").exit_code == 1
   })
 }
 
-const changed_message = "\"board\": it has changed since it was read"
+test "a second --game is refused before anything is read, however it's written" with scenarios {
+  (first, second) = (each("--game early", "--game=early"), each("--game late", "--game=early"))
+  board = each("board", "missing", "")
+  with_tool(() => {
+    write_file("early", "me 4 4 3 3\n")
+    write_file("late", "them 1 3 4 2\n")
+    for command in ["{first} {second} {board}", "{first} {board} --limit 9 {second}"] {
+      expect run_command(command, input: "")
+        == refusal("--game: can only be given once (see --help)")
+    }
+  })
+}
 
-// Runs the command, and rewrites one file in place just before this one of its file operations.
-// Returns none if it ends sooner.
-fn run_during_rewrite(
-  before: Str,
-  after: Str,
-  operation: Int,
-  file: Str = "board",
-  command: Str = "board",
-) -> CommandResult? {
-  write_file(file, before)
-  (outcome, rewrite) = sim.pause_at_file_operation(
-    operation,
-    1m,
-    () => run_command(command),
-    _ => {
-      _ = tasks.sleep(1s)  // So that the file gets a later time.
-      write_file(file, after)
-    },
+test "the help doesn't offer a second --game" with scenarios {
+  with_tool(() => {
+    help = run_command("--help")
+    expect help.exit_code == 0 and help.stderr == ""
+    expect help.stdout.lines().has("  --game RECORD  follow the moves in this file")
+  })
+}
+
+// ---- Following a game ----
+
+test "a record with no moves only adds the line for the record" with scenarios {
+  (board, options, last_line) = each(
+    (opening, "", "For the record: me 4 4 3 3\n"),
+    (opening, "--limit 3", ""),
+    ("2 2\n1 3\n", "", ""),
+    ("0 9\n", "", ""),
   )
-
-  if rewrite is none { none } else { outcome }
-}
-
-test "a file that's rewritten halfway through isn't answered as a mix of two boards"
-    with scenarios {
-  comment = "# {"x".repeat(5000)}"
-  second_read = 5
   with_tool(() => {
-    expect run_during_rewrite("1 1\n{comment}\n1 2\n", "1 4\n{comment}\n1 8\n", second_read)
-      == refusal(changed_message)
+    plain = run_command(options, input: board)
+    expect run_game(board, "# nothing yet\n", options)
+      == CommandResult { ..plain, stdout: plain.stdout + last_line }
   })
-}
-
-test "a file of any size is refused if it changes in any way once it's being read" with scenarios {
-  comment = "# {"x".repeat(each(5000, min_survey_bytes))}"
-  before = "1 1\n{comment}\n{each("1 2\n", "1")}"
-  after = each("1 4\n{comment}\n1 8\n", "1 4\n{comment}\n1 1\n", "{before}7 7\n", "1 1\n", "")
-  with_tool(() => {
-    // The first two operations open the file and see how large it is.
-    for operation in 1..=2 {
-      expect run_during_rewrite(before, after, operation) == run_command("", input: after)
-    }
-
-    var operation = 3
-    while run_during_rewrite(before, after, operation) is some(outcome) {
-      expect outcome == refusal(changed_message)
-      operation += 1
-    }
-
-    expect operation > 5
-  })
-}
-
-const opening = "4 4\n1 2\n3 4\n12 1\n"
-
-fn run_game(board: Str, moves: Str, options: Str = "") -> CommandResult {
-  write_file("board", board)
-  write_file("game", moves)
-  run_command("--game game board {options}")
 }
 
 test "on my turn, the move that's offered is also given as a line for the record" with scenarios {
@@ -311,6 +257,15 @@ test "on their turn, my missed win is listed, and the limit plays no part" with 
   })
 }
 
+test "after some moves, I may still reach the limit or have no move left" with scenarios {
+  with_tool(() => {
+    limited = run_command("--limit 3", input: opening)
+    expect limited.exit_code == 1
+    expect run_game("{opening}1 4\n", "them 1 4 0 0\n", "--limit 3") == limited
+    expect run_game("1 1\n", "them 1 1 0 0\n") == run_command("", input: "\n")
+  })
+}
+
 test "a foul is all that's printed" with scenarios {
   with_tool(() => {
     expect run_game(opening, "# Friday\nme 4 4 3 3\n\nthem 1 4 3 1\nme 2 2 2 1\n")
@@ -324,34 +279,6 @@ test "a foul is all that's printed" with scenarios {
   })
 }
 
-test "a bad board is reported before a bad record, and both before a foul" with scenarios {
-  moves = "me 4 4 4 3\nthem 3 4 0 0\n# I forgot to write mine down\nthem 1 2 0 0\n"
-  with_tool(() => {
-    expect run_game(opening, moves)
-      == refusal("record line 4: that's a second move running by the same side")
-    expect run_game(opening, "me 4 4 4 3\n4 4\n")
-      == refusal("record line 2: expected me or them and two opposite corners, such as me 4 4 3 3")
-    expect run_command("--game missing board") == refusal("\"missing\": no such file or folder")
-
-    bad_board = refusal("line 2: that mat is already listed")
-    expect run_game("1 1\n1 1\n", moves) == bad_board
-    expect run_command("--game missing board") == bad_board
-    expect run_game("4 4\n1 4294967296\n", "undo\n")
-      == refusal("line 2: a row or a column has to be a whole number from 0 to 4294967295")
-  })
-}
-
-test "a board with no bytes is refused, whatever the record" with scenarios {
-  moves = each("", "them 12 1 0 0\n", "undo\n")
-  empty = refusal("the board is empty (if no mat is face up, give it a blank line)")
-  with_tool(() => {
-    expect run_game("", moves) == empty
-    for command in ["", "board", "--game game", "--game missing board"] {
-      expect run_command(command, input: "") == empty
-    }
-  })
-}
-
 test "a blank line is a table with no mat face up, so a move on it is a foul" with scenarios {
   stdout = "Foul on line 1, by them: row 12, column 1 was face down.\n"
   with_tool(() => {
@@ -359,58 +286,7 @@ test "a blank line is a table with no mat face up, so a move on it is a foul" wi
   })
 }
 
-test "a second --game is refused before anything is read, however it's written" with scenarios {
-  (first, second) = (each("--game early", "--game=early"), each("--game late", "--game=early"))
-  board = each("board", "missing", "")
-  with_tool(() => {
-    write_file("early", "me 4 4 3 3\n")
-    write_file("late", "them 1 3 4 2\n")
-    for command in ["{first} {second} {board}", "{first} {board} --limit 9 {second}"] {
-      expect run_command(command, input: "")
-        == refusal("--game: can only be given once (see --help)")
-    }
-  })
-}
-
-test "the help doesn't offer a second --game" with scenarios {
-  with_tool(() => {
-    help = run_command("--help")
-    expect help.exit_code == 0 and help.stderr == ""
-    expect help.stdout.lines().has("  --game RECORD  follow the moves in this file")
-  })
-}
-
-test "the last --limit is the one that counts" with scenarios {
-  with_tool(() => {
-    plain = run_game(opening, "")
-    expect plain.exit_code == 0
-    expect run_command("--limit 1 --game game --limit 100 board") == plain
-    expect run_command("--limit 100 --game game --limit 1 board").exit_code == 1
-  })
-}
-
-test "a record with no moves only adds the line for the record" with scenarios {
-  (board, options, last_line) = each(
-    (opening, "", "For the record: me 4 4 3 3\n"),
-    (opening, "--limit 3", ""),
-    ("2 2\n1 3\n", "", ""),
-    ("0 9\n", "", ""),
-  )
-  with_tool(() => {
-    plain = run_command(options, input: board)
-    expect run_game(board, "# nothing yet\n", options)
-      == CommandResult { ..plain, stdout: plain.stdout + last_line }
-  })
-}
-
-test "after some moves, I may still reach the limit or have no move left" with scenarios {
-  with_tool(() => {
-    limited = run_command("--limit 3", input: opening)
-    expect limited.exit_code == 1
-    expect run_game("{opening}1 4\n", "them 1 4 0 0\n", "--limit 3") == limited
-    expect run_game("1 1\n", "them 1 1 0 0\n") == run_command("", input: "\n")
-  })
-}
+// ---- Taking moves back ----
 
 test "once every move is taken back, I get the answer for a record with no moves" with scenarios {
   advice = """
@@ -481,19 +357,6 @@ test "a move that's taken back isn't a missed win, and its mats keep their place
   })
 }
 
-test "a bad undo is refused, and so is a move out of turn after a good one" with scenarios {
-  with_tool(() => {
-    expect run_game(opening, "them 4 4 3 3\nundo\nundo\n")
-      == refusal("record line 3: there's no move to take back")
-    expect run_game(opening, "them 4 4 3 3\nundo that\n")
-      == refusal("record line 2: undo has to be the only word on its line")
-    expect run_game(opening, "me 4 4 3 3\nthem 1 3 4 2\nundo\nme 12 1 0 0\n")
-      == refusal("record line 4: that's a second move running by the same side")
-    expect run_game("4 4\nundo\n", "")
-      == refusal("line 2: expected a row and a column, such as 3 5")
-  })
-}
-
 test "an undo doesn't hide a foul, or leave a mat face up for one" with scenarios {
   with_tool(() => {
     expect run_game(opening, "them 9 9 0 0\nundo\nthem 4 4 3 3\n") == CommandResult {
@@ -513,6 +376,100 @@ test "an undo doesn't hide a foul, or leave a mat face up for one" with scenario
   })
 }
 
+// ---- Boards and records that are refused ----
+
+test "a board that can't be read gets no answer" with scenarios {
+  with_tool(() => {
+    expect run_command("missing") == refusal("\"missing\": no such file or folder")
+    expect run_command("", input: "# mine\n1 1\n\n2\n")
+      == refusal("line 4: expected a row and a column, such as 3 5")
+    expect run_command("", input: "1 4294967296\n")
+      == refusal("line 1: a row or a column has to be a whole number from 0 to 4294967295")
+    expect run_command("", input: "1 1\n1 1\n") == refusal("line 2: that mat is already listed")
+    expect run_command("", input: "3 5\n5 3\n03  5\n3\n")
+      == refusal("line 3: that mat is already listed")
+  })
+}
+
+test "a board with no bytes is refused, whatever the record" with scenarios {
+  moves = each("", "them 12 1 0 0\n", "undo\n")
+  empty = refusal("the board is empty (if no mat is face up, give it a blank line)")
+  with_tool(() => {
+    expect run_game("", moves) == empty
+    for command in ["", "board", "--game game", "--game missing board"] {
+      expect run_command(command, input: "") == empty
+    }
+  })
+}
+
+test "a comment doesn't swallow the lines after it when they end with CR alone" with scenarios {
+  with_tool(() => {
+    expect run_command("", input: "# my board\r4 4\r1 2\r")
+      == refusal("line 1: a line has to end with LF or CR LF, and not with CR alone")
+    expect run_game(opening, "# Friday\rme 4 4 3 3\r")
+      == refusal("record line 1: a line has to end with LF or CR LF, and not with CR alone")
+  })
+}
+
+test "a bad undo is refused, and so is a move out of turn after a good one" with scenarios {
+  with_tool(() => {
+    expect run_game(opening, "them 4 4 3 3\nundo\nundo\n")
+      == refusal("record line 3: there's no move to take back")
+    expect run_game(opening, "them 4 4 3 3\nundo that\n")
+      == refusal("record line 2: undo has to be the only word on its line")
+    expect run_game(opening, "me 4 4 3 3\nthem 1 3 4 2\nundo\nme 12 1 0 0\n")
+      == refusal("record line 4: that's a second move running by the same side")
+    expect run_game("4 4\nundo\n", "")
+      == refusal("line 2: expected a row and a column, such as 3 5")
+  })
+}
+
+test "a bad board is reported before a bad record, and both before a foul" with scenarios {
+  moves = "me 4 4 4 3\nthem 3 4 0 0\n# I forgot to write mine down\nthem 1 2 0 0\n"
+  with_tool(() => {
+    expect run_game(opening, moves)
+      == refusal("record line 4: that's a second move running by the same side")
+    expect run_game(opening, "me 4 4 4 3\n4 4\n")
+      == refusal("record line 2: expected me or them and two opposite corners, such as me 4 4 3 3")
+    expect run_command("--game missing board") == refusal("\"missing\": no such file or folder")
+
+    bad_board = refusal("line 2: that mat is already listed")
+    expect run_game("1 1\n1 1\n", moves) == bad_board
+    expect run_command("--game missing board") == bad_board
+    expect run_game("4 4\n1 4294967296\n", "undo\n")
+      == refusal("line 2: a row or a column has to be a whole number from 0 to 4294967295")
+  })
+}
+
+// ---- Large files ----
+
+// A file this large is surveyed, whereas a pipe is always read line by line.
+fn large_board(last_lines: Str) -> Text {
+  text = "4 4\n# {"x".repeat(min_survey_bytes)}\n{samples.scattered_lines(1000)}{last_lines}"
+  write_file("large", text)
+  text
+}
+
+test "a large file gets the same answer as a pipe" with scenarios {
+  options = each("", "--limit 1")
+  with_tool(() => {
+    text = large_board("3 4\r\n\n4 3")
+    expect run_command("large {options}") == run_command(options, input: text)
+    expect run_command("large").exit_code == 0
+  })
+}
+
+test "a large file's first mistake is the one that's named" with scenarios {
+  with_tool(() => {
+    _ = large_board("4 4\n5\n")
+    expect run_command("large") == refusal("line 1003: that mat is already listed")
+    _ = large_board("5\n4 4\n")
+    expect run_command("large") == refusal("line 1003: expected a row and a column, such as 3 5")
+    _ = large_board("5 5\n4 4")
+    expect run_command("large") == refusal("line 1004: that mat is already listed")
+  })
+}
+
 test "a game on a large file is followed as it is on a pipe, and neither file is written"
     with scenarios {
   moves = "them 4 4 3 3\nme 3 4 1 1\n{each("", "them 3 3 0 0", "them 4 3 0 0")}"
@@ -521,6 +478,63 @@ test "a game on a large file is followed as it is on a pipe, and neither file is
     write_file("game", moves)
     expect run_command("--game game large") == run_command("--game game", input: text)
     expect scenarios.read_file("large") == text and scenarios.read_file("game") == moves
+  })
+}
+
+// ---- Files that change while they're read ----
+
+const changed_message = "\"board\": it has changed since it was read"
+
+// Runs the command, and rewrites one file in place just before this one of its file operations.
+// Returns none if it ends sooner.
+fn run_during_rewrite(
+  before: Str,
+  after: Str,
+  operation: Int,
+  file: Str = "board",
+  command: Str = "board",
+) -> CommandResult? {
+  write_file(file, before)
+  (outcome, rewrite) = sim.pause_at_file_operation(
+    operation,
+    1m,
+    () => run_command(command),
+    _ => {
+      _ = tasks.sleep(1s)  // So that the file gets a later time.
+      write_file(file, after)
+    },
+  )
+
+  if rewrite is none { none } else { outcome }
+}
+
+test "a file that's rewritten halfway through isn't answered as a mix of two boards"
+    with scenarios {
+  comment = "# {"x".repeat(5000)}"
+  second_read = 5
+  with_tool(() => {
+    expect run_during_rewrite("1 1\n{comment}\n1 2\n", "1 4\n{comment}\n1 8\n", second_read)
+      == refusal(changed_message)
+  })
+}
+
+test "a file of any size is refused if it changes in any way once it's being read" with scenarios {
+  comment = "# {"x".repeat(each(5000, min_survey_bytes))}"
+  before = "1 1\n{comment}\n{each("1 2\n", "1")}"
+  after = each("1 4\n{comment}\n1 8\n", "1 4\n{comment}\n1 1\n", "{before}7 7\n", "1 1\n", "")
+  with_tool(() => {
+    // The first two operations open the file and see how large it is.
+    for operation in 1..=2 {
+      expect run_during_rewrite(before, after, operation) == run_command("", input: after)
+    }
+
+    var operation = 3
+    while run_during_rewrite(before, after, operation) is some(outcome) {
+      expect outcome == refusal(changed_message)
+      operation += 1
+    }
+
+    expect operation > 5
   })
 }
 
