@@ -5,7 +5,9 @@ import os
 import pathlib
 import random
 import resource
-import subprocess
+
+import program
+from program import lines_of
 
 MATS = 10_000_000
 MOVES = 10_000
@@ -15,26 +17,16 @@ MOVES = 10_000
 MAX_SLOWDOWN = 6
 
 
-def run(*arguments):
-    done = subprocess.run([os.environ["PROGRAM"], *arguments], capture_output=True, text=True)
-    assert done.stderr == "", done
-    return done.returncode, done.stdout
-
-
-def follow(moves):
+def follow(moves, code=0):
     pathlib.Path("game").write_text("".join(f"{move}\n" for move in moves))
-    return run("--game", "game", "board")
+    return program.answer("--game", "game", "board", code=code)
 
 
 def cpu_seconds(*arguments):
     before = resource.getrusage(resource.RUSAGE_CHILDREN)
-    run(*arguments)
+    program.answer(*arguments)
     after = resource.getrusage(resource.RUSAGE_CHILDREN)
     return after.ru_utime + after.ru_stime - before.ru_utime - before.ru_stime
-
-
-def lines_of(mats):
-    return "".join(f"{row} {column}\n" for row, column in mats)
 
 
 # The game turns the first of every thousand mats, so it needs something from each block of the file.
@@ -58,19 +50,19 @@ with open("edited", "a") as edited:
 
 # A random move has no real chance of leaving zero.
 missed = "".join(f"Line {i + 1}: {('you', 'they')[i % 2]} missed a win.\n" for i in range(MOVES))
-code, report = follow(moves)
+report = follow(moves)
 answer, _, advice = report.rstrip("\n").partition("For the record: ")
-assert (code, answer) == (0, missed + run("edited")[1]), report[-500:]
+assert answer == missed + program.answer("edited"), report[-500:]
 
 alone, with_game = cpu_seconds("board"), cpu_seconds("--game", "game", "board")
 assert with_game < MAX_SLOWDOWN * alone, (alone, with_game)
 
 lost = "The position is worth 0.\nIt's their turn, and they're lost. Look worried.\n"
-assert follow([*moves, advice]) == (0, missed + lost)
+assert follow([*moves, advice]) == missed + lost
 
 _, _, column, row, _ = moves[0].split()
 foul = f"Foul on line {MOVES + 2}, by them: row {row}, column {column} was face down.\n"
-assert follow([*moves, advice, f"them {row} {column} 0 0"]) == (4, foul)
+assert follow([*moves, advice, f"them {row} {column} 0 0"], code=4) == foul
 
 # Each record has ten thousand lines, and takes back all but this many of its moves.
 for standing, later_lines in [
@@ -79,7 +71,7 @@ for standing, later_lines in [
     (2, [line for move in moves[2::2] for line in (move, "undo")]),
 ]:
     expected = follow(moves[:standing])
-    assert expected[0] == 0 and standing + len(later_lines) == MOVES
+    assert standing + len(later_lines) == MOVES
     assert follow(moves[:standing] + later_lines) == expected, standing
 
     with_undos = cpu_seconds("--game", "game", "board")

@@ -2,12 +2,11 @@
 # Gives the built program a million scattered mats, and checks its answer with arithmetic of its own.
 import collections
 import functools
-import os
 import pathlib
 import random
 import re
-import subprocess
-import time
+
+import program
 
 MATS = 1_000_000
 MAX_SECONDS = 10
@@ -37,24 +36,14 @@ def worth(mats):
     return total
 
 
-def run_program(*arguments, **streams):
-    start = time.monotonic()
-    command = [os.environ["PROGRAM"], *arguments]
-    run = subprocess.run(command, capture_output=True, text=True, **streams)
-    seconds = time.monotonic() - start
-    assert run.returncode == 0, run
-    assert seconds < MAX_SECONDS, f"took {seconds:.1f} s"
-    return run.stdout
-
-
 # A pipe is read line by line and a file is surveyed, so the two check each other.
 def ask(mats):
-    board = "".join(f"{row} {column}\n" for row, column in mats)
-    answer = run_program(input=board)
+    board = program.lines_of(mats)
+    answer = program.answer(input=board.encode(), timeout=MAX_SECONDS)
     pathlib.Path("board").write_text(board)
-    assert run_program("board") == answer
+    assert program.answer("board", timeout=MAX_SECONDS) == answer
     with open("board") as file:
-        assert run_program(stdin=file) == answer
+        assert program.answer(stdin=file, timeout=MAX_SECONDS) == answer
     return answer
 
 
