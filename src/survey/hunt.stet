@@ -55,6 +55,7 @@ pub fn first_in_file(source: Source, wanted: Wanted, struck: Set<Mat>) -> Mat? {
   // It's nearly always in the first block, so the batches start with that alone, and then double.
   var done: Size = 0
   while done < source.layout.block_count() {
+    // No earlier batch has a wanted mat.
     invariant every contents: List<u8> {
       if source.fits(contents) { none_before(source.layout, contents, done, wanted, struck) }
     }

@@ -8,9 +8,6 @@ proof fn first_is_next(mats: [Mat], at: Int, wanted: Wanted, struck: Set<Mat>) {
   } else {
     is_first(none, without(mats[..at + 1], struck), wanted)
   }
-
-  (earlier, own) = (without(mats[..at], struck), without([mats[at]], struck))
-  prove without(mats, struck) == earlier + own + without(mats[at + 1..], struck)
 }
 
 spec fn none_before(
